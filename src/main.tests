@@ -1,0 +1,51 @@
+// These tests run the real main on a simulated network, disk and clock.
+import tasks
+import server/scenarios { power_loss, start, write_bytes }
+
+with scenarios
+
+const settings: [Str] = [
+  "--listen",
+  "127.0.0.1:8090",
+  "HOST_TOKENS=ann:ann-0123456789abcdef,bo:bo-0123456789abcdef",
+]
+
+fn with_broker(scene: fn()) { scenarios.run(main, settings: settings, scene) }
+
+// Sends a line on the named connection, which stays open, and returns the lines that come back.
+fn send(connection: Str, line: Str) -> Text {
+  write_bytes(connection, "{line}\n", 10s).bytes().utf8_lossy().trim_end()
+}
+
+fn sign_in(connection: Str, host: Str) {
+  expect send(connection, "HOST {host}-0123456789abcdef") == "OK {host}"
+}
+
+test "a wrong token or a line that isn't a command ends the connection" {
+  with_broker(() => {
+    guess = write_bytes("stranger", "HOST guess\nNEW soup 4\n", 1s)
+    expect guess.bytes() == "ERR denied that isn't a host's token\n" and guess.is_closed()
+
+    sign_in("confused", "ann")
+    reply = write_bytes("confused", "HELLO\nNEW soup 4\n", 1s)
+    expect reply.bytes() == "ERR unknown that isn't a host's command\n" and reply.is_closed()
+
+    sign_in("ann", "ann")
+    expect send("ann", "NEW soup") == "ERR bad write NEW show servings"
+    expect send("ann", "NEW soup 4") == "OK"
+  })
+}
+
+test "when two hosts want one name at once, one gets it, and keeps it through a power failure" {
+  with_broker(() => {
+    taken = "ERR exists there is already a show called soup"
+    for host in ["ann", "bo"] { sign_in(host, host) }
+    replies = simulate(only: [], () => tasks.map(["ann", "bo"], host => send(host, "NEW soup 4")))
+    expect replies.sorted() == [taken, "OK"]
+
+    power_loss()
+    start([])
+    sign_in("later", "ann")
+    expect send("later", "NEW soup 2") == taken
+  })
+}

@@ -1,0 +1,39 @@
+// The start and the end of every connection.
+import net
+import tasks
+import server/auth_throttle
+import server/config
+import server/listener
+import ./hosting
+import ./refusal { Refusal }
+import ./requests { max_line_size }
+
+pub const options: listener.Options = listener.Options {
+  request_read_timeout: 30s,
+  shutdown_timeout: 4s,
+  files_per_connection: 0,
+  limits: tasks.Limits { cpu: :per_slice(10s), memory: 8 << 20 },
+}
+
+pub fn handle_connection(edit connection: listener.Connection, host_tokens: config.Tokens) {
+  connection.mark_idle()
+  line = connection.read_line(max_line_size)
+  greeting = requests.parse_greeting(line) catch refused { return connection.send(refused.line()) }
+  match greeting {
+    :host(token) => match auth_throttle.verify_token_text(connection.socket, token, host_tokens) {
+      :valid(host) => hosting.serve(edit connection, host)
+      :invalid => connection.send(Refusal(:denied, "that isn't a host's token").line())
+      :try_later => connection.send(Refusal(:busy, "too many wrong tokens").line())
+    }
+  }
+}
+
+pub fn send_goodbye(socket: net.Conn, reason: listener.EndReason) {
+  match reason {
+    :full => _ = Net.write(socket, "BYE the broker is full\n")
+    :draining => _ = Net.write(socket, "BYE the broker is stopping\n")
+    :idle => _ = Net.write(socket, "BYE that took too long\n")
+    :too_long => _ = Net.write(socket, "BYE that line is too long\n")
+    :stopped(_) | :closed | :aborted => {}
+  }
+}

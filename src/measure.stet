@@ -1,0 +1,43 @@
+// The ways to measure, and portions made of them.
+import ./fraction { Positive }
+import ./quantity { Quantity }
+
+pub table Kind | is_tool: Bool {
+  scoop        | true   // A cup, spoon or jug, filled level.
+  scale        | true   // Its size is the smallest step that it shows.
+  piece        | false  // A whole thing, or the smallest part that it's cut into.
+  eye          | false  // A guess, for when no tool comes close.
+}
+
+pub data Measure { kind: Kind, size: Quantity }
+
+// A portion is a list of these, as in 2 x 1cup + 1 x 1/4cup.
+pub data Part { measure: Measure, count: Positive }
+
+pub spec fn amount(portion: [Part]) -> Int {
+  portion.sum(part => part.count * part.measure.size.ticks)
+}
+
+pub spec fn uses_only(portion: [Part], measures: [Measure]) -> Bool {
+  every part in portion { measures.has(part.measure) }
+}
+
+pub fn ticks_in(portion: [Part]) -> Int {
+  claim result == amount(portion) and result >= 0
+
+  portion.sum(part => part.count * part.measure.size.ticks)
+}
+
+pub fn portion_text(portion: [Part]) -> Text {
+  if portion.is_empty() { "nothing" } else { portion.map(part => part.text()).join(" + ") }
+}
+
+fn Part.text(self) -> Text {
+  size = @measure.size
+  match @measure.kind {
+    :scoop => "{@count} x {size.text_of(1)}"
+    :scale => "{size.text_of(@count)} on the scale"
+    :piece => size.text_of(@count)
+    :eye => "{size.text_of(@count)} by eye"
+  }
+}

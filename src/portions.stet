@@ -1,0 +1,131 @@
+// Finds practical portions: near the amount that's wanted, and in few scoops.
+//
+// Each function takes measures of one dimension, from the largest to the smallest.
+import ./fraction { Positive }
+import ./measure { Measure, Part, amount, uses_only }
+
+// To save scoops, a total may be off by one part in this many.
+const total_leeway = 50
+
+// Returns a portion of about `wanted` ticks. It's never empty.
+pub fn near(measures: [Measure], wanted: Positive) -> List<Part> {
+  claim uses_only(result, measures)
+  claim amount(result) > 0
+
+  chart = Chart(measures, wanted + measures[0].size.ticks)
+  ticks = chart.easiest_near(wanted, total_leeway, ticks => if ticks > 0 {
+    chart.scoops(ticks)
+  } else {
+    none
+  })
+
+  chart.portion(Positive(ticks))
+}
+
+// The fewest scoops that make each amount. Taking the largest scoop first won't do, since that
+// can't make 3/4 cup from thirds and quarters.
+type Chart {
+  measures: [Measure],
+  grain: Positive,    // Every measure is a whole number of these.
+  fewest: List<u32>,  // by the amount in grains
+}
+
+const impossible: u32 = 1 << 30
+
+// A chart stops at twice the largest measure and this many grains more, which bounds the work for
+// one cue. The largest measure takes care of anything beyond it.
+const spare_grains = 1_024
+
+fn Chart.new(measures: [Measure], most_ticks: Int) -> Chart {
+  claim result.measures == measures
+
+  var grain: Positive = measures[0].size.ticks
+  for measure in measures { grain = grain.gcd(measure.size.ticks) }
+
+  sizes = measures.map(measure => measure.size.ticks / grain)
+  var fewest = List.filled(min(most_ticks / grain, 2 * sizes[0] + spare_grains) + 1, impossible)
+  fewest[0] = 0
+  for size in sizes {
+    for grains in size..fewest.size {
+      fewest[grains] = min(fewest[grains], fewest[grains - size] + 1)
+    }
+  }
+
+  Chart { measures, grain, fewest }
+}
+
+// How many of the largest measure bring an amount down to where the chart covers it.
+fn Chart.bulk(self, ticks: Int) -> Int {
+  beyond = ticks - (@fewest.size - 1) * @grain
+  if beyond > 0 { beyond.ceil_div(@measures[0].size.ticks) } else { 0 }
+}
+
+// Returns none if the chart knows no way to make exactly this amount.
+fn Chart.scoops(self, ticks: Int) -> Int? {
+  bulk = @bulk(ticks)
+  rest = ticks - bulk * @measures[0].size.ticks
+  if rest < 0 or rest % @grain != 0 { return none }
+  fewest = @fewest[rest / @grain]
+  if fewest == impossible { none } else { bulk + fewest }
+}
+
+// Makes an amount that `scoops` knows a way to make.
+fn Chart.portion(self, ticks: Int) -> List<Part> {
+  require ticks >= 0
+  claim amount(result) == ticks
+  claim uses_only(result, @measures)
+
+  var parts = List<Part>(), left = ticks
+  while left > 0 {
+    invariant left >= 0 and amount(parts) + left == ticks
+    invariant uses_only(parts, @measures)
+
+    part = @first_part(left)
+    left -= part.count * part.measure.size.ticks
+    parts.push(part)
+  }
+
+  parts
+}
+
+// Returns as much of the largest measure as a shortest way to make `ticks` can have.
+fn Chart.first_part(self, ticks: Positive) -> Part {
+  claim @measures.has(result.measure)
+  claim result.count * result.measure.size.ticks <= ticks
+
+  measure = @measures.first_where(measure => @is_on_the_way(ticks, measure, 1))
+    else panic("the chart knows a way to make this amount")
+  bulk = @bulk(ticks)
+  var count: Positive = if bulk > 0 and @is_on_the_way(ticks, measure, bulk) { bulk } else { 1 }
+  while @is_on_the_way(ticks, measure, count + 1) {
+    invariant count * measure.size.ticks <= ticks
+
+    count += 1
+  }
+
+  Part { measure, count }
+}
+
+fn Chart.is_on_the_way(self, ticks: Int, measure: Measure, count: Int) -> Bool {
+  rest = ticks - count * measure.size.ticks
+  rest >= 0 and @scoops(rest) is some(scoops) and @scoops(ticks) == scoops + count
+}
+
+// Returns the amount with the least effort among those within the leeway of `wanted`, or else the
+// nearest that's possible, which some amount has to be. A tie goes to the nearer, and then the
+// larger.
+fn Chart.easiest_near(self, wanted: Int, leeway: Positive, effort: fn(Int) -> Int?) -> Int {
+  // Without the second limit, a large amount would lose whole scoops just to save effort.
+  allowed = min(wanted / leeway, @measures[0].size.ticks / 4)
+  var below = wanted - wanted % @grain, above = below + @grain
+  var best: (Int, Int)? = none
+  loop {
+    ticks = if above - wanted <= wanted - below { above } else { below }
+    if best is some((chosen, _)) and (ticks - wanted).abs() > allowed { return chosen }
+    if effort(ticks) is some(scoops) and not (best is some((_, least)) and least <= scoops) {
+      best = (ticks, scoops)
+    }
+
+    if ticks == above { above += @grain } else { below -= @grain }
+  }
+}

@@ -1,0 +1,60 @@
+import ./quantity { tick_rate }
+import ./samples { Scoop, cups_and_spoons, drawer, measures_of, quantity_of }
+
+fn scooped(scoops: Str, wanted: Str) -> Text {
+  measure.portion_text(near(measures_of(:scoop, scoops), quantity_of(wanted).ticks))
+}
+
+expect scooped(cups_and_spoons, "2-3/4cup") == "2 x 1cup + 1 x 1/2cup + 1 x 1/4cup"
+expect scooped(cups_and_spoons, "2/3cup") == "2 x 1/3cup"
+expect scooped(cups_and_spoons, "4tsp") == "1 x 1tbsp + 1 x 1tsp"
+expect scooped("1/3cup 1/4cup", "3/4cup") == "3 x 1/4cup"
+
+test "a sliver isn't worth another spoon" {
+  expect scooped(cups_and_spoons, each("236ml", "244ml")) == "1 x 1cup"
+}
+
+test "the smallest and the largest amounts are measured" {
+  expect scooped(cups_and_spoons, "0.001ml") == "1 x 1/4tsp"
+  expect scooped(cups_and_spoons, "4000-1/2cup") == "4000 x 1cup + 1 x 1/2cup"
+}
+
+test "a scale shows the nearest step" {
+  portion = near(measures_of(:scale, "5g"), quantity_of("998g").ticks)
+  expect measure.portion_text(portion) == "1000g on the scale"
+}
+
+// Every amount up to `most` that the measures make, with its fewest scoops, by a breadth-first
+// search.
+fn reachable(measures: [Measure], most: Int) -> Map<Int, Int> {
+  var found = Map<Int, Int>(), queue = Deque<(Int, Int)>()
+  queue.push_back((0, 0))
+  while queue.pop_front() is some((ticks, scoops)) {
+    for tool in measures {
+      next = ticks + tool.size.ticks
+      if next > most or found.has(next) { continue }
+      found[next] = scoops + 1
+      queue.push_back((next, scoops + 1))
+    }
+  }
+
+  found
+}
+
+type Milliliters = Int where 1 <= it <= 1_200
+
+test "a total is the easiest within 2%, or else the nearest" (
+  first: Scoop,
+  others: List<Scoop>,
+  ml: Milliliters,
+) {
+  (measures, wanted) = (drawer(others + [first]), ml * tick_rate)
+  portion = near(measures, wanted)
+  (miss, scoops) = ((measure.ticks_in(portion) - wanted).abs(), portion.sum(part => part.count))
+  allowed = min(wanted / 50, measures[0].size.ticks / 4)
+  for other, other_scoops in reachable(measures, wanted + measures[0].size.ticks) {
+    other_miss = (other - wanted).abs()
+    if other_miss <= allowed { expect miss <= allowed and scoops <= other_scoops }
+    if miss > allowed { expect miss <= other_miss }
+  }
+}

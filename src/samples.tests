@@ -1,0 +1,30 @@
+// Values that several modules' tests use.
+import ./measure { Kind, Measure }
+import ./quantity { Quantity }
+
+pub fn quantity_of(text: Str) -> Quantity { Quantity.parse(text) else panic("not a quantity") }
+
+pub fn measures_of(kind: Kind, sizes: Str) -> List<Measure> {
+  sizes.words().map(size => Measure { kind, size: quantity_of(size) })
+}
+
+pub const cups_and_spoons = "1cup 1/2cup 1/3cup 1/4cup 1tbsp 1tsp 1/2tsp 1/4tsp"
+
+// Scoops to generate kitchens from. Many of them aren't multiples of each other.
+pub table Scoop    | size: Str {
+  metric_cup       | "250ml"
+  cup              | "1cup"
+  half_cup         | "1/2cup"
+  deciliter        | "100ml"
+  third_cup        | "1/3cup"
+  quarter_cup      | "1/4cup"
+  australian_spoon | "20ml"
+  tablespoon       | "1tbsp"
+  teaspoon         | "1tsp"
+  quarter_teaspoon | "1/4tsp"
+}
+
+// Returns each of these scoops once, from the largest to the smallest.
+pub fn drawer(scoops: [Scoop]) -> List<Measure> {
+  Scoop.all.filter(scoop => scoops.has(scoop)).flat_map(scoop => measures_of(:scoop, scoop.size))
+}

@@ -4,6 +4,11 @@ pub type Positive = Int where it >= 1
 
 pub data Fraction { top: Positive, bottom: Positive }
 
+// Some or all of something.
+pub type Share = Fraction where it.top <= it.bottom
+
+pub fn Fraction.is_one(self) -> Bool { @top == @bottom }
+
 // Returns top / bottom in its lowest terms.
 pub fn Fraction.new(top: Positive, bottom: Positive) -> Fraction {
   divisor = top.gcd(bottom)

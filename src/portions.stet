@@ -4,8 +4,10 @@
 import ./fraction { Positive }
 import ./measure { Measure, Part, amount, uses_only }
 
-// To save scoops, a total may be off by one part in this many.
+// To save scoops, an amount may be off by one part in this many. A cue gets more room than a total,
+// since later cues make up for it.
 const total_leeway = 50
+const cue_leeway = 20
 
 // Returns a portion of about `wanted` ticks. It's never empty.
 pub fn near(measures: [Measure], wanted: Positive) -> List<Part> {
@@ -20,6 +22,27 @@ pub fn near(measures: [Measure], wanted: Positive) -> List<Part> {
   })
 
   chart.portion(Positive(ticks))
+}
+
+// Divides a portion into about `wanted` ticks for now, and the rest for later. The two are chosen
+// together, so the rest can always be measured exactly.
+pub fn split(measures: [Measure], whole: [Part], wanted: Int) -> (List<Part>, List<Part>) {
+  proved require uses_only(whole, measures)
+  claim amount(result.0) + amount(result.1) == amount(whole)
+  claim uses_only(result.0, measures) and uses_only(result.1, measures)
+  claim if wanted >= amount(whole) { result.1.is_empty() }
+
+  all = measure.ticks_in(whole)
+  if wanted >= all { return (copy whole, []) }
+  if wanted <= 0 { return ([], copy whole) }
+
+  chart = Chart(measures, all)
+  now = chart.easiest_near(
+    wanted,
+    cue_leeway,
+    ticks => (try chart.scoops(ticks)) + (try chart.scoops(all - ticks)),
+  )
+  (chart.portion(now), chart.portion(all - now))
 }
 
 // The fewest scoops that make each amount. Taking the largest scoop first won't do, since that

@@ -1,0 +1,79 @@
+import ./fraction { Fraction }
+import ./quantity { tick_rate }
+import ./samples { Scoop, cups_and_spoons, drawer, measures_of, quantity_of }
+
+fn in_equal_cues(measures: [Measure], total: Str, cues: fraction.Positive) -> List<Text> {
+  var tally = Tally(measures, quantity_of(total).ticks)
+  List.filled_by(cues, cue => measure.portion_text(tally.catch_up(Fraction(cue + 1, cues))))
+}
+
+test "later cues make up for earlier rounding" {
+  expect in_equal_cues(measures_of(:scale, "1g"), "100g", 3)
+    == ["33g on the scale", "34g on the scale", "33g on the scale"]
+  expect in_equal_cues(measures_of(:piece, "1"), "2", 3) == ["1", "nothing", "1"]
+}
+
+test "a cue uses smaller scoops than the list does" {
+  expect in_equal_cues(measures_of(:scoop, cups_and_spoons), "1cup", 3)
+    == ["1 x 1/3cup", "1 x 1/3cup", "1 x 1/3cup"]
+}
+
+test "a cue never leaves a rest that can't be measured" {
+  // A third is nearest to half of 3/4 cup, but these scoops can't make the 5/12 that it leaves.
+  expect in_equal_cues(measures_of(:scoop, "1/3cup 1/4cup"), "3/4cup", 2)
+    == ["2 x 1/4cup", "1 x 1/4cup"]
+}
+
+type Milliliters = Int where 1 <= it <= 100_000
+type Weight = Int where 1 <= it <= 100
+
+// Plays cues whose shares are in proportion to `weights`, and checks that the cook is never further
+// from the host's pace than `allowed` says, given the ticks that the cue was aiming to add.
+fn expect_to_keep_pace(
+  measures: [Measure],
+  ml: Milliliters,
+  weights: [Weight],
+  allowed: fn(Int) -> Int,
+) {
+  var tally = Tally(measures, ml * tick_rate), added = 0
+  (total, whole) = (measure.ticks_in(tally.total), weights.sum(weight => Int(weight)))
+  for cues in 1..=weights.size {
+    used = weights[..cues].sum(weight => Int(weight))
+    due = total * used / whole
+    aim = due - added
+    added += measure.ticks_in(tally.catch_up(Fraction(used, whole)))
+    expect (added - due).abs() <= allowed(aim) + 1  // `due` is itself rounded to a tick.
+  }
+
+  expect added == total
+}
+
+test "with any scoops, a cook stays within half of the largest" (
+  scoop: Scoop,
+  scoops: List<Scoop>,
+  ml: Milliliters,
+  weights: List<Weight>,
+  last: Weight,
+) {
+  measures = drawer(scoops + [scoop])
+  expect_to_keep_pace(measures, ml, weights + [last], _ => measures[0].size.ticks / 2)
+}
+
+test "with the usual scoops, a cook stays within 1/8 tsp, or 5% of the latest cue" (
+  ml: Milliliters,
+  weights: List<Weight>,
+  last: Weight,
+) {
+  measures = measures_of(:scoop, cups_and_spoons)
+  expect_to_keep_pace(
+    measures,
+    ml,
+    weights + [last],
+    aim => max(quantity_of("1/8tsp").ticks, aim / 20),
+  )
+}
+
+test "a thousand tiny cues don't drift" {
+  spoon = measures_of(:scoop, "1tbsp")
+  expect_to_keep_pace(spoon, 480, List.filled(1_000, Weight(1)), _ => spoon[0].size.ticks / 2)
+}

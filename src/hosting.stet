@@ -4,9 +4,10 @@ import server/listener
 import server/rules
 import ./refusal { Refusal }
 import ./requests { HostCommand, max_line_size }
-import ./state { database }
+import ./state { ShowId, database }
 
-type Session { host: Text }
+// NEW and RESUME choose the show that the other commands change.
+type Session { host: Text, show: ShowId? = none }
 
 pub fn serve(edit connection: listener.Connection, host: Str) {
   connection.idle_timeout = forever  // A host may have nothing to say while the bread rises.
@@ -15,6 +16,9 @@ pub fn serve(edit connection: listener.Connection, host: Str) {
   loop {
     connection.mark_idle()
     line = connection.read_line(max_line_size)
+
+    // If this line is refused, those sent behind it mustn't change the show that was chosen before.
+    if requests.chooses_a_show(line) { session.show = none }
     reply = session.run(requests.parse_host_command(line)) catch failure {
       match failure {
         // The client may be speaking another protocol, so its later lines mustn't run.
@@ -36,10 +40,24 @@ pub fn serve(edit connection: listener.Connection, host: Str) {
 fn Session.run(edit self, command: HostCommand) -> Text {
   match command {
     :new(name, servings) => {
-      database.change(
-        rules.no_caller(),
-        (state, tx) => state.create_show(tx.new_id(), @host, name, servings),
-      )
+      @show = database.change(rules.no_caller(), (state, tx) => {
+        id = tx.new_id()
+        state.create_show(id, @host, name, servings)
+        id
+      })
+
+      "OK\n"
+    }
+    :resume(name) => {
+      state = database.state()
+      id = state.find_show(name)
+      show = state.hosted_show(id, @host)
+      @show = id
+      "OK {show.stage.name}\n"
+    }
+    :change(change) => {
+      id = @show else fail Refusal(:missing, "choose a show with NEW or RESUME")
+      database.change(rules.no_caller(), (state, _) => state.edit_show(id, @host, change))
       "OK\n"
     }
   }

@@ -49,3 +49,41 @@ test "when two hosts want one name at once, one gets it, and keeps it through a 
     expect send("later", "NEW soup 2") == taken
   })
 }
+
+fn send_all(connection: Str, lines: [Str]) {
+  for line in lines { expect send(connection, line).starts_with("OK") }
+}
+
+// Ann writes a recipe for four, on a connection that's named after her.
+fn draft_pancakes() {
+  sign_in("ann", "ann")
+  send_all("ann", [
+    "NEW pancakes 4",
+    "INGREDIENT flour 250g 1cup=125g",
+    "INGREDIENT milk 480ml",
+    "INGREDIENT eggs 2",
+  ])
+}
+
+test "only a show's host can take it up again" {
+  with_broker(() => {
+    draft_pancakes()
+    sign_in("bo", "bo")
+    expect send("bo", "RESUME pancakes") == "ERR denied that is another host's show"
+    expect send("bo", "OPEN") == "ERR missing choose a show with NEW or RESUME"
+
+    sign_in("phone", "ann")
+    expect send("phone", "RESUME waffles") == "ERR missing there is no show called waffles"
+    expect send("phone", "RESUME pancakes") == "OK draft"
+    expect send("phone", "OPEN") == "OK"
+    expect send("ann", "INGREDIENT salt 1tsp") == "ERR stage the show is already open"
+  })
+}
+
+test "lines sent behind a refused NEW or RESUME don't change the earlier show" {
+  with_broker(() => {
+    draft_pancakes()
+    expect send("ann", each("NEW Soup 4", "NEW pancakes 4", "RESUME soup")).starts_with("ERR")
+    expect send("ann", "INGREDIENT leeks 2") == "ERR missing choose a show with NEW or RESUME"
+  })
+}

@@ -1,4 +1,5 @@
 // What the host is making, in the host's own amounts.
+import ./quantity { Quantity, Ticks }
 
 pub const max_servings = 1_000
 pub const max_name_size = 40
@@ -12,4 +13,24 @@ fn is_name(text: Str) -> Bool {
   1 <= text.size <= max_name_size and text.bytes.all(c => c is 'a'..='z' | '0'..='9' | '-')
 }
 
-pub data Recipe { servings: Servings }
+// No food is a hundred times as heavy or as light as water.
+pub fn is_plausible_density(volume: Ticks, weight: Ticks) -> Bool {
+  volume <= 100 * weight and weight <= 100 * volume
+}
+
+// A volume of an ingredient, and what that weighs.
+pub data Density { volume: Ticks, weight: Ticks } where is_plausible_density(volume, weight)
+
+pub data Ingredient {
+  name: Name,
+  amount: Quantity,
+  // This lets a cook weigh what the host scoops, or the other way around.
+  density: Density? = none,
+  cut: Ticks = quantity.tick_rate,  // The smallest part of a piece, if it's counted.
+}
+
+pub data Recipe { servings: Servings, ingredients: List<Ingredient> = [] }
+
+pub fn Recipe.find(self, name: Str) -> Size? {
+  @ingredients.find_where(ingredient => ingredient.name == name)
+}

@@ -6,6 +6,7 @@ pub type Code =
   | denied   // The token is wrong, or the show is another host's.
   | missing  // There's no such show or ingredient.
   | exists   // The name is taken.
+  | stage    // It's too early or too late in the show for that.
   | full     // A quota is used up.
   | busy     // The broker can't do it now, but may later.
 

@@ -1,7 +1,7 @@
 // What the broker saves, and the rules that every change to it has to follow.
 import server/saved_state
 import server/store
-import ./recipe { Name, Servings }
+import ./recipe { Ingredient, Name, Servings }
 import ./refusal { Refusal }
 import ./show { Show }
 
@@ -9,6 +9,9 @@ const max_shows_per_host = 100
 
 // A name can be used again once its show is deleted, but an ID can't. So connections hold IDs.
 pub type ShowId = Text
+
+// What a host can do to a show.
+pub type Change = add_ingredient(Ingredient) | open
 
 data ShowIndexes { name: store.Index<Text>, host: store.Index<Text> }
 
@@ -26,7 +29,15 @@ pub State is store.Tables
 pub const database = saved_state.Database<State>.new()
 
 pub State is saved_state.Stored {
-  fn rules(_before: State, _after: State, edit _tx: saved_state.Tx) {}
+  // This runs after every change, and nothing is saved if a rule is broken.
+  fn rules(before: State, after: State, edit tx: saved_state.Tx) {
+    recipes_are_fixed = after.shows.all_changes(before.shows, (_, was, now) => match (was, now) {
+      (some(earlier), some(later)) => earlier.stage is :draft or later.recipe == earlier.recipe
+      else => true
+    })
+
+    tx.guard_rule("a recipe never changes once cooks have their lists", recipes_are_fixed)
+  }
 }
 
 pub fn State.create_show(edit self, id: ShowId, host: Str, name: Name, servings: Servings) {
@@ -40,4 +51,29 @@ pub fn State.create_show(edit self, id: ShowId, host: Str, name: Name, servings:
   }
 
   @shows.insert(id, show)
+}
+
+pub fn State.find_show(self, name: Name) -> ShowId {
+  (id, _) =
+    @shows.find(it => it.name, name) else fail Refusal(:missing, "there is no show called {name}")
+  id
+}
+
+// Every change to a show begins here.
+pub fn State.hosted_show(self, id: ShowId, host: Str) -> Show {
+  claim if succeeds { result.host == host }
+
+  show = @shows.get(id) else fail Refusal(:missing, "the show has been deleted")
+  if show.host != host { fail Refusal(:denied, "that is another host's show") }
+  show
+}
+
+pub fn State.edit_show(edit self, id: ShowId, host: Str, change: Change) {
+  var show = @hosted_show(id, host)
+  match change {
+    :add_ingredient(ingredient) => show.add_ingredient(ingredient)
+    :open => show.open()
+  }
+
+  @shows.put(id, show)
 }

@@ -2,12 +2,11 @@
 import ./fraction { Positive }
 import ./quantity { Quantity }
 
-pub table Kind | is_tool: Bool {
-  scoop        | true   // A cup, spoon or jug, filled level.
-  scale        | true   // Its size is the smallest step that it shows.
-  piece        | false  // A whole thing, or the smallest part that it's cut into.
-  eye          | false  // A guess, for when no tool comes close.
-}
+pub type Kind =
+  | scoop  // A cup, spoon or jug, filled level.
+  | scale  // Its size is the smallest step that it shows.
+  | piece  // A whole thing, or the smallest part that it's cut into.
+  | eye    // A guess, for when no tool comes close.
 
 pub data Measure { kind: Kind, size: Quantity }
 

@@ -1,5 +1,6 @@
 // What the host is making, in the host's own amounts.
-import ./quantity { Quantity, Ticks }
+import ./fraction { Positive }
+import ./quantity { Dimension, Quantity, Ticks }
 
 pub const max_servings = 1_000
 pub const max_name_size = 40
@@ -27,6 +28,25 @@ pub data Ingredient {
   // This lets a cook weigh what the host scoops, or the other way around.
   density: Density? = none,
   cut: Ticks = quantity.tick_rate,  // The smallest part of a piece, if it's counted.
+}
+
+// Returns the ticks of a dimension that make `servings`, or none if the ingredient can't be
+// measured that way. It rounds up to a tick, so that a trace doesn't vanish.
+pub fn Ingredient.scaled(
+  self,
+  dimension: Dimension,
+  host_servings: Servings,
+  servings: Servings,
+) -> Positive? {
+  (converted, original): (Int, Int) = match (@amount.unit.dimension, dimension, @density) {
+    (from, to, _) if from == to => (1, 1)
+    (:weight, :volume, some(density)) => (density.volume, density.weight)
+    (:volume, :weight, some(density)) => (density.weight, density.volume)
+    else => return none
+  }
+
+  (@amount.ticks * servings).mul_div(converted, original * host_servings, :ceiling)
+    else panic("amounts, servings and densities are limited")
 }
 
 pub data Recipe { servings: Servings, ingredients: List<Ingredient> = [] }

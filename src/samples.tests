@@ -1,11 +1,24 @@
 // Values that several modules' tests use.
+import ./kitchen { Kitchen }
 import ./measure { Kind, Measure }
-import ./quantity { Quantity }
+import ./quantity { Quantity, System }
+import ./recipe { Ingredient, Servings }
+import ./requests
 
 pub fn quantity_of(text: Str) -> Quantity { Quantity.parse(text) else panic("not a quantity") }
 
 pub fn measures_of(kind: Kind, sizes: Str) -> List<Measure> {
   sizes.words().map(size => Measure { kind, size: quantity_of(size) })
+}
+
+pub fn ingredient_of(words: Str) -> Ingredient {
+  :change(:add_ingredient(ingredient)) =
+    requests.parse_host_command("INGREDIENT {words}") else panic("not an ingredient")
+  ingredient
+}
+
+pub fn kitchen_of(servings: Servings, system: System, scoops: Str, scales: Str = "") -> Kitchen {
+  Kitchen { servings, system, tools: measures_of(:scoop, scoops) + measures_of(:scale, scales) }
 }
 
 pub const cups_and_spoons = "1cup 1/2cup 1/3cup 1/4cup 1tbsp 1tsp 1/2tsp 1/4tsp"

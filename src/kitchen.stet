@@ -1,0 +1,142 @@
+// What a cook has and prefers, and which of their tools suit each ingredient.
+import ./fraction { Positive }
+import ./measure { Kind, Measure, amount }
+import ./quantity { Dimension, Quantity, System }
+import ./recipe { Ingredient, Servings }
+import ./tally { Tally }
+
+pub data Kitchen { servings: Servings, system: System, tools: List<Measure> }
+
+pub spec fn Kitchen.has_tools_for(self, measures: [Measure]) -> Bool {
+  every measure in measures { measure.kind is :piece | :eye or @tools.has(measure) }
+}
+
+// How far a total may be from the scaled recipe, in percent. Tools that do worse than a good miss
+// give way to ones that the cook likes less, and those that do worse than the worst aren't used.
+const good_miss = 5
+const worst_miss = 20
+
+const most_handy_scoops = 12
+
+// Works out this cook's total for an ingredient, and how they'll measure it.
+pub fn Kitchen.start_tally(self, ingredient: Ingredient, host_servings: Servings) -> Tally {
+  claim @has_tools_for(result.measures)
+  claim result.told == 0 and amount(result.total) > 0
+
+  need = Need { ingredient, host_servings, servings: @servings }
+  if @best_tools(need) is some(method) { return Tally(method.measures, method.wanted) }
+  method = without_tools(need, @system)
+  Tally(method.measures, method.wanted)
+}
+
+data Need { ingredient: Ingredient, host_servings: Servings, servings: Servings }
+
+fn Need.ticks_of(self, dimension: Dimension) -> Positive? {
+  @ingredient.scaled(dimension, @host_servings, @servings)
+}
+
+// Some measures that are used together, and how many of their ticks the recipe asks for.
+data Method { measures: List<Measure>, wanted: Positive }
+
+fn Kitchen.best_tools(self, need: Need) -> Method? {
+  claim if result is some(method) {
+    every tool in method.measures { @tools.has(tool) }
+  }
+
+  var best: Method? = none, best_miss = worst_miss + 1
+  for choice in @choices(need.ingredient) {
+    invariant if best is some(method) {
+      every tool in method.measures { @tools.has(tool) }
+    }
+
+    method = @method(choice, need) else continue
+    (miss, is_handy) = method.judge()
+    if miss <= good_miss and is_handy { return method }
+    if miss < best_miss { (best, best_miss) = (method, miss) }
+  }
+
+  best
+}
+
+table Choice       | kind: Kind | dimension: Dimension | keeps_to_preferred_units: Bool {
+  preferred_scale  | :scale     | :weight              | true
+  preferred_scoops | :scoop     | :volume              | true
+  any_scale        | :scale     | :weight              | false
+  any_scoops       | :scoop     | :volume              | false
+}
+
+// A metric cook would rather weigh what the host weighs. Anything else is scooped if it can be.
+fn Kitchen.choices(self, ingredient: Ingredient) -> [Choice; 4] {
+  if @system is :metric and ingredient.amount.unit.dimension is :weight {
+    [:preferred_scale, :preferred_scoops, :any_scale, :any_scoops]
+  } else {
+    [:preferred_scoops, :preferred_scale, :any_scoops, :any_scale]
+  }
+}
+
+fn Kitchen.method(self, choice: Choice, need: Need) -> Method? {
+  claim if result is some(method) {
+    every tool in method.measures { @tools.has(tool) }
+  }
+
+  wanted = try need.ticks_of(choice.dimension)
+  var measures = @tools.filter(
+    tool => tool.kind == choice.kind and (@likes(tool) or not choice.keeps_to_preferred_units)
+  )
+
+  // Ties are settled too, so the order in which a cook names their tools makes no difference.
+  measures.sort_by(tool => (-tool.size.ticks, not @likes(tool), Int(tool.size.unit)))
+  finest = try measures.last()
+  Method { measures: if choice.kind is :scale { [finest] } else { measures }, wanted }
+}
+
+// Spoons suit everyone. So do any scoops if the cook has none in their own units, or else they'd be
+// told to count out a cup in tablespoons.
+fn Kitchen.likes(self, tool: Measure) -> Bool {
+  if (tool.size.unit.system else @system) == @system { return true }
+  tool.kind is :scoop
+    and not @tools.any(other => other.kind is :scoop and other.size.unit.system == @system)
+}
+
+// Returns how far the total would be from the recipe, in percent, and whether it's handy: quick to
+// scoop, and in steps that are small enough to divide it among cues.
+fn Method.judge(self) -> (Int, Bool) {
+  total = Tally(@measures, @wanted).total
+  miss = (100 * (measure.ticks_in(total) - @wanted).abs()).ceil_div(@wanted)
+  scoops = total.sum(part => if part.measure.kind is :scoop { part.count } else { 0 })
+  small_step = max(@wanted, quantity.Unit.tsp.ticks) / 4
+  (miss, scoops <= most_handy_scoops and @measures.any(tool => tool.size.ticks <= small_step))
+}
+
+fn without_tools(need: Need, system: System) -> Method {
+  claim every measure in result.measures { measure.kind is :piece | :eye }
+
+  if need.ticks_of(:count) is some(wanted) {
+    cut = Quantity { ticks: need.ingredient.cut, unit: :piece }
+    return Method { measures: [Measure { kind: :piece, size: cut }], wanted }
+  }
+
+  // A volume is easier to judge than a weight.
+  if need.ticks_of(:volume) is some(wanted) {
+    return by_eye(wanted, if system is :metric { metric_volumes } else { us_volumes })
+  }
+
+  weight = need.ticks_of(:weight) else panic("an ingredient has its own dimension")
+  by_eye(weight, if system is :metric { metric_weights } else { us_weights })
+}
+
+// What a guess is rounded to. None is a cup or a spoon, which the cook may not own.
+const metric_volumes = steps("5ml 1ml 1pinch")
+const us_volumes = steps("1/4floz 0.05floz 1pinch")
+const metric_weights = steps("5g 1g 0.1g 0.01g")
+const us_weights = steps("1/4oz 0.05oz 0.01oz")
+
+fn steps(text: Str) -> List<Quantity> {
+  text.words().map(word => Quantity.parse(word) else panic("a step is misspelled"))
+}
+
+// Takes the largest step that can't round by more than a good miss, or else the smallest.
+fn by_eye(wanted: Positive, sizes: [Quantity]) -> Method {
+  size = sizes.first_where(step => 50 * step.ticks <= good_miss * wanted) else sizes[sizes.size - 1]
+  Method { measures: [Measure { kind: :eye, size }], wanted }
+}

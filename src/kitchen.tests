@@ -1,0 +1,72 @@
+import ./samples { Scoop, cups_and_spoons, drawer, ingredient_of, kitchen_of, measures_of }
+
+// The total for a kitchen, of an amount that serves four.
+fn total(kitchen: Kitchen, host_amount: Str) -> Text {
+  measure.portion_text(kitchen.start_tally(ingredient_of("food {host_amount}"), 4).total)
+}
+
+const flour = "250g 1cup=125g"
+
+test "a cook who owns both weighs in metric, and scoops in US units" {
+  expect total(kitchen_of(6, :metric, cups_and_spoons, "1g 1/8oz"), flour) == "375g on the scale"
+  expect total(kitchen_of(6, :us, cups_and_spoons, "1g 1/8oz"), flour) == "3 x 1cup"
+  expect total(kitchen_of(6, :us, cups_and_spoons, "1g 1/8oz"), "250g") == "13-1/4oz on the scale"
+}
+
+test "scoops in the preferred units come first" {
+  scoops = "1cup 1/4cup 100ml 20ml"
+  expect total(kitchen_of(4, :metric, scoops), "1cup") == "2 x 100ml + 2 x 20ml"
+  expect total(kitchen_of(4, :us, scoops), "300ml") == "1 x 1cup + 1 x 1/4cup"
+  expect total(kitchen_of(4, :metric, cups_and_spoons), "120ml") == "1 x 1/2cup"
+}
+
+test "a preferred tool gives way if it's coarse or tedious" {
+  expect total(kitchen_of(4, :metric, cups_and_spoons, "5g"), "3g 1tsp=6g") == "1 x 1/2tsp"
+  expect total(kitchen_of(4, :us, "1tsp", "1g"), flour) == "250g on the scale"
+  expect total(kitchen_of(2, :us, "1cup", "1g"), flour) == "125g on the scale"
+}
+
+test "what no tool can measure is judged by eye" {
+  expect total(kitchen_of(2, :us, "1cup"), "1/2tsp") == "4pinch by eye"
+  expect total(kitchen_of(4, :us, cups_and_spoons), "1lb") == "16oz by eye"
+  expect total(kitchen_of(4, :metric, ""), flour) == "480ml by eye"
+}
+
+test "pieces are rounded to what the host says they can be cut into, and never to none" {
+  expect total(kitchen_of(1, :us, ""), "1") == "1"
+  expect total(kitchen_of(5, :us, ""), "3") == "4"
+  expect total(kitchen_of(5, :us, ""), "1 cut=1/4") == "1-1/4"
+}
+
+test "the largest amount, at the lowest density, for the most servings" {
+  tally =
+    kitchen_of(1_000, :metric, "1l 1pinch").start_tally(ingredient_of("foam 1000kg 1l=10g"), 1)
+  expect measure.portion_text(tally.total) == "100000000 x 1l"
+}
+
+test "the order of a cook's tools makes no difference" {
+  kitchen = kitchen_of(3, each(System.all), "1tbsp 15ml 240ml 1cup 8floz 5ml 1tsp", "1g 0.001kg")
+  host_amount = each("2cup", "4tsp", "80g")
+  expect total(kitchen, host_amount)
+    == total(Kitchen { ..kitchen, tools: kitchen.tools.reversed() }, host_amount)
+}
+
+type Decigrams = Int where 1 <= it <= 100_000
+
+test "a total is within 20% of the scaled recipe, or else within a pinch" (
+  decigrams: Decigrams,
+  host_servings: Servings,
+  servings: Servings,
+  system: System,
+  scoops: List<Scoop>,
+  has_scale: Bool,
+) {
+  tools = drawer(scoops) + measures_of(:scale, if has_scale { "5g" } else { "" })
+  ingredient = ingredient_of("oats {decigrams}/10g 1cup=80g")
+  portion = Kitchen { servings, system, tools }.start_tally(ingredient, host_servings).total
+
+  ml_per_unit = if portion[0].measure.size.unit.dimension is :weight { 3.0 } else { 1.0 }
+  listed_ml = F64(measure.ticks_in(portion)) / F64(quantity.tick_rate) * ml_per_unit
+  ideal_ml = 0.3 * F64(decigrams) * F64(servings) / F64(host_servings)
+  expect (listed_ml - ideal_ml).abs() <= max(0.2001 * ideal_ml, 5.0 / 16.0)
+}

@@ -87,3 +87,35 @@ test "lines sent behind a refused NEW or RESUME don't change the earlier show" {
     expect send("ann", "INGREDIENT leeks 2") == "ERR missing choose a show with NEW or RESUME"
   })
 }
+
+fn receive(connection: Str) -> Text {
+  write_bytes(connection, "", 1s).bytes().utf8_lossy().trim_end()
+}
+
+const join_cy = "JOIN pancakes 6 us 1cup 1/3cup 1/4cup 1tbsp 1tsp"
+const join_di = "JOIN pancakes 1 metric scale=1g 100ml 1tbsp 1tsp"
+const cy_list = "LIST flour: 3 x 1cup\nLIST milk: 3 x 1cup\nLIST eggs: 3"
+
+const di_list =
+  "LIST flour: 63g on the scale\nLIST milk: 1 x 100ml + 1 x 1tbsp + 1 x 1tsp\nLIST eggs: 1"
+
+test "each cook gets their own list, as soon as the show is open" {
+  with_broker(() => {
+    expect send("early", join_cy) == "ERR missing there is no show called pancakes"
+    draft_pancakes()
+    expect send("cy", join_cy) == "OK"
+    send_all("ann", ["OPEN"])
+    expect receive("cy") == cy_list
+    expect send("di", join_di) == "OK\n{di_list}"
+  })
+}
+
+test "a cook can't give a host's commands" {
+  with_broker(() => {
+    draft_pancakes()
+    expect send("cy", join_cy) == "OK"
+    reply = write_bytes("cy", "OPEN\n", 1s)
+    expect reply.bytes() == "ERR unknown a cook only listens after JOIN\n" and reply.is_closed()
+    expect send("ann", "OPEN") == "OK"
+  })
+}

@@ -59,12 +59,25 @@ const impossible: u32 = 1 << 30
 // one cue. The largest measure takes care of anything beyond it.
 const spare_grains = 1_024
 
-fn Chart.new(measures: [Measure], most_ticks: Int) -> Chart {
-  claim result.measures == measures
+// This is enough for a liter jug beside a 1 ml spoon and a 1/16 tsp.
+const max_grains_in_a_measure = 16_000
 
+fn grain_of(measures: [Measure]) -> Positive {
   var grain: Positive = measures[0].size.ticks
   for measure in measures { grain = grain.gcd(measure.size.ticks) }
 
+  grain
+}
+
+// Whether a chart of these measures, in any order, or of any few of them, is quick to make.
+pub fn can_combine(measures: [Measure]) -> Bool {
+  measures.all(measure => measure.size.ticks / grain_of(measures) <= max_grains_in_a_measure)
+}
+
+fn Chart.new(measures: [Measure], most_ticks: Int) -> Chart {
+  claim result.measures == measures
+
+  grain = grain_of(measures)
   sizes = measures.map(measure => measure.size.ticks / grain)
   var fewest = List.filled(min(most_ticks / grain, 2 * sizes[0] + spare_grains) + 1, impossible)
   fewest[0] = 0

@@ -1,20 +1,27 @@
 // Parses the lines that clients send. Every range is checked here, where the value comes in.
-import ./quantity { Quantity }
+import ./kitchen { Kitchen }
+import ./measure { Measure }
+import ./portions
+import ./quantity { Quantity, System }
 import ./recipe { Density, Ingredient, Name, Servings }
 import ./refusal { Refusal }
 import ./state { Change }
 
 pub const max_line_size = 1_024
+const max_tools = 24
 
 // A connection's first line, which says what kind of client it is.
-pub type Greeting = host(token: Text)
+pub type Greeting = host(token: Text) | join(show: Name, kitchen: Kitchen)
 
 pub type HostCommand = new(name: Name, servings: Servings) | resume(name: Name) | change(Change)
 
 pub fn parse_greeting(line: [u8]) -> Greeting {
-  match words_of(line) {
+  words = words_of(line)
+  match words {
     ["HOST", token] => :host(token)
-    else => fail Refusal(:unknown, "begin with HOST token")
+    ["JOIN", show, servings, units, ..] =>
+      :join(parse_name(show), parse_kitchen(servings, units, words[4..]))
+    else => fail Refusal(:unknown, "begin with HOST token, or JOIN show servings units tools")
   }
 }
 
@@ -96,4 +103,25 @@ fn parse_density(word: Str) -> Density? {
   if volume.unit.dimension is not :volume or weight.unit.dimension is not :weight { return none }
   if not recipe.is_plausible_density(volume.ticks, weight.ticks) { return none }
   Density { volume: volume.ticks, weight: weight.ticks }
+}
+
+fn parse_kitchen(servings: Str, units: Str, tool_words: [Str]) -> Kitchen {
+  system = System.from_name(units) else fail Refusal(:bad, "units are metric or us")
+  if tool_words.size > max_tools { fail Refusal(:bad, "a cook can name {max_tools} tools") }
+  tools = tool_words.map(word => parse_tool(word))
+  if not portions.can_combine(tools.filter(tool => tool.kind is :scoop)) {
+    fail Refusal(:bad, "those sizes are too uneven to combine, so leave out the largest or oddest")
+  }
+
+  Kitchen { servings: parse_servings(servings), system, tools }
+}
+
+fn parse_tool(word: Str) -> Measure {
+  step = word.strip_prefix("scale=")
+  size = parse_quantity(step else word)
+  match (step, size.unit.dimension) {
+    (none, :volume) => Measure { kind: :scoop, size }
+    (some(_), :weight) => Measure { kind: :scale, size }
+    else => fail Refusal(:bad, "a tool is a volume such as 1/4cup, or a scale such as scale=1g")
+  }
 }

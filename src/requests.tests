@@ -26,3 +26,22 @@ test "no line makes a parser panic" (words: List<Text>) {
   _ = parse_greeting(words.join(" ")) catch _ {}
   _ = parse_host_command(words.join(" ")) catch _ {}
 }
+
+test "a cook's malformed or out-of-range argument is refused" {
+  rest: Text = each(
+    "0 us",
+    "4 imperial",
+    "4 us 100g",
+    "4 us 2",
+    "4 us scale=1ml",
+    "4 us 0cup",
+    "4 us 1l 0.01ml",
+    "4 us{" 1cup".repeat(25)}",
+  )
+  expect parse_greeting("JOIN soup {rest}") fails Refusal { code: :bad, .. }
+}
+
+test "a bare kitchen and a well-stocked one can both join" {
+  tools = each("", "1l 1cup 1/3cup 1ml 1/16tsp scale=0.01g scale=1/8oz", "1cup 1/3tsp 1/64tsp")
+  expect parse_greeting("JOIN soup 4 us {tools}") is :join(_, _)
+}

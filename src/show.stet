@@ -23,6 +23,11 @@ pub fn Show.new(name: Name, host: Str, servings: Servings) -> Show {
   Show { name, host, recipe: Recipe { servings } }
 }
 
+// The part of a show that its cooks wait on.
+pub data Progress { stage: Stage }
+
+pub fn Show.progress(self) -> Progress { Progress { stage: @stage } }
+
 fn Show.check_stage(self, needed: Stage) {
   if @stage != needed { fail Refusal(:stage, "the show {@stage.description}") }
 }

@@ -3,7 +3,7 @@ import server/saved_state
 import server/store
 import ./recipe { Ingredient, Name, Servings }
 import ./refusal { Refusal }
-import ./show { Show }
+import ./show { Progress, Show }
 
 const max_shows_per_host = 100
 
@@ -59,11 +59,24 @@ pub fn State.find_show(self, name: Name) -> ShowId {
   id
 }
 
+const deleted = Refusal(:missing, "the show has been deleted")
+
+pub fn State.show(self, id: ShowId) -> Show { @shows.get(id) else fail deleted }
+
+// Every cook asks this after every change, so it doesn't copy the recipe as `show` does.
+pub fn State.progress(self, id: ShowId) -> Progress {
+  @shows.read(id, show => show.progress()) else fail deleted
+}
+
+pub fn State.has_moved_on(self, id: ShowId, seen: Progress) -> Bool {
+  @shows.read(id, show => show.progress()) != seen
+}
+
 // Every change to a show begins here.
 pub fn State.hosted_show(self, id: ShowId, host: Str) -> Show {
   claim if succeeds { result.host == host }
 
-  show = @shows.get(id) else fail Refusal(:missing, "the show has been deleted")
+  show = @show(id)
   if show.host != host { fail Refusal(:denied, "that is another host's show") }
   show
 }

@@ -4,6 +4,7 @@ import tasks
 import server/auth_throttle
 import server/config
 import server/listener
+import ./following
 import ./hosting
 import ./refusal { Refusal }
 import ./requests { max_line_size }
@@ -20,6 +21,7 @@ pub fn handle_connection(edit connection: listener.Connection, host_tokens: conf
   line = connection.read_line(max_line_size)
   greeting = requests.parse_greeting(line) catch refused { return connection.send(refused.line()) }
   match greeting {
+    :join(show, kitchen) => following.serve(edit connection, show, kitchen)
     :host(token) => match auth_throttle.verify_token_text(connection.socket, token, host_tokens) {
       :valid(host) => hosting.serve(edit connection, host)
       :invalid => connection.send(Refusal(:denied, "that isn't a host's token").line())

@@ -1,0 +1,44 @@
+// A cook's connection. It reads the saved show at its own pace, so a slow cook needs no queue, and
+// holds up nobody else.
+import server/listener
+import ./cook { Cook }
+import ./kitchen { Kitchen }
+import ./recipe { Name }
+import ./refusal { Refusal }
+import ./requests { max_line_size }
+import ./show { Progress }
+import ./state { ShowId, database }
+
+pub fn serve(edit connection: listener.Connection, name: Name, kitchen: Kitchen) {
+  connection.idle_timeout = forever  // A cook may only listen. TCP keepalive drops a dead one.
+  follow(edit connection, name, kitchen) catch Refusal(refused) { connection.send(refused.line()) }
+}
+
+fn follow(edit connection: listener.Connection, name: Name, kitchen: Kitchen) {
+  id = database.state().find_show(name)
+  connection.send("OK\n")
+  loop {
+    progress = database.state().progress(id)
+    if progress.stage is not :draft { break }
+    wait_for_news(edit connection, id, progress)
+  }
+
+  cook = Cook(kitchen, database.state().show(id).recipe)
+  connection.send(cook.list_lines())
+  loop {
+    wait_for_news(edit connection, id, database.state().progress(id))
+  }
+}
+
+// Returns once the show may have moved on from `seen`.
+fn wait_for_news(edit connection: listener.Connection, id: ShowId, seen: Progress) {
+  news = database.watch(state => state.has_moved_on(id, seen)) catch cause {
+    Log.line("can't watch a show: {cause}")
+    fail listener.EndReason.aborted
+  }
+
+  connection.mark_idle()
+  if connection.read_line_or(max_line_size, news.key, () => news.is_due()) is not none {
+    fail Refusal(:unknown, "a cook only listens after JOIN")
+  }
+}

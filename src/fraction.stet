@@ -7,6 +7,8 @@ pub data Fraction { top: Positive, bottom: Positive }
 // Some or all of something.
 pub type Share = Fraction where it.top <= it.bottom
 
+pub const all: Share = Fraction { top: 1, bottom: 1 }
+
 pub fn Fraction.is_one(self) -> Bool { @top == @bottom }
 
 // Returns top / bottom in its lowest terms.
@@ -45,6 +47,13 @@ pub fn Fraction.parse(text: Str) -> Fraction? {
 
 fn mixed(whole: Digits, top: Digits, bottom: Int) -> Fraction? {
   Fraction(try Positive.of(whole * bottom + top), try Positive.of(bottom))
+}
+
+// Returns none if the sum's terms don't fit in an Int.
+pub fn Fraction.plus(self, other: Fraction) -> Fraction? {
+  bottom = try (@bottom / @bottom.gcd(other.bottom)).checked_mul(other.bottom)
+  top = try (try @exactly_of(bottom)).checked_add(try other.exactly_of(bottom))
+  Fraction(top, bottom)
 }
 
 // Returns none unless the product is a whole number that fits in an Int.

@@ -9,6 +9,9 @@ test "only a positive number is read" {
   expect Fraction.parse(text) is none
 }
 
+expect Fraction(1, 3).plus(Fraction(1, 6)) == Fraction(1, 2)
+expect Fraction(1, 1 << 40).plus(Fraction(1, (1 << 40) + 1)) is none
+
 expect Fraction(7, 4).mixed_text() == "1-3/4"
 expect Fraction(21, 20).decimal_text() == "1.05"
 expect Fraction(4, 3).decimal_text() == "1-1/3"

@@ -53,12 +53,13 @@ fn Session.run(edit self, command: HostCommand) -> Text {
       id = state.find_show(name)
       show = state.hosted_show(id, @host)
       @show = id
-      "OK {show.stage.name}\n"
+      "OK {show.stage.name} {show.cue_count}\n"
     }
     :change(change) => {
       id = @show else fail Refusal(:missing, "choose a show with NEW or RESUME")
-      database.change(rules.no_caller(), (state, _) => state.edit_show(id, @host, change))
-      "OK\n"
+      progress =
+        database.change(rules.no_caller(), (state, _) => state.edit_show(id, @host, change))
+      if change is :publish(_) { "OK {progress.cue_count}\n" } else { "OK\n" }
     }
   }
 }

@@ -74,7 +74,7 @@ test "only a show's host can take it up again" {
 
     sign_in("phone", "ann")
     expect send("phone", "RESUME waffles") == "ERR missing there is no show called waffles"
-    expect send("phone", "RESUME pancakes") == "OK draft"
+    expect send("phone", "RESUME pancakes") == "OK draft 0"
     expect send("phone", "OPEN") == "OK"
     expect send("ann", "INGREDIENT salt 1tsp") == "ERR stage the show is already open"
   })

@@ -7,6 +7,7 @@ pub type Code =
   | missing  // There's no such show or ingredient.
   | exists   // The name is taken.
   | stage    // It's too early or too late in the show for that.
+  | over     // The cue asks for more of an ingredient than is left.
   | full     // A quota is used up.
   | busy     // The broker can't do it now, but may later.
 

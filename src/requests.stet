@@ -1,4 +1,6 @@
 // Parses the lines that clients send. Every range is checked here, where the value comes in.
+import ./cue { Call, Direction, Dose }
+import ./fraction { Fraction }
 import ./kitchen { Kitchen }
 import ./measure { Measure }
 import ./portions
@@ -26,16 +28,40 @@ pub fn parse_greeting(line: [u8]) -> Greeting {
 }
 
 pub fn parse_host_command(line: [u8]) -> HostCommand {
-  match words_of(line) {
+  words = words_of(line)
+  match words {
     ["NEW", name, servings] => :new(parse_name(name), parse_servings(servings))
     ["RESUME", name] => :resume(parse_name(name))
     ["INGREDIENT", name, amount] => :change(:add_ingredient(parse_ingredient(name, amount)))
     ["INGREDIENT", name, amount, detail] =>
       :change(:add_ingredient(with_detail(parse_ingredient(name, amount), detail)))
     ["OPEN"] => :change(:open)
+    else => :change(:publish(parse_call(words)))
+  }
+}
+
+// A cue may end with a bar and a note, as in `ADD 1/2 of flour | sift it in`.
+fn parse_call(words: [Str]) -> Call {
+  bar = words.find_where(word => word == "|")
+    else return Call { direction: parse_direction(words), note: "" }
+  Call { direction: parse_direction(words[..bar]), note: words[bar + 1..].join(" ") }
+}
+
+fn parse_direction(words: [Str]) -> Direction {
+  match words {
+    ["ADD", dose, "of", name] => :add(parse_name(name), parse_dose(dose))
+    ["ADD", amount, name] => :add(parse_name(name), :amount(parse_quantity(amount)))
     [command, ..] if usage(command) is some(form) => fail Refusal(:bad, "write {form}")
     else => fail Refusal(:unknown, "that isn't a host's command")
   }
+}
+
+// Only a number below one is a share, since `1 of eggs` means an egg and not all of them.
+fn parse_dose(word: Str) -> Dose {
+  if word == "rest" { return :rest }
+  if word == "all" { return :share(fraction.all) }
+  if Fraction.parse(word) is some(share) and share.top < share.bottom { return :share(share) }
+  :amount(parse_quantity(word))
 }
 
 pub fn chooses_a_show(line: [u8]) -> Bool {
@@ -46,6 +72,7 @@ table usage(command: Str) -> Str? {
   "NEW"        => "NEW show servings"
   "RESUME"     => "RESUME show"
   "INGREDIENT" => "INGREDIENT name amount [volume=weight | cut=part]"
+  "ADD"        => "ADD amount ingredient [| note], or ADD share of ingredient [| note]"
   "OPEN"       => "it with nothing after it"
   else         => none
 }

@@ -13,6 +13,10 @@ test "a host's malformed or out-of-range argument is refused" {
     "INGREDIENT eggs 2 1cup=125g",
     "INGREDIENT onion 1 cut=2/3",
     "OPEN now",
+    "ADD flour",
+    "ADD 0 of flour",
+    "ADD -1/2 of flour",
+    "ADD 100 g flour",
   )
   expect parse_host_command(line) fails Refusal { code: :bad, .. }
 }

@@ -1,9 +1,12 @@
 // One cook-along, and the rules for changing it.
 import server/store
+import ./cue { Action, Call, Cue, Dose }
+import ./fraction { Fraction, Share }
 import ./recipe { Ingredient, Name, Recipe, Servings }
 import ./refusal { Refusal }
 
 const max_ingredients = 100
+const max_cues = 2_000
 
 pub table Stage | description: Str {
   draft         | "isn't open yet"
@@ -15,6 +18,8 @@ pub type Show {
   pub readonly host: Text,
   pub readonly recipe: Recipe,
   pub readonly stage: Stage = :draft,
+  pub readonly cue_count: Size = 0,
+  used: Map<Text, Share> = Map(),  // for each ingredient that a cue has named
 }
 
 pub Show is store.Row
@@ -24,9 +29,9 @@ pub fn Show.new(name: Name, host: Str, servings: Servings) -> Show {
 }
 
 // The part of a show that its cooks wait on.
-pub data Progress { stage: Stage }
+pub data Progress { stage: Stage, cue_count: Size }
 
-pub fn Show.progress(self) -> Progress { Progress { stage: @stage } }
+pub fn Show.progress(self) -> Progress { Progress { stage: @stage, cue_count: @cue_count } }
 
 fn Show.check_stage(self, needed: Stage) {
   if @stage != needed { fail Refusal(:stage, "the show {@stage.description}") }
@@ -50,4 +55,42 @@ pub fn Show.open(edit self) {
   @check_stage(:draft)
   if @recipe.ingredients.is_empty() { fail Refusal(:missing, "the recipe has no ingredients") }
   @stage = :live
+}
+
+// Returns the show's next cue, whose number is then `cue_count`.
+pub fn Show.publish(edit self, call: Call) -> Cue {
+  @check_stage(:live)
+  if @cue_count >= max_cues { fail Refusal(:full, "a show can have {max_cues} cues") }
+  action: Action = match call.direction {
+    :add(name, dose) => @use_ingredient(name, dose)
+  }
+
+  @cue_count += 1
+  Cue { action, note: call.note }
+}
+
+fn Show.is_used_up(self, name: Str) -> Bool { @used.get(name) is some(share) and share.is_one() }
+
+fn Show.use_ingredient(edit self, name: Name, dose: Dose) -> Action {
+  item = @recipe.find(name) else fail Refusal(:missing, "the recipe has no {name}")
+  if @is_used_up(name) { fail Refusal(:over, "there is no {name} left") }
+  used = used_after(@recipe.ingredients[item], @used.get(name), dose)
+  @used[name] = used
+  :add(item, used)
+}
+
+fn used_after(ingredient: Ingredient, before: Share?, dose: Dose) -> Share {
+  (name, whole) = (ingredient.name, ingredient.amount)
+  added: Fraction = match dose {
+    :rest => return fraction.all
+    :share(share) => share
+    :amount(part) if part.unit.dimension == whole.unit.dimension =>
+      Fraction(part.ticks, whole.ticks)
+    :amount(_) =>
+      fail Refusal(:bad, "give a {whole.unit.dimension.name}, or a share such as 1/2 of {name}")
+  }
+
+  sum = if before is some(earlier) { earlier.plus(added) } else { added }
+  total = sum else fail Refusal(:bad, "that share is too fine to add to the earlier ones")
+  Share.of(total) else fail Refusal(:over, "there isn't that much {name} left")
 }

@@ -1,6 +1,7 @@
 // What the broker saves, and the rules that every change to it has to follow.
 import server/saved_state
 import server/store
+import ./cue { Call, Cue }
 import ./recipe { Ingredient, Name, Servings }
 import ./refusal { Refusal }
 import ./show { Progress, Show }
@@ -11,7 +12,7 @@ const max_shows_per_host = 100
 pub type ShowId = Text
 
 // What a host can do to a show.
-pub type Change = add_ingredient(Ingredient) | open
+pub type Change = add_ingredient(Ingredient) | open | publish(Call)
 
 data ShowIndexes { name: store.Index<Text>, host: store.Index<Text> }
 
@@ -22,7 +23,10 @@ ShowIndexes is store.Indexes<ShowId, Show> {
   }
 }
 
-pub type State { shows: store.Table<ShowId, Show, store.InMemory, ShowIndexes> = store.Table() }
+pub type State {
+  shows: store.Table<ShowId, Show, store.InMemory, ShowIndexes> = store.Table(),
+  cues: store.Table<(ShowId, Int), Cue> = store.Table(),  // numbered from 1
+}
 
 pub State is store.Tables
 
@@ -37,6 +41,9 @@ pub State is saved_state.Stored {
     })
 
     tx.guard_rule("a recipe never changes once cooks have their lists", recipes_are_fixed)
+
+    cues_are_fixed = after.cues.all_old_rows(before.cues, _ => false)
+    tx.guard_rule("a published cue never changes", cues_are_fixed)
   }
 }
 
@@ -81,12 +88,18 @@ pub fn State.hosted_show(self, id: ShowId, host: Str) -> Show {
   show
 }
 
-pub fn State.edit_show(edit self, id: ShowId, host: Str, change: Change) {
+pub fn State.edit_show(edit self, id: ShowId, host: Str, change: Change) -> Progress {
   var show = @hosted_show(id, host)
   match change {
     :add_ingredient(ingredient) => show.add_ingredient(ingredient)
     :open => show.open()
+    :publish(call) => {
+      published = show.publish(call)
+      @cues.insert((id, show.cue_count), published)
+    }
   }
 
+  progress = show.progress()
   @shows.put(id, show)
+  progress
 }

@@ -3,7 +3,7 @@ import ./requests
 // Makes the change that a host's line asks for.
 fn State.run(edit self, line: Str, host: Str = "ann") {
   :change(change) = requests.parse_host_command(line) else panic("not a change")
-  @edit_show("id", host, change)
+  _ = @edit_show("id", host, change)
 }
 
 fn show_after(lines: [Str]) -> State {
@@ -35,6 +35,53 @@ test "one host's shows don't use up another's quota" {
 
 test "another host can't change a show" {
   var state = show_after(["INGREDIENT flour 500g"])
-  line = each("INGREDIENT salt 1tsp", "OPEN")
+  line = each("INGREDIENT salt 1tsp", "OPEN", "ADD all of flour")
   expect state.run(line, host: "bo") fails Refusal { code: :denied, .. }
+}
+
+fn open_show() -> State {
+  show_after(["INGREDIENT flour 500g", "INGREDIENT eggs 4", "OPEN"])
+}
+
+// Publishes a cue, and returns how much of its ingredient has then been used.
+fn State.add(edit self, words: Str) -> Text {
+  @run("ADD {words}")
+  some(Cue { action: :add(_, used), .. }) =
+    @cues.get(("id", @progress("id").cue_count)) else panic("no cue was saved")
+  used.mixed_text()
+}
+
+test "shares, amounts and the rest all count toward the whole" {
+  var state = open_show()
+  expect state.add("1/2 of flour") == "1/2"
+  expect state.add("1 of eggs") == "1/4"
+  expect state.add("0.1kg flour") == "7/10"
+  expect state.add("1/2 eggs") == "3/8"
+  expect state.add("rest of flour") == "1"
+}
+
+test "seven sevenths leave nothing" {
+  var state = open_show()
+  for _ in 0..6 { _ = state.add("1/7 of flour") }
+
+  expect state.add("1/7 of flour") == "1"
+  expect state.add("rest of flour") fails Refusal { code: :over, .. }
+}
+
+test "a cue can't use what the recipe doesn't have" {
+  var state = open_show()
+  _ = state.add("300g flour")
+  expect state.add(each("201g flour", "1/2 of flour", "all of flour", "5 eggs")) fails Refusal {
+    code: :over,
+    ..,
+  }
+
+  expect state.add("1/2 flour") fails Refusal { code: :bad, .. }
+  expect state.add("all of salt") fails Refusal { code: :missing, .. }
+  expect state.add("200g flour") == "1"
+}
+
+test "cues wait for the show to open" {
+  var state = show_after(["INGREDIENT flour 500g"])
+  expect state.add("all of flour") fails Refusal { code: :stage, .. }
 }

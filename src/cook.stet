@@ -2,22 +2,36 @@
 //
 // All of it follows from the kitchen, the recipe and the cues, so it's never saved. A cook who
 // joins again is taken through the same steps, and ends up in the same place.
+import ./cue { Action }
 import ./kitchen { Kitchen }
-import ./measure { amount, portion_text }
+import ./measure { Part, amount, portion_text }
 import ./recipe { Name, Recipe }
 import ./tally { Tally }
 
 pub data Item { name: Name, tally: Tally }
 
+// A cue, as it applies to one kitchen.
+pub type Instruction = add(item: Size, portion: List<Part>)
+
+pub spec fn added(instructions: [Instruction], item: Int) -> Int {
+  instructions.sum(instruction => match instruction {
+    :add(named, portion) => if named == item { amount(portion) } else { 0 }
+  })
+}
+
 pub type Cook {
   pub readonly kitchen: Kitchen,
   pub readonly items: List<Item>,  // in the recipe's order
+  pub readonly heard: ProofOnly<List<Instruction>> = proof_only([]),
 }
+  // Each tally has counted exactly what this cook has been told to add.
+  claim every at, item in @items { item.tally.told == added(@heard, at) }
+
   // A tally only uses its own measures, so neither the list nor what's left names a missing tool.
   claim every item in @items { @kitchen.has_tools_for(item.tally.measures) }
 
 pub fn Cook.new(kitchen: Kitchen, recipe: Recipe) -> Cook {
-  claim result.kitchen == kitchen
+  claim result.kitchen == kitchen and result.heard.is_empty()
 
   // No ingredient is left off the list, or rounded away.
   claim result.items.size == recipe.ingredients.size
@@ -29,6 +43,47 @@ pub fn Cook.new(kitchen: Kitchen, recipe: Recipe) -> Cook {
   })
 
   Cook { kitchen, items }
+}
+
+// Adapts the show's next cue to this kitchen.
+pub fn Cook.follow(edit self, action: Action) -> Instruction {
+  claim @heard == old @heard + [result]
+
+  // The kitchen and the list stay as they were when the cook joined.
+  claim @kitchen == old @kitchen and @items.size == old @items.size
+  claim every at, item in @items { item.tally.total == (old @items)[at].tally.total }
+
+  // **Totals.** Once the host has used all of an ingredient, the cook's cues for it add up exactly
+  // to the total on their list.
+  claim if action is :add(item, used) and used.top == used.bottom {
+    added(@heard, item) == amount(@items[item].tally.total)
+  }
+
+  // Whatever the cues are, the cook is never told to use more than their list has.
+  claim every at, item in @items { added(@heard, at) <= amount(item.tally.total) }
+
+  // **Tools.** Every cup, spoon and scale in a cue is one that the cook owns.
+  claim if result is :add(_, portion) {
+    every part in portion {
+      if part.measure.kind is :scoop | :scale { @kitchen.tools.has(part.measure) }
+    }
+  }
+
+  match action {
+    :add(item, used) => {
+      instruction = Instruction.add(item, @items[item].tally.catch_up(used))
+      @heard = proof_only(@heard + [instruction])
+      instruction
+    }
+  }
+}
+
+pub fn Cook.cue_line(self, number: Int, instruction: Instruction, note: Str) -> Text {
+  words: Text = match instruction {
+    :add(item, portion) => "ADD {@items[item].name}: {portion_text(portion)}"
+  }
+
+  if note.is_empty() { "CUE {number} {words}\n" } else { "CUE {number} {words} | {note}\n" }
 }
 
 pub fn Cook.list_lines(self) -> Text {

@@ -1,5 +1,6 @@
 // A cook's connection. It reads the saved show at its own pace, so a slow cook needs no queue, and
 // holds up nobody else.
+import tasks
 import server/listener
 import ./cook { Cook }
 import ./kitchen { Kitchen }
@@ -23,11 +24,31 @@ fn follow(edit connection: listener.Connection, name: Name, kitchen: Kitchen) {
     wait_for_news(edit connection, id, progress)
   }
 
-  cook = Cook(kitchen, database.state().show(id).recipe)
+  var cook = Cook(kitchen, database.state().show(id).recipe)
   connection.send(cook.list_lines())
+  var sent = 0, has_caught_up = false
   loop {
-    wait_for_news(edit connection, id, database.state().progress(id))
+    progress = database.state().progress(id)
+    if sent < progress.cue_count {
+      sent += 1
+      send_cue(edit connection, edit cook, id, sent)
+    } else if not has_caught_up {
+      has_caught_up = true
+      connection.send("LIVE\n")
+    } else {
+      wait_for_news(edit connection, id, progress)
+    }
   }
+}
+
+fn send_cue(edit connection: listener.Connection, edit cook: Cook, id: ShowId, number: Int) {
+  cue = database.state().cue(id, number) else panic("a show's cues are saved along with its count")
+  instruction = cook.follow(cue.action)
+  connection.send(cook.cue_line(number, instruction, cue.note))
+  connection.mark_idle()
+
+  // Sending needn't wait, so a latecomer with a long way to catch up could hold up the live cooks.
+  if not tasks.yield_now() { fail listener.EndReason.draining }
 }
 
 // Returns once the show may have moved on from `seen`.

@@ -1,6 +1,6 @@
 // These tests run the real main on a simulated network, disk and clock.
 import tasks
-import server/scenarios { power_loss, start, write_bytes }
+import server/scenarios { checkpoint, close, power_loss, send_sigterm, start, wait, write_bytes }
 
 with scenarios
 
@@ -105,8 +105,8 @@ test "each cook gets their own list, as soon as the show is open" {
     draft_pancakes()
     expect send("cy", join_cy) == "OK"
     send_all("ann", ["OPEN"])
-    expect receive("cy") == cy_list
-    expect send("di", join_di) == "OK\n{di_list}"
+    expect receive("cy") == "{cy_list}\nLIVE"
+    expect send("di", join_di) == "OK\n{di_list}\nLIVE"
   })
 }
 
@@ -117,5 +117,78 @@ test "a cook can't give a host's commands" {
     reply = write_bytes("cy", "OPEN\n", 1s)
     expect reply.bytes() == "ERR unknown a cook only listens after JOIN\n" and reply.is_closed()
     expect send("ann", "OPEN") == "OK"
+  })
+}
+
+fn open_pancakes() {
+  draft_pancakes()
+  send_all("ann", ["OPEN"])
+}
+
+test "a cue reaches every kitchen in its own measures" {
+  with_broker(() => {
+    open_pancakes()
+    send_all("cy", [join_cy])
+    send_all("di", [join_di])
+    expect send("ann", "ADD 1/2 of flour | sift it in") == "OK 1"
+    expect receive("cy") == "CUE 1 ADD flour: 1 x 1cup + 2 x 1/4cup | sift it in"
+    expect receive("di") == "CUE 1 ADD flour: 32g on the scale | sift it in"
+
+    wait(2h, jumps: 4)
+    expect send("ann", "ADD 2/3 of flour") == "ERR over there isn't that much flour left"
+    expect send("ann", "ADD 125g flour") == "OK 2"
+    expect receive("cy") == "CUE 2 ADD flour: 1 x 1cup + 2 x 1/4cup"
+    expect receive("di") == "CUE 2 ADD flour: 31g on the scale"
+  })
+}
+
+test "a cook who joins again gets the same cues, and carries on from there" {
+  with_broker(() => {
+    open_pancakes()
+    send_all("di", [join_di])
+    send_all("ann", ["ADD 1/2 of flour"])
+    first_cue = receive("di")
+    close("di")
+    if each(false, true) {
+      power_loss()
+      start([])
+    }
+
+    expect send("di", join_di) == "OK\n{di_list}\n{first_cue}\nLIVE"
+    sign_in("phone", "ann")
+    send_all("phone", ["RESUME pancakes", "ADD rest of flour"])
+    expect receive("di") == "CUE 2 ADD flour: 31g on the scale"
+  })
+}
+
+test "cooks who join while two connections publish all get the same cues, once and in order" {
+  with_broker(() => {
+    open_pancakes()
+    sign_in("phone", "ann")
+    send_all("phone", ["RESUME pancakes"])
+    lines = [
+      ("one", join_di),
+      ("ann", "ADD 1/2 of flour"),
+      ("two", join_di),
+      ("phone", "ADD 1/2 of flour"),
+    ]
+    replies = simulate(only: [], () => tasks.map(lines, ((name, line)) => send(name, line)))
+    expect [replies[1], replies[3]].sorted() == ["OK 1", "OK 2"]
+    for at in [0, 2] {
+      heard = "{replies[at]}\n{receive(lines[at].0)}"
+      expect heard.lines().filter(line => line.starts_with("CUE"))
+        == ["CUE 1 ADD flour: 32g on the scale", "CUE 2 ADD flour: 31g on the scale"]
+    }
+  })
+}
+
+test "a shutdown tells the cooks, and doesn't wait for them" {
+  with_broker(() => {
+    open_pancakes()
+    send_all("cy", [join_cy])
+    since = checkpoint()
+    send_sigterm()
+    expect since.exit_codes() == [0] and checkpoint().at - since.at < 1_000
+    expect receive("cy") == "BYE the broker is stopping"
   })
 }

@@ -75,6 +75,8 @@ pub fn State.progress(self, id: ShowId) -> Progress {
   @shows.read(id, show => show.progress()) else fail deleted
 }
 
+pub fn State.cue(self, id: ShowId, number: Int) -> Cue? { @cues.get((id, number)) }
+
 pub fn State.has_moved_on(self, id: ShowId, seen: Progress) -> Bool {
   @shows.read(id, show => show.progress()) != seen
 }

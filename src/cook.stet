@@ -2,6 +2,7 @@
 //
 // All of it follows from the kitchen, the recipe and the cues, so it's never saved. A cook who
 // joins again is taken through the same steps, and ends up in the same place.
+import ./cooking { Temperature, Time }
 import ./cue { Action }
 import ./kitchen { Kitchen }
 import ./measure { Part, amount, portion_text }
@@ -11,11 +12,12 @@ import ./tally { Tally }
 pub data Item { name: Name, tally: Tally }
 
 // A cue, as it applies to one kitchen.
-pub type Instruction = add(item: Size, portion: List<Part>)
+pub type Instruction = add(item: Size, portion: List<Part>) | time(Time) | heat(Temperature) | say
 
 pub spec fn added(instructions: [Instruction], item: Int) -> Int {
   instructions.sum(instruction => match instruction {
     :add(named, portion) => if named == item { amount(portion) } else { 0 }
+    :time(_) | :heat(_) | :say => 0
   })
 }
 
@@ -69,18 +71,29 @@ pub fn Cook.follow(edit self, action: Action) -> Instruction {
     }
   }
 
-  match action {
-    :add(item, used) => {
-      instruction = Instruction.add(item, @items[item].tally.catch_up(used))
-      @heard = proof_only(@heard + [instruction])
-      instruction
-    }
+  // **Times and temperatures** are the host's, whatever the servings are.
+  claim if action is :time(time) { result == :time(time) }
+  claim if action is :heat(hosts) {
+    result is :heat(cooks) and cooks.system == @kitchen.system and cooks.is_rounded_from(hosts)
   }
+
+  instruction: Instruction = match action {
+    :add(item, used) => :add(item, @items[item].tally.catch_up(used))
+    :time(time) => :time(time)
+    :heat(temperature) => :heat(temperature.in_system(@kitchen.system))
+    :say => :say
+  }
+
+  @heard = proof_only(@heard + [instruction])
+  instruction
 }
 
 pub fn Cook.cue_line(self, number: Int, instruction: Instruction, note: Str) -> Text {
   words: Text = match instruction {
     :add(item, portion) => "ADD {@items[item].name}: {portion_text(portion)}"
+    :time(time) => "TIME {time.text()}"
+    :heat(temperature) => "HEAT {temperature.text()}"
+    :say => "SAY"
   }
 
   if note.is_empty() { "CUE {number} {words}\n" } else { "CUE {number} {words} | {note}\n" }

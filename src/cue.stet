@@ -1,4 +1,5 @@
 // A cue on its way: as the host calls it, and then as it's published to every kitchen.
+import ./cooking { Temperature, Time }
 import ./fraction { Share }
 import ./quantity { Quantity }
 import ./recipe { Name }
@@ -6,11 +7,11 @@ import ./recipe { Name }
 // How much of an ingredient the host adds. A share is of the recipe's whole amount.
 pub type Dose = share(Share) | amount(Quantity) | rest
 
-pub type Direction = add(ingredient: Name, dose: Dose)
+pub type Direction = add(ingredient: Name, dose: Dose) | time(Time) | heat(Temperature) | say
 
 pub data Call { direction: Direction, note: Text }
 
 // `item` is the ingredient's place in the recipe. `used` counts this cue and all the earlier ones.
-pub type Action = add(item: Size, used: Share)
+pub type Action = add(item: Size, used: Share) | time(Time) | heat(Temperature) | say
 
 pub data Cue { action: Action, note: Text }

@@ -192,3 +192,15 @@ test "a shutdown tells the cooks, and doesn't wait for them" {
     expect receive("cy") == "BYE the broker is stopping"
   })
 }
+
+test "times and temperatures are the same for any number of servings" {
+  with_broker(() => {
+    open_pancakes()
+    send_all("one", ["JOIN pancakes 1 metric"])
+    send_all("crowd", ["JOIN pancakes 1000 us"])
+    send_all("ann", ["HEAT 190C | the griddle", "TIME 1.5min", "SAY Voilà, flip them!"])
+    later_cues = "CUE 2 TIME 90s\nCUE 3 SAY | Voilà, flip them!"
+    expect receive("one") == "CUE 1 HEAT 190C | the griddle\n{later_cues}"
+    expect receive("crowd") == "CUE 1 HEAT 374F | the griddle\n{later_cues}"
+  })
+}

@@ -1,4 +1,5 @@
 // Parses the lines that clients send. Every range is checked here, where the value comes in.
+import ./cooking { Temperature, Time }
 import ./cue { Call, Direction, Dose }
 import ./fraction { Fraction }
 import ./kitchen { Kitchen }
@@ -42,6 +43,10 @@ pub fn parse_host_command(line: [u8]) -> HostCommand {
 
 // A cue may end with a bar and a note, as in `ADD 1/2 of flour | sift it in`.
 fn parse_call(words: [Str]) -> Call {
+  if words is ["SAY", first, ..] and first != "|" {
+    return Call { direction: :say, note: words[1..].join(" ") }
+  }
+
   bar = words.find_where(word => word == "|")
     else return Call { direction: parse_direction(words), note: "" }
   Call { direction: parse_direction(words[..bar]), note: words[bar + 1..].join(" ") }
@@ -51,6 +56,8 @@ fn parse_direction(words: [Str]) -> Direction {
   match words {
     ["ADD", dose, "of", name] => :add(parse_name(name), parse_dose(dose))
     ["ADD", amount, name] => :add(parse_name(name), :amount(parse_quantity(amount)))
+    ["TIME", time] => :time(parse_time(time))
+    ["HEAT", temperature] => :heat(parse_temperature(temperature))
     [command, ..] if usage(command) is some(form) => fail Refusal(:bad, "write {form}")
     else => fail Refusal(:unknown, "that isn't a host's command")
   }
@@ -73,6 +80,9 @@ table usage(command: Str) -> Str? {
   "RESUME"     => "RESUME show"
   "INGREDIENT" => "INGREDIENT name amount [volume=weight | cut=part]"
   "ADD"        => "ADD amount ingredient [| note], or ADD share of ingredient [| note]"
+  "TIME"       => "TIME duration [| note]"
+  "HEAT"       => "HEAT temperature [| note]"
+  "SAY"        => "SAY note"
   "OPEN"       => "it with nothing after it"
   else         => none
 }
@@ -102,6 +112,15 @@ fn parse_servings(word: Str) -> Servings {
 fn parse_quantity(word: Str) -> Quantity {
   Quantity.parse(word)
     else fail Refusal(:bad, "{word} isn't a usable amount, such as 250g, 1-1/2cup or 3")
+}
+
+fn parse_time(word: Str) -> Time {
+  Time.parse(word) else fail Refusal(:bad, "{word} isn't a usable time, such as 90s, 25min or 1.5h")
+}
+
+fn parse_temperature(word: Str) -> Temperature {
+  Temperature.parse(word)
+    else fail Refusal(:bad, "{word} isn't a usable temperature, such as 180C or 350F")
 }
 
 fn parse_ingredient(name: Str, amount: Str) -> Ingredient {

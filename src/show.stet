@@ -63,6 +63,9 @@ pub fn Show.publish(edit self, call: Call) -> Cue {
   if @cue_count >= max_cues { fail Refusal(:full, "a show can have {max_cues} cues") }
   action: Action = match call.direction {
     :add(name, dose) => @use_ingredient(name, dose)
+    :time(time) => :time(time)
+    :heat(temperature) => :heat(temperature)
+    :say => :say
   }
 
   @cue_count += 1

@@ -3,7 +3,7 @@
 ## Open questions about the spec
 - **Is "half the flour" half of all of it, or half of what's left?** Taken as half of all of it. The host says `rest` for what's left.
 - **What if none of a cook's tools can measure an ingredient,** as with a little salt and only a cup? The cook is told an amount to judge by eye, which names no tool. They aren't turned away.
-- **What if the host stops with an ingredient unused?** The cues couldn't add up to the list, so the show can't end. It can be deleted, and its cooks are told that it was canceled.
+- **What if the host stops with an ingredient unused?** The cues couldn't add up to the list, so the show can't end. It can be deleted, and its cooks are told so.
 - **Does "only tools that the cook owns" cover the host's own words?** Taken as no. Notes and names are passed on as written, so a host should keep amounts out of them.
 
 ## Rules that must always hold

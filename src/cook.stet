@@ -88,6 +88,14 @@ pub fn Cook.follow(edit self, action: Action) -> Instruction {
   instruction
 }
 
+pub fn Cook.has_used_everything(self) -> Bool {
+  claim if result {
+    every at, item in @items { added(@heard, at) == amount(item.tally.total) }
+  }
+
+  @items.all(item => item.tally.left.is_empty())
+}
+
 pub fn Cook.cue_line(self, number: Int, instruction: Instruction, note: Str) -> Text {
   words: Text = match instruction {
     :add(item, portion) => "ADD {@items[item].name}: {portion_text(portion)}"

@@ -32,6 +32,9 @@ fn follow(edit connection: listener.Connection, name: Name, kitchen: Kitchen) {
     if sent < progress.cue_count {
       sent += 1
       send_cue(edit connection, edit cook, id, sent)
+    } else if progress.stage is :ended {
+      if not cook.has_used_everything() { panic("a show can't end with an ingredient left") }
+      return connection.send("END\n")
     } else if not has_caught_up {
       has_caught_up = true
       connection.send("LIVE\n")

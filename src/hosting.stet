@@ -55,6 +55,13 @@ fn Session.run(edit self, command: HostCommand) -> Text {
       @show = id
       "OK {show.stage.name} {show.cue_count}\n"
     }
+    :delete(name) => {
+      database.change(
+        rules.no_caller(),
+        (state, _) => state.delete_show(state.find_show(name), @host),
+      )
+      "OK\n"
+    }
     :change(change) => {
       id = @show else fail Refusal(:missing, "choose a show with NEW or RESUME")
       progress =

@@ -204,3 +204,40 @@ test "times and temperatures are the same for any number of servings" {
     expect receive("crowd") == "CUE 1 HEAT 374F | the griddle\n{later_cues}"
   })
 }
+
+test "a show ends only once everything is in, and can be replayed afterward" {
+  with_broker(() => {
+    open_pancakes()
+    send_all("cy", [join_cy])
+    send_all("ann", ["ADD all of milk", "ADD 1/3 of flour"])
+    expect send("ann", "END") == "ERR unused first add the rest of flour, eggs"
+    send_all("ann", ["ADD 2 eggs", "ADD rest of flour", "END"])
+    expect send("ann", "SAY one more thing") == "ERR stage the show has ended"
+
+    cues = """
+      CUE 1 ADD milk: 3 x 1cup
+      CUE 2 ADD flour: 1 x 1cup
+      CUE 3 ADD eggs: 3
+      CUE 4 ADD flour: 2 x 1cup
+      END
+      """
+    expect receive("cy") == cues
+    expect send("tomorrow", join_cy) == "OK\n{cy_list}\n{cues}"
+  })
+}
+
+test "a deleted show's cooks are told, and don't get the cues of a new one with its name" {
+  with_broker(() => {
+    open_pancakes()
+    send_all("cy", [join_cy])
+    replies = simulate(
+      only: [],
+      () => send(
+        "ann",
+        "DELETE pancakes\nNEW pancakes 2\nINGREDIENT oats 1cup\nOPEN\nADD all of oats",
+      ),
+    )
+    expect replies == "OK\nOK\nOK\nOK\nOK 1"
+    expect receive("cy") == "ERR missing the show has been deleted"
+  })
+}

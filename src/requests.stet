@@ -16,7 +16,11 @@ const max_tools = 24
 // A connection's first line, which says what kind of client it is.
 pub type Greeting = host(token: Text) | join(show: Name, kitchen: Kitchen)
 
-pub type HostCommand = new(name: Name, servings: Servings) | resume(name: Name) | change(Change)
+pub type HostCommand =
+  | new(name: Name, servings: Servings)
+  | resume(name: Name)
+  | delete(name: Name)
+  | change(Change)
 
 pub fn parse_greeting(line: [u8]) -> Greeting {
   words = words_of(line)
@@ -33,10 +37,12 @@ pub fn parse_host_command(line: [u8]) -> HostCommand {
   match words {
     ["NEW", name, servings] => :new(parse_name(name), parse_servings(servings))
     ["RESUME", name] => :resume(parse_name(name))
+    ["DELETE", name] => :delete(parse_name(name))
     ["INGREDIENT", name, amount] => :change(:add_ingredient(parse_ingredient(name, amount)))
     ["INGREDIENT", name, amount, detail] =>
       :change(:add_ingredient(with_detail(parse_ingredient(name, amount), detail)))
     ["OPEN"] => :change(:open)
+    ["END"] => :change(:end)
     else => :change(:publish(parse_call(words)))
   }
 }
@@ -76,15 +82,16 @@ pub fn chooses_a_show(line: [u8]) -> Bool {
 }
 
 table usage(command: Str) -> Str? {
-  "NEW"        => "NEW show servings"
-  "RESUME"     => "RESUME show"
-  "INGREDIENT" => "INGREDIENT name amount [volume=weight | cut=part]"
-  "ADD"        => "ADD amount ingredient [| note], or ADD share of ingredient [| note]"
-  "TIME"       => "TIME duration [| note]"
-  "HEAT"       => "HEAT temperature [| note]"
-  "SAY"        => "SAY note"
-  "OPEN"       => "it with nothing after it"
-  else         => none
+  "NEW"           => "NEW show servings"
+  "RESUME"        => "RESUME show"
+  "INGREDIENT"    => "INGREDIENT name amount [volume=weight | cut=part]"
+  "ADD"           => "ADD amount ingredient [| note], or ADD share of ingredient [| note]"
+  "TIME"          => "TIME duration [| note]"
+  "HEAT"          => "HEAT temperature [| note]"
+  "SAY"           => "SAY note"
+  "DELETE"        => "DELETE show"
+  "OPEN" or "END" => "it with nothing after it"
+  else            => none
 }
 
 // A host's words reach every cook's screen, where a control character could forge another line.

@@ -11,6 +11,7 @@ const max_cues = 2_000
 pub table Stage | description: Str {
   draft         | "isn't open yet"
   live          | "is already open"
+  ended         | "has ended"
 }
 
 pub type Show {
@@ -60,7 +61,12 @@ pub fn Show.open(edit self) {
 // Returns the show's next cue, whose number is then `cue_count`.
 pub fn Show.publish(edit self, call: Call) -> Cue {
   @check_stage(:live)
-  if @cue_count >= max_cues { fail Refusal(:full, "a show can have {max_cues} cues") }
+
+  // Each ingredient has only one rest, and the show couldn't end without it.
+  if @cue_count >= max_cues and call.direction is not :add(_, :rest) {
+    fail Refusal(:full, "a show can have {max_cues} cues")
+  }
+
   action: Action = match call.direction {
     :add(name, dose) => @use_ingredient(name, dose)
     :time(time) => :time(time)
@@ -70,6 +76,25 @@ pub fn Show.publish(edit self, call: Call) -> Cue {
 
   @cue_count += 1
   Cue { action, note: call.note }
+}
+
+// With an ingredient left over, no cook's cues would add up to their list.
+pub fn Show.end(edit self) {
+  claim succeeds
+    == (old @stage is :live and every ingredient in old @recipe.ingredients {
+      (old @used).get(ingredient.name) is some(share) and share.top == share.bottom
+    })
+
+  @check_stage(:live)
+  unused = @recipe.ingredients.filter(ingredient => not @is_used_up(ingredient.name))
+  if not unused.is_empty() {
+    fail Refusal(
+      :unused,
+      "first add the rest of {unused.map(ingredient => ingredient.name).join(", ")}",
+    )
+  }
+
+  @stage = :ended
 }
 
 fn Show.is_used_up(self, name: Str) -> Bool { @used.get(name) is some(share) and share.is_one() }

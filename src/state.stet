@@ -12,7 +12,7 @@ const max_shows_per_host = 100
 pub type ShowId = Text
 
 // What a host can do to a show.
-pub type Change = add_ingredient(Ingredient) | open | publish(Call)
+pub type Change = add_ingredient(Ingredient) | open | publish(Call) | end
 
 data ShowIndexes { name: store.Index<Text>, host: store.Index<Text> }
 
@@ -42,8 +42,11 @@ pub State is saved_state.Stored {
 
     tx.guard_rule("a recipe never changes once cooks have their lists", recipes_are_fixed)
 
-    cues_are_fixed = after.cues.all_old_rows(before.cues, _ => false)
-    tx.guard_rule("a published cue never changes", cues_are_fixed)
+    cues_are_fixed = after.cues.all_changes(
+      before.cues,
+      (key, was, _) => was is none or not after.shows.has(key.0),
+    )
+    tx.guard_rule("a published cue stays as it is until its show is deleted", cues_are_fixed)
   }
 }
 
@@ -91,10 +94,15 @@ pub fn State.hosted_show(self, id: ShowId, host: Str) -> Show {
 }
 
 pub fn State.edit_show(edit self, id: ShowId, host: Str, change: Change) -> Progress {
+  claim if succeeds {
+    (old @shows).get(id) is some(earlier) and earlier.host == host
+  }
+
   var show = @hosted_show(id, host)
   match change {
     :add_ingredient(ingredient) => show.add_ingredient(ingredient)
     :open => show.open()
+    :end => show.end()
     :publish(call) => {
       published = show.publish(call)
       @cues.insert((id, show.cue_count), published)
@@ -104,4 +112,13 @@ pub fn State.edit_show(edit self, id: ShowId, host: Str, change: Change) -> Prog
   progress = show.progress()
   @shows.put(id, show)
   progress
+}
+
+pub fn State.delete_show(edit self, id: ShowId, host: Str) {
+  claim if succeeds { (old @shows).get(id) is some(show) and show.host == host }
+
+  _ = @hosted_show(id, host)
+  for key in @cues.all().under(id).keys() { @cues.remove(key) }
+
+  @shows.remove(id)
 }

@@ -35,7 +35,8 @@ test "one host's shows don't use up another's quota" {
 
 test "another host can't change a show" {
   var state = show_after(["INGREDIENT flour 500g"])
-  line = each("INGREDIENT salt 1tsp", "OPEN", "ADD all of flour")
+  line = each("INGREDIENT salt 1tsp", "OPEN", "ADD all of flour", "END")
+  expect state.delete_show("id", "bo") fails Refusal { code: :denied, .. }
   expect state.run(line, host: "bo") fails Refusal { code: :denied, .. }
 }
 
@@ -84,4 +85,34 @@ test "a cue can't use what the recipe doesn't have" {
 test "cues wait for the show to open" {
   var state = show_after(["INGREDIENT flour 500g"])
   expect state.add("all of flour") fails Refusal { code: :stage, .. }
+}
+
+test "deleting a show removes its cues" {
+  var state = show_after(["INGREDIENT flour 500g", "OPEN", "SAY hello"])
+  state.delete_show("id", "ann")
+  expect state.shows.size() == 0 and state.cues.size() == 0
+}
+
+test "a show that's out of cues can still be finished" {
+  var state = open_show()
+  for _ in 0..2_000 { state.run("SAY stir") }
+
+  expect state.run("SAY stir") fails Refusal { code: :full, .. }
+  expect state.run("ADD 1/2 of flour") fails Refusal { code: :full, .. }
+  for line in ["ADD rest of flour", "ADD rest of eggs", "END"] { state.run(line) }
+}
+
+fn is_allowed(make_edit: fn(edit State) fails Refusal) -> Bool {
+  before = show_after(["INGREDIENT flour 500g", "OPEN", "SAY hello"])
+  var after = copy before, tx = saved_state.fake_tx("", Moment.epoch())
+  make_edit(edit after)
+  saved_state.run_rules(before, after, edit tx)
+  tx.broken_rule is none
+}
+
+test "the store refuses to change what cooks have already been told" {
+  expect is_allowed(state => state.run("SAY goodbye"))
+  expect not is_allowed(state => state.cues.remove(("id", 1)))
+  expect not is_allowed(state => state.cues.put(("id", 1), Cue { action: :say, note: "goodbye" }))
+  expect not is_allowed(state => state.shows.put("id", Show("bread", "ann", 8)))
 }

@@ -14,4 +14,5 @@ pub data Call { direction: Direction, note: Text }
 // `item` is the ingredient's place in the recipe. `used` counts this cue and all the earlier ones.
 pub type Action = add(item: Size, used: Share) | time(Time) | heat(Temperature) | say
 
-pub data Cue { action: Action, note: Text }
+// The call is kept so that it can be recognized if the host sends it again.
+pub data Cue { call: Call, action: Action }

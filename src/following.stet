@@ -47,7 +47,7 @@ fn follow(edit connection: listener.Connection, name: Name, kitchen: Kitchen) {
 fn send_cue(edit connection: listener.Connection, edit cook: Cook, id: ShowId, number: Int) {
   cue = database.state().cue(id, number) else panic("a show's cues are saved along with its count")
   instruction = cook.follow(cue.action)
-  connection.send(cook.cue_line(number, instruction, cue.note))
+  connection.send(cook.cue_line(number, instruction, cue.call.note))
   connection.mark_idle()
 
   // Sending needn't wait, so a latecomer with a long way to catch up could hold up the live cooks.

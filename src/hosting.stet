@@ -66,7 +66,7 @@ fn Session.run(edit self, command: HostCommand) -> Text {
       id = @show else fail Refusal(:missing, "choose a show with NEW or RESUME")
       progress =
         database.change(rules.no_caller(), (state, _) => state.edit_show(id, @host, change))
-      if change is :publish(_) { "OK {progress.cue_count}\n" } else { "OK\n" }
+      if change is :publish(_, number) { "OK {number else progress.cue_count}\n" } else { "OK\n" }
     }
   }
 }

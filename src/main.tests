@@ -1,6 +1,8 @@
 // These tests run the real main on a simulated network, disk and clock.
 import tasks
-import server/scenarios { checkpoint, close, power_loss, send_sigterm, start, wait, write_bytes }
+import server/scenarios {
+  checkpoint, close, power_loss, send_sigterm, set_disk_fault, start, wait, write_bytes,
+}
 
 with scenarios
 
@@ -239,5 +241,30 @@ test "a deleted show's cooks are told, and don't get the cues of a new one with 
     )
     expect replies == "OK\nOK\nOK\nOK\nOK 1"
     expect receive("cy") == "ERR missing the show has been deleted"
+  })
+}
+
+test "cooks never hear a cue that wasn't saved" {
+  with_broker(() => {
+    open_pancakes()
+    send_all("di", [join_di])
+    set_disk_fault(:full)
+    expect send("ann", "ADD 1/2 of flour\nSAY now bake it") == "BYE that may not have been saved"
+    expect receive("di") == ""
+  })
+}
+
+test "whatever fails, a confirmed or delivered cue is kept, and sending it again adds no flour" {
+  with_broker(() => {
+    open_pancakes()
+    send_all("di", [join_di])
+    (call, cue) = ("CUE 1 ADD 1/3 of flour", "CUE 1 ADD flour: 21g on the scale")
+    (reply, heard) = simulate(() => (send("ann", call), receive("di")))
+
+    sign_in("phone", "ann")
+    resumed = send("phone", "RESUME pancakes")
+    if reply == "OK 1" or heard.contains(cue) { expect resumed == "OK live 1" }
+    expect send("phone", call) == "OK 1"
+    expect send("again", join_di) == "OK\n{di_list}\n{cue}\nLIVE"
   })
 }

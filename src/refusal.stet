@@ -9,6 +9,7 @@ pub type Code =
   | stage    // It's too early or too late in the show for that.
   | over     // The cue asks for more of an ingredient than is left.
   | unused   // The show can't end, because some of an ingredient is left.
+  | number   // The cue's number is another cue's, or skips one.
   | full     // A quota is used up.
   | busy     // The broker can't do it now, but may later.
 

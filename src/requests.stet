@@ -43,7 +43,9 @@ pub fn parse_host_command(line: [u8]) -> HostCommand {
       :change(:add_ingredient(with_detail(parse_ingredient(name, amount), detail)))
     ["OPEN"] => :change(:open)
     ["END"] => :change(:end)
-    else => :change(:publish(parse_call(words)))
+    ["CUE", number, "ADD" | "TIME" | "HEAT" | "SAY", ..] =>
+      :change(:publish(parse_call(words[2..]), parse_cue_number(number)))
+    else => :change(:publish(parse_call(words), none))
   }
 }
 
@@ -88,6 +90,7 @@ table usage(command: Str) -> Str? {
   "ADD"           => "ADD amount ingredient [| note], or ADD share of ingredient [| note]"
   "TIME"          => "TIME duration [| note]"
   "HEAT"          => "HEAT temperature [| note]"
+  "CUE"           => "CUE number, and then ADD, TIME, HEAT or SAY"
   "SAY"           => "SAY note"
   "DELETE"        => "DELETE show"
   "OPEN" or "END" => "it with nothing after it"
@@ -114,6 +117,10 @@ fn parse_servings(word: Str) -> Servings {
   }
 
   fail Refusal(:bad, "servings are a whole number from 1 to {recipe.max_servings}")
+}
+
+fn parse_cue_number(word: Str) -> Int {
+  word.parse_digits(10) else fail Refusal(:bad, "{word} isn't a cue's number")
 }
 
 fn parse_quantity(word: Str) -> Quantity {

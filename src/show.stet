@@ -75,7 +75,7 @@ pub fn Show.publish(edit self, call: Call) -> Cue {
   }
 
   @cue_count += 1
-  Cue { action, note: call.note }
+  Cue { call, action }
 }
 
 // With an ingredient left over, no cook's cues would add up to their list.

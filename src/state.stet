@@ -12,7 +12,7 @@ const max_shows_per_host = 100
 pub type ShowId = Text
 
 // What a host can do to a show.
-pub type Change = add_ingredient(Ingredient) | open | publish(Call) | end
+pub type Change = add_ingredient(Ingredient) | open | publish(call: Call, number: Int?) | end
 
 data ShowIndexes { name: store.Index<Text>, host: store.Index<Text> }
 
@@ -98,12 +98,21 @@ pub fn State.edit_show(edit self, id: ShowId, host: Str, change: Change) -> Prog
     (old @shows).get(id) is some(earlier) and earlier.host == host
   }
 
+  // A numbered cue is only ever added under its own number, so it can't be added twice.
+  claim if succeeds
+      and change is :publish(_, some(number))
+      and (old @shows).get(id) is some(earlier) {
+    result.cue_count == earlier.cue_count
+      or (result.cue_count == number and number == earlier.cue_count + 1)
+  }
+
   var show = @hosted_show(id, host)
   match change {
     :add_ingredient(ingredient) => show.add_ingredient(ingredient)
     :open => show.open()
     :end => show.end()
-    :publish(call) => {
+    :publish(call, some(number)) if number != show.cue_count + 1 => @check_repeat(id, call, number)
+    :publish(call, _) => {
       published = show.publish(call)
       @cues.insert((id, show.cue_count), published)
     }
@@ -112,6 +121,14 @@ pub fn State.edit_show(edit self, id: ShowId, host: Str, change: Change) -> Prog
   progress = show.progress()
   @shows.put(id, show)
   progress
+}
+
+// A host who got no reply can't tell whether a cue went out. So they may send it again under the
+// same number, which succeeds and tells the cooks nothing.
+fn State.check_repeat(self, id: ShowId, call: Call, number: Int) {
+  if @cue(id, number)?.call != call {
+    fail Refusal(:number, "the next cue is number {@progress(id).cue_count + 1}")
+  }
 }
 
 pub fn State.delete_show(edit self, id: ShowId, host: Str) {

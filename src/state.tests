@@ -113,6 +113,20 @@ fn is_allowed(make_edit: fn(edit State) fails Refusal) -> Bool {
 test "the store refuses to change what cooks have already been told" {
   expect is_allowed(state => state.run("SAY goodbye"))
   expect not is_allowed(state => state.cues.remove(("id", 1)))
-  expect not is_allowed(state => state.cues.put(("id", 1), Cue { action: :say, note: "goodbye" }))
+  expect not is_allowed(state => {
+    _ = state.cues.update(("id", 1), first => { first.call.note = "goodbye" })
+  })
+
   expect not is_allowed(state => state.shows.put("id", Show("bread", "ann", 8)))
+}
+
+test "a numbered cue can be repeated, but not replaced or sent early" {
+  var state = open_show()
+  for line in ["CUE 1 ADD 1/3 of flour", "CUE 2 TIME 5min", "CUE 1 ADD 1/3 of flour"] {
+    state.run(line)
+  }
+
+  wrong = each("CUE 1 ADD 1/2 of flour", "CUE 2 TIME 5min | longer", "CUE 4 SAY hi", "CUE 0 SAY hi")
+  expect state.run(wrong) fails Refusal { code: :number, .. }
+  expect state.progress("id").cue_count == 2 and state.add("1/3 of flour") == "2/3"
 }

@@ -41,8 +41,13 @@ fn expect_to_keep_pace(
     used = weights[..cues].sum(weight => Int(weight))
     due = total * used / whole
     aim = due - added
-    added += measure.ticks_in(tally.catch_up(Fraction(used, whole)))
-    expect (added - due).abs() <= allowed(aim) + 1  // `due` is itself rounded to a tick.
+    portion = tally.catch_up(Fraction(used, whole))
+    added += measure.ticks_in(portion)
+    if aim < 0 {
+      expect portion.is_empty()  // The cook is still ahead, and can't take any back out.
+    } else {
+      expect (added - due).abs() <= allowed(aim) + 1  // `due` is itself rounded to a tick.
+    }
   }
 
   expect added == total
@@ -71,6 +76,13 @@ test "with the usual scoops, a cook stays within 1/8 tsp, or 5% of the latest cu
     weights + [last],
     aim => max(quantity_of("1/8tsp").ticks, aim / 20),
   )
+}
+
+test "a tiny cue adds nothing while an earlier one has left the cook ahead" {
+  var tally = Tally(measures_of(:scoop, cups_and_spoons), 74 * tick_rate)
+  for used in [11, 69] { _ = tally.catch_up(Fraction(used, 165)) }
+
+  expect tally.catch_up(Fraction(70, 165)).is_empty()
 }
 
 test "a thousand tiny cues don't drift" {

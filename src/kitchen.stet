@@ -1,6 +1,6 @@
 // What a cook has and prefers, and which of their tools suit each ingredient.
-import ./fraction { Positive }
-import ./measure { Kind, Measure, amount }
+import ./fraction { Fraction, Positive }
+import ./measure { Kind, Measure, Part, amount }
 import ./quantity { Dimension, Quantity, System }
 import ./recipe { Ingredient, Servings }
 import ./tally { Tally }
@@ -43,16 +43,21 @@ fn Kitchen.best_tools(self, need: Need) -> Method? {
     every tool in method.measures { @tools.has(tool) }
   }
 
-  var best: Method? = none, best_miss = worst_miss + 1
+  var best: Method? = none, best_rank = (worst_miss + 1, 0)
   for choice in @choices(need.ingredient) {
     invariant if best is some(method) {
       every tool in method.measures { @tools.has(tool) }
     }
 
     method = @method(choice, need) else continue
-    (miss, is_handy) = method.judge()
-    if miss <= good_miss and is_handy { return method }
-    if miss < best_miss { (best, best_miss) = (method, miss) }
+    (miss, scoops) = method.try_out()
+    if miss <= good_miss and scoops <= most_handy_scoops and method.has_small_steps() {
+      return method
+    }
+
+    // One good miss is as good as another.
+    rank = (max(miss, good_miss), scoops)
+    if rank < best_rank { (best, best_rank) = (method, rank) }
   }
 
   best
@@ -98,14 +103,22 @@ fn Kitchen.likes(self, tool: Measure) -> Bool {
     and not @tools.any(other => other.kind is :scoop and other.size.unit.system == @system)
 }
 
-// Returns how far the total would be from the recipe, in percent, and whether it's handy: quick to
-// scoop, and in steps that are small enough to divide it among cues.
-fn Method.judge(self) -> (Int, Bool) {
-  total = Tally(@measures, @wanted).total
-  miss = (100 * (measure.ticks_in(total) - @wanted).abs()).ceil_div(@wanted)
-  scoops = total.sum(part => if part.measure.kind is :scoop { part.count } else { 0 })
-  small_step = max(@wanted, quantity.Unit.tsp.ticks) / 4
-  (miss, scoops <= most_handy_scoops and @measures.any(tool => tool.size.ticks <= small_step))
+// Returns how far the total would be from the recipe, in percent, and how many scoops a cue might
+// take. A part can take far more than the whole, so that tries a third as well.
+fn Method.try_out(self) -> (Int, Int) {
+  var tally = Tally(@measures, @wanted)
+  miss = (100 * (measure.ticks_in(tally.total) - @wanted).abs()).ceil_div(@wanted)
+  third = tally.catch_up(Fraction(1, 3))
+  (miss, max(scoops_in(tally.total), scoops_in(third)))
+}
+
+fn scoops_in(portion: [Part]) -> Int {
+  portion.sum(part => if part.measure.kind is :scoop { part.count } else { 0 })
+}
+
+// Whether the total can be divided among cues, which a single cupful can't.
+fn Method.has_small_steps(self) -> Bool {
+  @measures.any(tool => 4 * tool.size.ticks <= max(@wanted, quantity.Unit.tsp.ticks))
 }
 
 fn without_tools(need: Need, system: System) -> Method {

@@ -26,6 +26,13 @@ test "a preferred tool gives way if it's coarse or tedious" {
   expect total(kitchen_of(2, :us, "1cup", "1g"), flour) == "125g on the scale"
 }
 
+test "other scoops are brought in to save counting out a cue in teaspoons" {
+  var tally =
+    kitchen_of(4, :metric, "250ml 1/4cup 1tsp").start_tally(ingredient_of("milk 500ml"), 4)
+  expect measure.portion_text(tally.total) == "2 x 250ml"
+  expect measure.portion_text(tally.catch_up(Fraction(1, 4))) == "2 x 1/4cup + 1 x 1tsp"
+}
+
 test "what no tool can measure is judged by eye" {
   expect total(kitchen_of(2, :us, "1cup"), "1/2tsp") == "4pinch by eye"
   expect total(kitchen_of(4, :us, cups_and_spoons), "1lb") == "16oz by eye"

@@ -1,5 +1,6 @@
 // A cook's connection. It reads the saved show at its own pace, so a slow cook needs no queue, and
 // holds up nobody else.
+import cores
 import tasks
 import server/listener
 import ./cook { Cook }
@@ -24,7 +25,10 @@ fn follow(edit connection: listener.Connection, name: Name, kitchen: Kitchen) {
     wait_for_news(edit connection, id, progress)
   }
 
-  var cook = Cook(kitchen, database.state().show(id).recipe)
+  // A long list can take tens of milliseconds, and anyone can ask for one, so live cues don't wait
+  // for it.
+  recipe = database.state().show(id).recipe
+  var cook = cores.compute(() => Cook(kitchen, recipe)) else fail listener.EndReason.draining
   connection.send(cook.list_lines())
   var sent = 0, has_caught_up = false
   loop {

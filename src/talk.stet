@@ -13,6 +13,7 @@ pub const options: listener.Options = listener.Options {
   request_read_timeout: 30s,
   shutdown_timeout: 4s,
   files_per_connection: 0,
+  memory_per_connection: 160 << 10,  // a cook with the most tools and ingredients
   limits: tasks.Limits { cpu: :per_slice(10s), memory: 8 << 20 },
 }
 

@@ -1,9 +1,73 @@
-// Runs the built broker on real sockets. PROGRAM is its path, and PORT is a free port.
+// Runs the built broker on real sockets, with a crowd of cooks and with the largest show.
+// PROGRAM is its path, and PORT is a free port.
 import exec
 import net
 import settings
 
 const token: Literal = "0123456789abcdef0123456789abcdef"
+
+fn connect(port: net.Port, lines: [Text]) -> net.Conn {
+  client = net.connect("127.0.0.1", port)
+  client.add("{lines.join("\n")}\n".bytes)
+  client
+}
+
+fn read_through(client: net.Conn, last_line: Str) -> Text {
+  var received = List<u8>()
+  while not received.ends_with("{last_line}\n") {
+    received.extend(client.next() else panic("the broker closed the connection early"))
+  }
+
+  received.utf8_lossy()
+}
+
+// Sends a host's commands, and checks that each is accepted.
+fn host(port: net.Port, commands: [Text]) {
+  client = connect(port, ["HOST {token}", commands.join("\n"), "GOODBYE"])
+  replies = read_through(client, "ERR unknown that isn't a host's command")
+  if replies.lines().count(reply => reply.starts_with("OK")) != commands.size + 1 {
+    panic("a command was refused")
+  }
+}
+
+fn feed_a_crowd(port: net.Port) {
+  host(port, ["NEW bread 1", "INGREDIENT flour 300g", "OPEN"])
+  var cooks = List<net.Conn>()
+  for servings in 1..=500 {
+    cooks.push(connect(port, ["JOIN bread {servings} metric scale=1g"]))
+  }
+
+  for cook in cooks { _ = read_through(cook, "LIVE") }
+
+  host(port, ["RESUME bread", "ADD 1/3 of flour", "ADD rest of flour", "TIME 40min", "END"])
+  for at, cook in cooks {
+    expected = """
+      CUE 1 ADD flour: {100 * (at + 1)}g on the scale
+      CUE 2 ADD flour: {200 * (at + 1)}g on the scale
+      CUE 3 TIME 40min
+      END
+      """
+    if read_through(cook, "END").trim_end() != expected { panic("a cook got the wrong cues") }
+  }
+}
+
+// The most ingredients, cues, servings and tools, with the longest notes. The cook reads nothing
+// until the host has finished.
+fn play_the_largest_show(port: net.Port) {
+  ingredients = List.filled_by(100, i => "INGREDIENT food-{i} 1000kg 1cup=125g")
+  host(port, ["NEW feast 1"] + ingredients + ["OPEN"])
+
+  spoons = List.filled_by(22, i => "{i + 1}ml").join(" ")
+  cook = connect(port, ["JOIN feast 1000 metric 1l 1/16tsp {spoons}"])
+  _ = read_through(cook, "LIVE")
+
+  note = "x".repeat(990)
+  shares = List.filled_by(2_000, i => "ADD 1/41 of food-{i % 100} | {note}")
+  rests = List.filled_by(100, i => "ADD rest of food-{i} | {note}")
+  host(port, ["RESUME feast"] + shares + rests + ["END"])
+  if read_through(cook, "END").lines().size != 2_101 { panic("the cook missed a cue") }
+  host(port, ["DELETE feast"])
+}
 
 fn main() {
   program = Env.get("PROGRAM") else panic("PROGRAM isn't set")
@@ -18,9 +82,8 @@ fn main() {
   :started(server) = exec.start(command, start) else panic("the broker didn't start")
   if Exec.stream(server, :output)?.next() is none { panic("the broker didn't start") }
 
-  host = net.connect("127.0.0.1", port)
-  host.add("HOST {token}\n".bytes)
-  if (host.next() else []) != "OK ann\n" { panic("the host wasn't signed in") }
+  feed_a_crowd(port)
+  play_the_largest_show(port)
 
   if exec.stop(server, :term, 10s) is not :exited(0) { panic("the broker didn't stop cleanly") }
 }

@@ -89,3 +89,16 @@ test "a thousand tiny cues don't drift" {
   spoon = measures_of(:scoop, "1tbsp")
   expect_to_keep_pace(spoon, 480, List.filled(1_000, Weight(1)), _ => spoon[0].size.ticks / 2)
 }
+
+type Pinches = Int where 1 <= it <= 3_200
+
+test "scoops of any size up to a liter keep pace too" (
+  size: Pinches,
+  sizes: List<Pinches>,
+  ml: Milliliters,
+  weights: [Weight; 4],
+) {
+  measures =
+    (sizes + [size]).sorted().reversed().flat_map(pinches => measures_of(:scoop, "{pinches}pinch"))
+  expect_to_keep_pace(measures, ml, weights, _ => measures[0].size.ticks / 2)
+}

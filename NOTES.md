@@ -14,3 +14,20 @@
 5. Nothing on my list is rounded away, or blown up to fit a tool that's too big.
 6. If I join late, lose my connection or the broker restarts, I get the same list and the same cues, in order.
 7. Only a show's host can change it, and a numbered cue that the host sends again isn't published twice.
+
+## Other rules that a user would notice
+- A teaspoon is 5 ml, a cup is 240 ml, a pinch is 1/16 tsp and an ounce is 28.35 g. A cook with a metric cup calls it `250ml`.
+- Scoops are filled level, and never partly.
+- To save scoops, a total may be 2% off the scaled recipe, and a cue 5% off its aim.
+- A metric cook weighs what the host weighs. Anything else is scooped if it can be. One ingredient is measured one way throughout.
+- Preferred tools give way to the cook's others if they'd miss by over 5%, take over 12 scoops, or be too big to divide the total. If every tool misses by over 20%, the amount is judged by eye.
+- Without a density from the host, a weight can't be scooped and a volume can't be weighed.
+- A total is at least one piece (or one `cut`), one pinch, 0.01 g or 0.01 oz. Pieces go to the nearest, however far that is from the scaled recipe.
+- A cue that rounds to no amount says `nothing`, and another cue carries that share.
+- `ADD 1/2 of eggs` is half of them, `ADD 1/2 eggs` is half an egg, and `ADD 1 of eggs` is one egg. An amount in a cue is of the same kind as the recipe's: weight, volume or count.
+- A cook who joins again with other servings, units or tools starts afresh, with a new list.
+- Lists and cues are worked out again on each join, so don't deploy a change to the rounding during a show.
+- A show can be joined from `NEW` until it's deleted, even after `END`. A cook who hasn't had `END` when it's deleted gets `ERR missing`.
+- The connection closes after a refused first line, a line that isn't a command or has a control character, and any line from a cook after `JOIN`. A cook who closes their sending side has left.
+- After a refused `NEW` or `RESUME`, no show is chosen.
+- The quotas are 100 shows for a host, 100 ingredients, 2,000 cues (and then only `ADD rest`), 1,000 servings, 24 tools, and amounts of 1,000 kg, 1,000 l or a million pieces. A cook's largest scoop can be at most 16,000 times the greatest common divisor of all their scoops.

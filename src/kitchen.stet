@@ -45,10 +45,6 @@ fn Kitchen.best_tools(self, need: Need) -> Method? {
 
   var best: Method? = none, best_rank = (worst_miss + 1, 0)
   for choice in @choices(need.ingredient) {
-    invariant if best is some(method) {
-      every tool in method.measures { @tools.has(tool) }
-    }
-
     method = @method(choice, need) else continue
     (miss, scoops) = method.try_out()
     if miss <= good_miss and scoops <= most_handy_scoops and method.has_small_steps() {

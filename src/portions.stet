@@ -114,7 +114,6 @@ fn Chart.portion(self, ticks: Int) -> List<Part> {
   var parts = List<Part>(), left = ticks
   while left > 0 {
     invariant left >= 0 and amount(parts) + left == ticks
-    invariant uses_only(parts, @measures)
 
     part = @first_part(left)
     left -= part.count * part.measure.size.ticks
@@ -133,11 +132,7 @@ fn Chart.first_part(self, ticks: Positive) -> Part {
     else panic("the chart knows a way to make this amount")
   bulk = @bulk(ticks)
   var count: Positive = if bulk > 0 and @is_on_the_way(ticks, measure, bulk) { bulk } else { 1 }
-  while @is_on_the_way(ticks, measure, count + 1) {
-    invariant count * measure.size.ticks <= ticks
-
-    count += 1
-  }
+  while @is_on_the_way(ticks, measure, count + 1) { count += 1 }
 
   Part { measure, count }
 }

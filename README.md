@@ -91,4 +91,4 @@ These are proved of the functions that change a show, assuming that the store wo
 
 Three rules are checked as the broker runs: an open show's recipe never changes, a published cue never changes, and no cook is sent `END` with anything left over.
 
-The rest is only tested. That includes reading and writing the lines, checking tokens, adding up the host's shares, how near a total is to the scaled recipe, how closely cues keep to the host's pace, that the search for scoops always finds an answer, and that cues arrive once and in order through races, reconnects and crashes.
+The rest is only tested. That includes reading and writing the lines, checking tokens, that an amount by eye names no tool, adding up the host's shares, how near a total is to the scaled recipe, how closely cues keep to the host's pace, that the search for scoops always finds an answer, and that cues arrive once and in order through races, reconnects and crashes.

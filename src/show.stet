@@ -60,6 +60,9 @@ pub fn Show.open(edit self) {
 
 // Returns the show's next cue, whose number is then `cue_count`.
 pub fn Show.publish(edit self, call: Call) -> Cue {
+  claim if succeeds and call.direction is :time(time) { result.action == :time(time) }
+  claim if succeeds and call.direction is :heat(heat) { result.action == :heat(heat) }
+
   @check_stage(:live)
 
   // Each ingredient has only one rest, and the show couldn't end without it.

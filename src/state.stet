@@ -98,6 +98,10 @@ pub fn State.edit_show(edit self, id: ShowId, host: Str, change: Change) -> Prog
     (old @shows).get(id) is some(earlier) and earlier.host == host
   }
 
+  claim if succeeds {
+    @shows.get(id) is some(later) and later.cue_count == result.cue_count
+  }
+
   // A numbered cue is only ever added under its own number, so it can't be added twice.
   claim if succeeds
       and change is :publish(_, some(number))

@@ -13,6 +13,12 @@ test "a cook who owns both weighs in metric, and scoops in US units" {
   expect total(kitchen_of(6, :us, cups_and_spoons, "1g 1/8oz"), "250g") == "13-1/4oz on the scale"
 }
 
+test "a density turns a volume into a weight, and a weight into a volume" {
+  expect total(kitchen_of(4, :metric, "", "1g"), "2cup 1cup=125g") == "250g on the scale"
+  expect total(kitchen_of(2, :metric, "", "1g"), "2cup 1cup=340g") == "340g on the scale"
+  expect total(kitchen_of(8, :us, cups_and_spoons), "340g 1cup=340g") == "2 x 1cup"
+}
+
 test "scoops in the preferred units come first" {
   scoops = "1cup 1/4cup 100ml 20ml"
   expect total(kitchen_of(4, :metric, scoops), "1cup") == "2 x 100ml + 2 x 20ml"

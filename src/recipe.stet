@@ -30,6 +30,31 @@ pub data Ingredient {
   cut: Ticks = quantity.tick_rate,  // The smallest part of a piece, if it's counted.
 }
 
+pub spec fn Ingredient.can_be_measured_by(self, dimension: Dimension) -> Bool {
+  own = @amount.unit.dimension
+  dimension == own or (@density is not none and own is not :count and dimension is not :count)
+}
+
+// How much food some ticks are, in a unit by which the two sides of `1cup=125g` are equal.
+pub spec fn Ingredient.food_in(self, ticks: Int, dimension: Dimension) -> Int {
+  density = @density else return ticks
+  ticks * if dimension is :volume { density.weight } else { density.volume }
+}
+
+// Whether `ticks` is the least that gives each of a cook's servings as much as each of the host's.
+pub spec fn Ingredient.scales_to(
+  self,
+  ticks: Int,
+  dimension: Dimension,
+  host_servings: Int,
+  servings: Int,
+) -> Bool {
+  needed = @food_in(@amount.ticks, @amount.unit.dimension) * servings
+  @can_be_measured_by(dimension)
+    and @food_in(ticks - 1, dimension) * host_servings < needed
+    and needed <= @food_in(ticks, dimension) * host_servings
+}
+
 // Returns the ticks of a dimension that make `servings`, or none if the ingredient can't be
 // measured that way. It rounds up to a tick, so that a trace doesn't vanish.
 pub fn Ingredient.scaled(
@@ -38,6 +63,19 @@ pub fn Ingredient.scaled(
   host_servings: Servings,
   servings: Servings,
 ) -> Positive? {
+  claim (result is not none) == @can_be_measured_by(dimension)
+  claim if result is some(ticks) { @scales_to(ticks, dimension, host_servings, servings) }
+
+  // With `1cup=125g`, a host's cup is 125g to a cook who's making as much, and the other way
+  // around.
+  claim if servings == host_servings and @density is some(density) {
+    match (@amount.unit.dimension, dimension) {
+      (:volume, :weight) => @amount.ticks != density.volume or result == density.weight
+      (:weight, :volume) => @amount.ticks != density.weight or result == density.volume
+      else => true
+    }
+  }
+
   (converted, original): (Int, Int) = match (@amount.unit.dimension, dimension, @density) {
     (from, to, _) if from == to => (1, 1)
     (:weight, :volume, some(density)) => (density.volume, density.weight)

@@ -1,4 +1,5 @@
 // Exact positive numbers, written as a recipe writes them: 2, 0.5, 1/3 or 1-1/2.
+part proofs/fraction
 
 pub type Positive = Int where it >= 1
 
@@ -11,8 +12,45 @@ pub const all: Share = Fraction { top: 1, bottom: 1 }
 
 pub fn Fraction.is_one(self) -> Bool { @top == @bottom }
 
+spec data Ratio { top: Int, bottom: Int }
+
+spec fn digits_in(text: [u8]) -> Int? {
+  if text.size > 0 and every c in text { '0' <= c <= '9' } {
+    value_of_digits(text, 10)
+  } else {
+    none
+  }
+}
+
+// The number that a person would read in a text.
+spec fn number_in(text: [u8]) -> Ratio? {
+  if text.cut('.') is (whole, some(decimals)) {
+    scale = Int(10).power(decimals.size)
+    return Ratio { top: (try digits_in(whole)) * scale + (try digits_in(decimals)), bottom: scale }
+  }
+
+  (before, some(after)) = text.cut('/') else return Ratio { top: try digits_in(text), bottom: 1 }
+  bottom = try digits_in(after)
+  (whole, some(top)) = before.cut('-') else return Ratio { top: try digits_in(before), bottom }
+  Ratio { top: (try digits_in(whole)) * bottom + (try digits_in(top)), bottom }
+}
+
+// Whether a text reads as exactly top / bottom.
+pub spec fn spells(text: [u8], top: Int, bottom: Int) -> Bool {
+  number_in(text) is some(number)
+    and number.bottom > 0
+    and number.top * bottom == top * number.bottom
+}
+
+// Whether a text is a number and then `symbol`, and comes to `amount` if each of those is `size`.
+pub spec fn spells_in(text: [u8], symbol: [u8], size: Int, amount: Int) -> Bool {
+  text.strip_suffix(symbol) is some(number) and spells(number, amount, size)
+}
+
 // Returns top / bottom in its lowest terms.
 pub fn Fraction.new(top: Positive, bottom: Positive) -> Fraction {
+  claim result.top * bottom == top * result.bottom
+
   divisor = top.gcd(bottom)
   Fraction { top: top / divisor, bottom: bottom / divisor }
 }
@@ -22,11 +60,15 @@ const max_digits = 7
 type Digits = Int where 0 <= it <= 9_999_999
 
 fn parse_digits(text: Str) -> Digits? {
+  claim if result is some(number) { digits_in(text) == number }
+
   if text.size > max_digits { return none }
   Digits.of(try text.parse_digits(10))
 }
 
 pub fn Fraction.parse(text: Str) -> Fraction? {
+  claim if result is some(number) { spells(text, number.top, number.bottom) }
+
   if text.cut('.') is (whole, some(decimals)) {
     top = try parse_digits(decimals)
     return mixed(try parse_digits(whole), top, 10.pow(decimals.size))
@@ -46,6 +88,10 @@ pub fn Fraction.parse(text: Str) -> Fraction? {
 }
 
 fn mixed(whole: Digits, top: Digits, bottom: Int) -> Fraction? {
+  claim if result is some(number) {
+    bottom > 0 and number.top * bottom == (whole * bottom + top) * number.bottom
+  }
+
   Fraction(try Positive.of(whole * bottom + top), try Positive.of(bottom))
 }
 
@@ -58,13 +104,18 @@ pub fn Fraction.plus(self, other: Fraction) -> Fraction? {
 
 // Returns none unless the product is a whole number that fits in an Int.
 pub fn Fraction.exactly_of(self, whole: Positive) -> Positive? {
+  claim if result is some(product) { product * @bottom == whole * @top }
+
   product = i128(whole) * @top
   if product % @bottom != 0 { return none }
   Positive.of(try Int.of(product / @bottom))
 }
 
 pub fn Fraction.mixed_text(self) -> Text {
+  claim spells(result, @top, @bottom)
+
   (whole, top) = (@top / @bottom, @top % @bottom)
+  proof mixed_numbers_read_back(whole, top, @bottom)
   if top == 0 {
     "{whole}"
   } else if whole == 0 {
@@ -76,8 +127,14 @@ pub fn Fraction.mixed_text(self) -> Text {
 
 // This never rounds, so a number such as 1/3 stays a fraction.
 pub fn Fraction.decimal_text(self) -> Text {
-  scale = 10.pow(max_digits)
-  if @top % @bottom == 0 or scale % @bottom != 0 { return @mixed_text() }
-  decimals = @top % @bottom * (scale / @bottom)
-  "{@top / @bottom}.{decimals.zero_pad(max_digits)}".without_trailing_zeros()
+  claim spells(result, @top, @bottom)
+
+  (whole, top) = (@top / @bottom, @top % @bottom)
+  if top == 0 or 10.pow(max_digits) % @bottom != 0 { return @mixed_text() }
+  var places = 1
+  while top * 10.pow(places) % @bottom != 0 { places += 1 }
+
+  decimals = top * 10.pow(places) / @bottom
+  proof decimals_read_back(whole, decimals, places)
+  "{whole}.{decimals.zero_pad(places)}"
 }

@@ -1,5 +1,5 @@
 // Cooking times and temperatures. They aren't quantities, so nothing that scales one can take them.
-import ./fraction { Fraction }
+import ./fraction { Fraction, spells_in }
 import ./quantity { System }
 
 const max_seconds = 365 * 24 * 3_600
@@ -12,8 +12,17 @@ table TimeUnit | seconds: fraction.Positive {
   s            | 1
 }
 
+// Whether a person would read a text as exactly this time.
+pub spec fn Time.is_written_as(self, text: [u8]) -> Bool {
+  spells_in(text, "h", 60 * 60, @seconds)
+    or spells_in(text, "min", 60, @seconds)
+    or spells_in(text, "s", 1, @seconds)
+}
+
 // Reads a time such as 90s, 25min or 1-1/2h.
 pub fn Time.parse(text: Str) -> Time? {
+  claim if result is some(time) { time.is_written_as(text) }
+
   (number, symbol) = quantity.split_off_symbol(text)
   unit = try TimeUnit.from_name(symbol)
   seconds = try (try Fraction.parse(number)).exactly_of(unit.seconds)
@@ -22,9 +31,11 @@ pub fn Time.parse(text: Str) -> Time? {
 
 // Uses the largest unit that gives a whole number.
 pub fn Time.text(self) -> Text {
+  claim @is_written_as(result)
+
   unit = TimeUnit.all.first_where(unit => @seconds % unit.seconds == 0)
     else panic("a time is whole seconds")
-  "{@seconds / unit.seconds}{unit.name}"
+  "{Fraction(@seconds, unit.seconds).mixed_text()}{unit.name}"
 }
 
 // The degrees are Celsius in the metric system, and Fahrenheit in the US one.
@@ -35,8 +46,15 @@ table symbol(system: System) -> Str {
   :us     => "F"
 }
 
+pub spec fn Temperature.is_written_as(self, text: [u8]) -> Bool {
+  text.strip_suffix(if @system is :metric { "C" } else { "F" }) is some(number)
+    and parsed_int(number) == @degrees
+}
+
 // Reads whole degrees, such as 180C or -4F. The range has room for liquid nitrogen and pizza ovens.
 pub fn Temperature.parse(text: Str) -> Temperature? {
+  claim if result is some(temperature) { temperature.is_written_as(text) }
+
   (number, letter) = quantity.split_off_symbol(text)
   system = try System.all.first_where(system => symbol(system) == letter)
   degrees = try number.to_int()
@@ -44,7 +62,12 @@ pub fn Temperature.parse(text: Str) -> Temperature? {
   if coldest <= degrees <= 2_000 { Temperature { degrees, system } } else { none }
 }
 
-pub fn Temperature.text(self) -> Text { "{@degrees}{symbol(@system)}" }
+pub fn Temperature.text(self) -> Text {
+  claim @is_written_as(result)
+
+  proof int_reads_back(@degrees, 0)
+  "{@degrees}{symbol(@system)}"
+}
 
 // Both scales fall on whole numbers of this one, whose unit is a ninth of a degree Celsius.
 spec fn Temperature.above_freezing(self) -> Int {

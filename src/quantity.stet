@@ -44,6 +44,8 @@ pub fn Quantity.parse(text: Str) -> Quantity? {
 const number_characters = ascii_set("0123456789./-")
 
 pub fn split_off_symbol(text: Str) -> (Str, Str) {
+  claim text.strip_suffix(result.1) == result.0
+
   end = text.skip(0, number_characters)
   (text[..end], text[end..])
 }

@@ -1,72 +1,11 @@
-// The claims stop short of the text that's sent. These tests play whole shows, and read that text
-// back as a cook would, with arithmetic of their own.
+// The claims stop short of the whole lines that are sent. These tests play shows, and read those
+// lines back as a cook would.
 import ./quantity { System }
+import ./reading { read_line }
 import ./recipe { Servings }
 import ./requests
 import ./samples { Scoop, ingredient_of }
 import ./show { Show }
-
-// Amounts are read as whole numbers of this many to a milliliter, a gram or a piece.
-const one = 48_000_000
-
-table size_of_unit(symbol: Str) -> Int {
-  "" or "ml" or "g" => one
-  "pinch"           => one * 5 / 16
-  "tsp"             => one * 5
-  "tbsp"            => one * 15
-  "floz"            => one * 30
-  "cup"             => one * 240
-  "oz"              => one * 2_835 / 100
-  else              => panic("an unknown unit")
-}
-
-fn number(digits: Str) -> Int { digits.parse_digits(10) else panic("not a number") }
-
-fn size_of(word: Str) -> Int {
-  end = word.bytes.find_where(byte => byte.is_letter()) else word.size
-  times(word[..end], size_of_unit(word[end..]))
-}
-
-fn times(text: Str, unit: Int) -> Int {
-  if text.cut('-') is (whole, some(part)) { return times(whole, unit) + times(part, unit) }
-  if text.cut('/') is (top, some(bottom)) { return unit * number(top) / number(bottom) }
-  if text.cut('.') is (whole, some(decimals)) {
-    return times("{whole}-{decimals}/{10.pow(decimals.size)}", unit)
-  }
-
-  unit * number(text)
-}
-
-// Returns the ingredient and the amount in a line, and checks that it names only these tools.
-fn read_line(line: Str, tools: [Text]) -> (Text, Int) {
-  (head, some(portion)) = line.cut_text(": ") else panic("no amount")
-  name = head.words().last() else panic("no ingredient")
-  (name, portion.split_text(" + ").map(part => read_part(part, tools)).sum())
-}
-
-fn read_part(part: Str, tools: [Text]) -> Int {
-  match part.words().list() {
-    ["nothing"] => 0
-    [pieces] => times(pieces, one)
-    [count, "x", scoop] => {
-      expect tools.any(tool => tool == scoop)
-      number(count) * size_of(scoop)
-    }
-    [weight, "on", "the", "scale"] => {
-      expect tools.any(
-        tool => tool.strip_prefix("scale=") is some(step)
-          and step.ends_with("oz") == weight.ends_with("oz")
-          and size_of(weight) % size_of(step) == 0
-      )
-      size_of(weight)
-    }
-    [guess, "by", "eye"] => {
-      expect not ["cup", "tbsp", "tsp"].any(tool => guess.ends_with(tool))
-      size_of(guess)
-    }
-    else => panic("a cook couldn't follow that")
-  }
-}
 
 table Food | amount: Str {
   flour    | "500g 1cup=125g"
@@ -81,6 +20,8 @@ table Scale  | word: Str {
   fine       | "scale=0.1g"
   eighths    | "scale=1/8oz"
   twentieths | "scale=0.05oz"
+  kilograms  | "scale=0.001kg"
+  pounds     | "scale=0.01lb"
 }
 
 type Denominator = Int where 2 <= it <= 12

@@ -31,7 +31,21 @@ pub fn portion_text(portion: [Part]) -> Text {
   if portion.is_empty() { "nothing" } else { portion.map(part => part.text()).join(" + ") }
 }
 
+// Whether a cook who followed these words would use this measure, and get this part's amount.
+spec fn Part.is_written_as(self, text: [u8]) -> Bool {
+  (unit, step) = (@measure.size.unit, @measure.size.ticks)
+  match @measure.kind {
+    :scoop => text.strip_prefix("{@count} x ") is some(scoop) and unit.spells(scoop, step)
+    :scale =>
+      text.strip_suffix(" on the scale") is some(weight) and unit.spells(weight, @count * step)
+    :piece => unit.spells(text, @count * step)
+    :eye => text.strip_suffix(" by eye") is some(guess) and unit.spells(guess, @count * step)
+  }
+}
+
 fn Part.text(self) -> Text {
+  claim @is_written_as(result)
+
   size = @measure.size
   match @measure.kind {
     :scoop => "{@count} x {size.text_of(1)}"

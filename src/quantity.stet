@@ -33,8 +33,15 @@ pub table Unit | symbol: Str | dimension: Dimension | system: System? | ticks: T
 // An amount, and the unit that its owner calls it by.
 pub data Quantity { ticks: Ticks, unit: Unit }
 
+// Whether a person would read a text as exactly this many ticks, called by this unit.
+pub spec fn Unit.spells(self, text: [u8], ticks: Int) -> Bool {
+  fraction.spells_in(text, @symbol, @ticks, ticks)
+}
+
 // Reads a number and its unit, such as 250g or 1/2cup. A number alone is a count.
 pub fn Quantity.parse(text: Str) -> Quantity? {
+  claim if result is some(quantity) { quantity.unit.spells(text, quantity.ticks) }
+
   (number, symbol) = split_off_symbol(text)
   unit = try Unit.all.first_where(unit => unit.symbol == symbol)
   ticks = try (try Fraction.parse(number)).exactly_of(unit.ticks)
@@ -53,6 +60,8 @@ pub fn split_off_symbol(text: Str) -> (Str, Str) {
 // Writes `count` times this quantity, exactly. Metric amounts and those that go up in tenths are
 // decimals, and the rest are fractions.
 pub fn Quantity.text_of(self, count: fraction.Positive) -> Text {
+  claim @unit.spells(result, count * @ticks)
+
   number = Fraction(@ticks * count, @unit.ticks)
   is_decimal = @unit.system == :metric or Fraction(@ticks, @unit.ticks).bottom % 5 == 0
   "{if is_decimal { number.decimal_text() } else { number.mixed_text() }}{@unit.symbol}"

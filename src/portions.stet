@@ -1,18 +1,54 @@
 // Finds practical portions: near the amount that's wanted, and in few scoops.
 //
 // Each function takes measures of one dimension, from the largest to the smallest.
+part proofs/portions
+
 import ./fraction { Positive }
 import ./measure { Measure, Part, amount, uses_only }
+import ./quantity
 
 // To save scoops, an amount may be off by one part in this many. A cue gets more room than a total,
 // since later cues make up for it.
 const total_leeway = 50
 const cue_leeway = 20
 
+// The amounts that the search considers: any mix of measures up to a chart's reach, and any number
+// of the largest on top of that.
+pub spec fn can_measure(measures: [Measure], ticks: Int) -> Bool {
+  decreases max(ticks, 0)
+
+  if ticks <= 0 or measures.is_empty() { return ticks == 0 }
+  if ticks > reach(measures) { return can_measure(measures, ticks - measures[0].size.ticks) }
+  any measure in measures { can_measure(measures, ticks - measure.size.ticks) }
+}
+
+pub spec fn is_within_half_a_measure(measures: [Measure], miss: Int) -> Bool {
+  any measure in measures { 2 * miss.abs() <= measure.size.ticks }
+}
+
+spec fn reach(measures: [Measure]) -> Int {
+  if measures.is_empty() {
+    0
+  } else {
+    2 * measures[0].size.ticks + spare_grains * common_grain(measures)
+  }
+}
+
+spec fn common_grain(measures: [Measure]) -> Int {
+  claim 0 <= result <= quantity.max_ticks
+
+  last = measures.last() else return 0
+  common_grain(measures[..measures.size - 1]).gcd(last.size.ticks)
+}
+
 // Returns a portion of about `wanted` ticks. It's never empty.
 pub fn near(measures: [Measure], wanted: Positive) -> List<Part> {
   claim uses_only(result, measures)
-  claim amount(result) > 0
+  claim amount(result) > 0 and can_measure(measures, amount(result))
+
+  // It's off by at most half of the largest measure, unless less than that half is wanted.
+  claim is_within_half_a_measure(measures, amount(result) - wanted)
+    or wanted < amount(result) <= measures[0].size.ticks
 
   chart = Chart(measures, wanted + measures[0].size.ticks)
   ticks = chart.easiest_near(wanted, total_leeway, ticks => if ticks > 0 {
@@ -21,6 +57,13 @@ pub fn near(measures: [Measure], wanted: Positive) -> List<Part> {
     none
   })
 
+  spec rival = nearest_multiple(measures, wanted)
+  proof is_whole_grains(measures, rival)
+  prove rival <= Int.max_value()
+  prove chart.is_right_up_to(rival)
+  prove chart.scoops(rival) returns _
+  prove chart.scoops(rival) is not none
+  prove (ticks - wanted).abs() <= max((rival - wanted).abs(), measures[0].size.ticks / 4)
   chart.portion(Positive(ticks))
 }
 
@@ -63,10 +106,16 @@ const spare_grains = 1_024
 const max_grains_in_a_measure = 16_000
 
 fn grain_of(measures: [Measure]) -> Positive {
-  var grain: Positive = measures[0].size.ticks
-  for measure in measures { grain = grain.gcd(measure.size.ticks) }
+  claim result == common_grain(measures)
 
-  grain
+  var grain = 0
+  for at, measure in measures {
+    invariant grain == common_grain(measures[..at])
+
+    grain = grain.gcd(measure.size.ticks)
+  }
+
+  Positive(grain)
 }
 
 // Whether a chart of these measures, in any order, or of any few of them, is quick to make.
@@ -76,13 +125,23 @@ pub fn can_combine(measures: [Measure]) -> Bool {
 
 fn Chart.new(measures: [Measure], most_ticks: Int) -> Chart {
   claim result.measures == measures
+  claim result.is_right_up_to(most_ticks)
 
   grain = grain_of(measures)
   sizes = measures.map(measure => measure.size.ticks / grain)
   var fewest = List.filled(min(most_ticks / grain, 2 * sizes[0] + spare_grains) + 1, impossible)
+  if fewest.size > impossible { panic("a cook's scoops have to be ones that can combine") }
+  proof grain_divides(measures)
+  prove every at, size in sizes { size >= 1 and size * grain == measures[at].size.ticks }
   fewest[0] = 0
-  for size in sizes {
+  for at, size in sizes {
+    invariant every grains, scoops in fewest { is_charted(measures, at, grain, grains, scoops) }
+
     for grains in size..fewest.size {
+      invariant every other, scoops in fewest {
+        is_charted(measures, if other < grains { at + 1 } else { at }, grain, other, scoops)
+      }
+
       fewest[grains] = min(fewest[grains], fewest[grains - size] + 1)
     }
   }
@@ -98,8 +157,12 @@ fn Chart.bulk(self, ticks: Int) -> Int {
 
 // Returns none if the chart knows no way to make exactly this amount.
 fn Chart.scoops(self, ticks: Int) -> Int? {
+  claim if @is_right_up_to(0) and result is not none { can_measure(@measures, ticks) }
+  claim if @is_right_up_to(max(ticks, 0)) and can_measure(@measures, ticks) { result is not none }
+
   bulk = @bulk(ticks)
   rest = ticks - bulk * @measures[0].size.ticks
+  proof chart_agrees(self, ticks, bulk)
   if rest < 0 or rest % @grain != 0 { return none }
   fewest = @fewest[rest / @grain]
   if fewest == impossible { none } else { bulk + fewest }
@@ -146,11 +209,32 @@ fn Chart.is_on_the_way(self, ticks: Int, measure: Measure, count: Int) -> Bool {
 // nearest that's possible, which some amount has to be. A tie goes to the nearer, and then the
 // larger.
 fn Chart.easiest_near(self, wanted: Int, leeway: Positive, effort: fn(Int) -> Int?) -> Int {
+  proved require wanted >= 0
+  claim effort(result) is not none
+  claim every other: Int {
+    if other % @grain == 0 and effort(other) returns some(_) {
+      (result - wanted).abs()
+        <= max((other - wanted).abs(), min(wanted / leeway, @measures[0].size.ticks / 4))
+    }
+  }
+
   // Without the second limit, a large amount would lose whole scoops just to save effort.
   allowed = min(wanted / leeway, @measures[0].size.ticks / 4)
   var below = wanted - wanted % @grain, above = below + @grain
   var best: (Int, Int)? = none
   loop {
+    invariant below <= wanted < above and below % @grain == 0 and above % @grain == 0
+    invariant if best is some((chosen, _)) { effort(chosen) is not none }
+    invariant every other: Int {
+      if other % @grain == 0 and effort(other) returns some(_) {
+        if best is some((chosen, _)) {
+          (chosen - wanted).abs() <= max((other - wanted).abs(), allowed)
+        } else {
+          other <= below or above <= other
+        }
+      }
+    }
+
     ticks = if above - wanted <= wanted - below { above } else { below }
     if best is some((chosen, _)) and (ticks - wanted).abs() > allowed { return chosen }
     if effort(ticks) is some(scoops) and not (best is some((_, least)) and least <= scoops) {

@@ -35,9 +35,13 @@ pub type Cook {
 pub fn Cook.new(kitchen: Kitchen, recipe: Recipe) -> Cook {
   claim result.kitchen == kitchen and result.heard.is_empty()
 
-  // No ingredient is left off the list, or rounded away.
+  // No ingredient is left off the list, rounded away or blown up.
   claim result.items.size == recipe.ingredients.size
   claim every item in result.items { amount(item.tally.total) > 0 }
+  claim every at, item in result.items {
+    ingredient = recipe.ingredients[at]
+    item.name == ingredient.name and kitchen.is_fair_total(item.tally, ingredient, recipe.servings)
+  }
 
   items = recipe.ingredients.map(ingredient => Item {
     name: ingredient.name,
@@ -53,7 +57,12 @@ pub fn Cook.follow(edit self, action: Action) -> Instruction {
 
   // The kitchen and the list stay as they were when the cook joined.
   claim @kitchen == old @kitchen and @items.size == old @items.size
-  claim every at, item in @items { item.tally.total == (old @items)[at].tally.total }
+  claim every at, item in @items {
+    was = (old @items)[at]
+    item.name == was.name
+      and item.tally.total == was.tally.total
+      and item.tally.measures == was.tally.measures
+  }
 
   // **Totals.** Once the host has used all of an ingredient, the cook's cues for it add up exactly
   // to the total on their list.
@@ -64,10 +73,19 @@ pub fn Cook.follow(edit self, action: Action) -> Instruction {
   // Whatever the cues are, the cook is never told to use more than their list has.
   claim every at, item in @items { added(@heard, at) <= amount(item.tally.total) }
 
+  // **Pace.** A cue is for the ingredient that the host added, and aims at the host's share of it
+  // so far, whatever the earlier cues came to.
+  claim if action is :add(item, used) {
+    result is :add(named, _)
+      and named == item
+      and @items[item].tally.keeps_pace(added(old @heard, item), used)
+  }
+
   // **Tools.** Every cup, spoon and scale in a cue is one that the cook owns.
   claim if result is :add(_, portion) {
     every part in portion {
-      if part.measure.kind is :scoop | :scale { @kitchen.tools.has(part.measure) }
+      @kitchen.can_use(part.measure)
+        and if part.measure.kind is :scoop | :scale { @kitchen.tools.has(part.measure) }
     }
   }
 

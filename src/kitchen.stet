@@ -1,14 +1,55 @@
 // What a cook has and prefers, and which of their tools suit each ingredient.
 import ./fraction { Fraction, Positive }
 import ./measure { Kind, Measure, Part, amount }
-import ./quantity { Dimension, Quantity, System }
+import ./quantity { Dimension, Quantity, System, tick_rate }
 import ./recipe { Ingredient, Servings }
 import ./tally { Tally }
 
 pub data Kitchen { servings: Servings, system: System, tools: List<Measure> }
 
+// A guess in cups or spoons would name a tool just as a scoop does.
+pub spec fn Kitchen.can_use(self, measure: Measure) -> Bool {
+  @tools.has(measure) or needs_no_tool(measure)
+}
+
+spec fn needs_no_tool(measure: Measure) -> Bool {
+  measure.kind is :piece | :eye and measure.size.unit is not :cup | :tbsp | :tsp
+}
+
 pub spec fn Kitchen.has_tools_for(self, measures: [Measure]) -> Bool {
-  every measure in measures { measure.kind is :piece | :eye or @tools.has(measure) }
+  every measure in measures { @can_use(measure) }
+}
+
+// Whether a total is neither rounded away nor blown up. The limits are NOTES.md's, and are written
+// out again so that they don't move with the code's.
+pub spec fn Kitchen.is_fair_total(
+  self,
+  tally: Tally,
+  ingredient: Ingredient,
+  host_servings: Servings,
+) -> Bool {
+  first = tally.measures.first() else return false
+  (dimension, total) = (first.size.unit.dimension, amount(tally.total))
+  wanted = ingredient.scaled(dimension, host_servings, @servings) else return false
+  miss = (total - wanted).abs()
+  finest_guess = match (dimension, @system) {
+    (:weight, :metric) => tick_rate / 100         // 0.01 g
+    (:weight, :us) => tick_rate * 2_835 / 10_000  // 0.01 oz
+    else => tick_rate * 5 / 16                    // a pinch
+  }
+
+  total > 0
+    and (every measure in tally.measures { measure.size.unit.dimension == dimension })
+    and match first.kind {
+      :scoop | :scale => 100 * miss <= 20 * wanted
+      :piece => is_nearest(total, wanted, ingredient.cut)
+      :eye => 100 * miss <= 5 * wanted or is_nearest(total, wanted, finest_guess)
+    }
+}
+
+// Whether `total` is within half a step of `wanted`, or has been rounded up to no more than one.
+spec fn is_nearest(total: Int, wanted: Int, step: Int) -> Bool {
+  2 * (total - wanted).abs() <= step or wanted < total <= step
 }
 
 // How far a total may be from the scaled recipe, in percent. Tools that do worse than a good miss
@@ -22,6 +63,7 @@ const most_handy_scoops = 12
 pub fn Kitchen.start_tally(self, ingredient: Ingredient, host_servings: Servings) -> Tally {
   claim @has_tools_for(result.measures)
   claim result.told == 0 and amount(result.total) > 0
+  claim @is_fair_total(result, ingredient, host_servings)
 
   need = Need { ingredient, host_servings, servings: @servings }
   if @best_tools(need) is some(method) { return Tally(method.measures, method.wanted) }
@@ -38,13 +80,35 @@ fn Need.ticks_of(self, dimension: Dimension) -> Positive? {
 // Some measures that are used together, and how many of their ticks the recipe asks for.
 data Method { measures: List<Measure>, wanted: Positive }
 
+spec fn Method.is_for(self, need: Need, kind: Kind) -> Bool {
+  @measures.first() is some(first)
+    and need.ticks_of(first.size.unit.dimension) == @wanted
+    and every measure in @measures {
+      measure.kind == kind and measure.size.unit.dimension == first.size.unit.dimension
+    }
+}
+
+spec fn Method.comes_close(self) -> Bool {
+  Tally(@measures, @wanted) returns _
+    and 100 * (amount(Tally(@measures, @wanted).total) - @wanted).abs() <= worst_miss * @wanted
+}
+
+spec fn Method.is_usable_for(self, need: Need) -> Bool {
+  (@is_for(need, :scoop) or @is_for(need, :scale)) and @comes_close()
+}
+
 fn Kitchen.best_tools(self, need: Need) -> Method? {
   claim if result is some(method) {
     every tool in method.measures { @tools.has(tool) }
   }
 
+  claim if result is some(method) { method.is_usable_for(need) }
+
   var best: Method? = none, best_rank = (worst_miss + 1, 0)
   for choice in @choices(need.ingredient) {
+    invariant best_rank.0 <= worst_miss or best_rank == (worst_miss + 1, 0)
+    invariant if best is some(method) { method.is_usable_for(need) }
+
     method = @method(choice, need) else continue
     (miss, scoops) = method.try_out()
     if miss <= good_miss and scoops <= most_handy_scoops and method.has_small_steps() {
@@ -80,6 +144,8 @@ fn Kitchen.method(self, choice: Choice, need: Need) -> Method? {
     every tool in method.measures { @tools.has(tool) }
   }
 
+  claim if result is some(method) { method.is_for(need, choice.kind) }
+
   wanted = try need.ticks_of(choice.dimension)
   var measures = @tools.filter(
     tool => tool.kind == choice.kind and (@likes(tool) or not choice.keeps_to_preferred_units)
@@ -102,6 +168,8 @@ fn Kitchen.likes(self, tool: Measure) -> Bool {
 // Returns how far the total would be from the recipe, in percent, and how many scoops a cue might
 // take. A part can take far more than the whole, so that tries a third as well.
 fn Method.try_out(self) -> (Int, Int) {
+  claim result.1 >= 0 and (result.0 > worst_miss or @comes_close())
+
   var tally = Tally(@measures, @wanted)
   miss = (100 * (measure.ticks_in(tally.total) - @wanted).abs()).ceil_div(@wanted)
   third = tally.catch_up(Fraction(1, 3))
@@ -118,7 +186,7 @@ fn Method.has_small_steps(self) -> Bool {
 }
 
 fn without_tools(need: Need, system: System) -> Method {
-  claim every measure in result.measures { measure.kind is :piece | :eye }
+  claim every measure in result.measures { needs_no_tool(measure) }
 
   if need.ticks_of(:count) is some(wanted) {
     cut = Quantity { ticks: need.ingredient.cut, unit: :piece }

@@ -45,6 +45,14 @@ test "what no tool can measure is judged by eye" {
   expect total(kitchen_of(4, :metric, ""), flour) == "480ml by eye"
 }
 
+test "a guess at a small amount goes down to a small step" {
+  expect total(kitchen_of(4, :us, cups_and_spoons), "2g") == "0.07oz by eye"
+  expect total(kitchen_of(4, :us, ""), "20g") == "0.7oz by eye"
+  expect total(kitchen_of(4, :metric, cups_and_spoons), "2g") == "2g by eye"
+  expect total(kitchen_of(1, :metric, ""), "0.2g") == "0.05g by eye"
+  expect total(kitchen_of(1, :us, ""), "0.01g") == "0.01oz by eye"
+}
+
 test "pieces are rounded to what the host says they can be cut into, and never to none" {
   expect total(kitchen_of(1, :us, ""), "1") == "1"
   expect total(kitchen_of(5, :us, ""), "3") == "4"
@@ -82,4 +90,19 @@ test "a total is within 20% of the scaled recipe, or else within a pinch" (
   listed_ml = F64(measure.ticks_in(portion)) / F64(quantity.tick_rate) * ml_per_unit
   ideal_ml = 0.3 * F64(decigrams) * F64(servings) / F64(host_servings)
   expect (listed_ml - ideal_ml).abs() <= max(0.2001 * ideal_ml, 5.0 / 16.0)
+}
+
+// A broker that left everything to the eye would meet the claims.
+test "a cook whose tools can measure an amount isn't left to guess it" (
+  decigrams: Decigrams,
+  system: System,
+) {
+  (weight, volume) = ("{decigrams + 50}/10g", "{decigrams + 50}/10ml")
+  for host_amount in [weight, "{volume} 1ml=1g"] {
+    expect total(kitchen_of(4, system, "", "1g"), host_amount).ends_with("g on the scale")
+  }
+
+  for host_amount in [volume, "{weight} 1ml=1g"] {
+    expect total(kitchen_of(4, system, cups_and_spoons), host_amount).contains(" x ")
+  }
 }

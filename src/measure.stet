@@ -1,6 +1,6 @@
 // The ways to measure, and portions made of them.
 import ./fraction { Positive }
-import ./quantity { Quantity }
+import ./quantity { Dimension, Quantity }
 
 pub type Kind =
   | scoop  // A cup, spoon or jug, filled level.
@@ -8,7 +8,15 @@ pub type Kind =
   | piece  // A whole thing, or the smallest part that it's cut into.
   | eye    // A guess, for when no tool comes close.
 
-pub data Measure { kind: Kind, size: Quantity }
+pub data Measure { kind: Kind, size: Quantity } where suits(kind, size.unit.dimension)
+
+table suits(kind: Kind, dimension: Dimension) -> Bool {
+  :scoop | :volume            => true
+  :scale | :weight            => true
+  :piece | :count             => true
+  :eye   | :volume or :weight => true
+  _      | _                  => false
+}
 
 // A portion is a list of these, as in 2 x 1cup + 1 x 1/4cup.
 pub data Part { measure: Measure, count: Positive }

@@ -26,6 +26,16 @@ pub spec fn is_within_half_a_measure(measures: [Measure], miss: Int) -> Bool {
   any measure in measures { 2 * miss.abs() <= measure.size.ticks }
 }
 
+// Whether taking `now` out of `all` is within 5% of `wanted`, or else as near as any amount that
+// can be measured and leaves a rest that can.
+pub spec fn is_near_enough(measures: [Measure], all: Int, wanted: Int, now: Int) -> Bool {
+  20 * (now - wanted).abs() <= wanted or every other in 0..=all {
+    if can_measure(measures, other) and can_measure(measures, all - other) {
+      (now - wanted).abs() <= (other - wanted).abs()
+    }
+  }
+}
+
 spec fn reach(measures: [Measure]) -> Int {
   if measures.is_empty() {
     0
@@ -70,10 +80,17 @@ pub fn near(measures: [Measure], wanted: Positive) -> List<Part> {
 // Divides a portion into about `wanted` ticks for now, and the rest for later. The two are chosen
 // together, so the rest can always be measured exactly.
 pub fn split(measures: [Measure], whole: [Part], wanted: Int) -> (List<Part>, List<Part>) {
-  proved require uses_only(whole, measures)
+  proved require uses_only(whole, measures) and can_measure(measures, amount(whole))
   claim amount(result.0) + amount(result.1) == amount(whole)
   claim uses_only(result.0, measures) and uses_only(result.1, measures)
+  claim can_measure(measures, amount(result.1))
   claim if wanted >= amount(whole) { result.1.is_empty() }
+  claim if wanted <= 0 { amount(result.0) == 0 }
+  claim if 0 < wanted <= amount(whole) {
+    is_within_half_a_measure(measures, amount(result.0) - wanted)
+  }
+
+  claim is_near_enough(measures, amount(whole), wanted, amount(result.0))
 
   all = measure.ticks_in(whole)
   if wanted >= all { return (copy whole, []) }
@@ -85,6 +102,21 @@ pub fn split(measures: [Measure], whole: [Part], wanted: Int) -> (List<Part>, Li
     cue_leeway,
     ticks => (try chart.scoops(ticks)) + (try chart.scoops(all - ticks)),
   )
+  prove every other in 0..=all {
+    if can_measure(measures, other) and can_measure(measures, all - other) {
+      (now - wanted).abs()
+        <= max((other - wanted).abs(), min(wanted / cue_leeway, measures[0].size.ticks / 4))
+    }
+  } by {
+    is_whole_grains(measures, other)
+    prove chart.is_right_up_to(other) and chart.is_right_up_to(all - other)
+    prove chart.scoops(other) returns _
+    prove chart.scoops(all - other) returns _
+    prove chart.scoops(other) is not none and chart.scoops(all - other) is not none
+  }
+
+  spec rival = division_near(measures, all, wanted)
+  prove 0 <= rival <= all and can_measure(measures, rival)
   (chart.portion(now), chart.portion(all - now))
 }
 

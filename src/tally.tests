@@ -102,3 +102,21 @@ test "scoops of any size up to a liter keep pace too" (
     (sizes + [size]).sorted().reversed().flat_map(pinches => measures_of(:scoop, "{pinches}pinch"))
   expect_to_keep_pace(measures, ml, weights, _ => measures[0].size.ticks / 2)
 }
+
+test "a scale, pieces and a guess stay within half a step" (
+  ml: Milliliters,
+  weights: List<Weight>,
+  last: Weight,
+) {
+  for measures in [
+    measures_of(:scale, "1g"),
+    measures_of(:scale, "1/8oz"),
+    measures_of(:scale, "0.005kg"),
+    measures_of(:piece, "1"),
+    measures_of(:piece, "1/4"),
+    measures_of(:eye, "1pinch"),
+    measures_of(:eye, "0.05oz"),
+  ] {
+    expect_to_keep_pace(measures, ml, weights + [last], _ => measures[0].size.ticks / 2)
+  }
+}

@@ -66,6 +66,20 @@ spec fn nearest_multiple(measures: [Measure], wanted: Int) -> Int {
   count * largest
 }
 
+// One way to divide `all`: measure it out a scoop at a time, and stop when that's nearest to
+// `wanted`.
+spec fn division_near(measures: [Measure], all: Int, wanted: Int) -> Int {
+  require can_measure(measures, all), 0 <= wanted < all
+  claim 0 <= result <= all and can_measure(measures, result) and can_measure(measures, all - result)
+  claim is_within_half_a_measure(measures, result - wanted)
+  decreases all
+
+  step = last_step(measures, all)
+  before = all - step
+  if wanted < before { return division_near(measures, before, wanted) }
+  if 2 * (wanted - before) <= step { before } else { all }
+}
+
 proof fn remove_largest(measures: [Measure], ticks: Int, count: Int) {
   require not measures.is_empty(), can_measure(measures, ticks), count >= 0
   require count == 0 or ticks - (count - 1) * measures[0].size.ticks > reach(measures)

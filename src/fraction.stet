@@ -95,11 +95,19 @@ fn mixed(whole: Digits, top: Digits, bottom: Int) -> Fraction? {
   Fraction(try Positive.of(whole * bottom + top), try Positive.of(bottom))
 }
 
+pub spec fn Fraction.is_sum_of(self, first: Fraction, top: Int, bottom: Int) -> Bool {
+  @top * first.bottom * bottom == (first.top * bottom + top * first.bottom) * @bottom
+}
+
 // Returns none if the sum's terms don't fit in an Int.
 pub fn Fraction.plus(self, other: Fraction) -> Fraction? {
+  claim if result is some(sum) { sum.is_sum_of(self, other.top, other.bottom) }
+
   bottom = try (@bottom / @bottom.gcd(other.bottom)).checked_mul(other.bottom)
-  top = try (try @exactly_of(bottom)).checked_add(try other.exactly_of(bottom))
-  Fraction(top, bottom)
+  (first, second) = (try @exactly_of(bottom), try other.exactly_of(bottom))
+  sum = Fraction(try first.checked_add(second), bottom)
+  proof common_bottom_adds(self, other, first, second, bottom, sum)
+  sum
 }
 
 // Returns none unless the product is a whole number that fits in an Int.

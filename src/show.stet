@@ -29,6 +29,9 @@ pub fn Show.new(name: Name, host: Str, servings: Servings) -> Show {
   Show { name, host, recipe: Recipe { servings } }
 }
 
+// How much of an ingredient the host has added so far, if any.
+pub spec fn Show.used_of(self, name: Str) -> Share? { @used.get(name) }
+
 // The part of a show that its cooks wait on.
 pub data Progress { stage: Stage, cue_count: Size }
 
@@ -62,6 +65,35 @@ pub fn Show.open(edit self) {
 pub fn Show.publish(edit self, call: Call) -> Cue {
   claim if succeeds and call.direction is :time(time) { result.action == :time(time) }
   claim if succeeds and call.direction is :heat(heat) { result.action == :heat(heat) }
+  claim if succeeds and call.direction is :say { result.action == :say }
+
+  // An ADD is for the ingredient that the host named, and adds the host's dose to their earlier
+  // ones.
+  claim if succeeds and call.direction is :add(name, dose) {
+    result.action is :add(item, used)
+      and @recipe.ingredients.get(item) is some(ingredient)
+      and ingredient.name == name
+      and adds_dose(ingredient, (old self).used_of(name), dose, used)
+      and @used_of(name) == used
+  }
+
+  claim every other: Text {
+    (succeeds and call.direction is :add(name, _) and name == other)
+      or @used_of(other) == (old self).used_of(other)
+  }
+
+  claim if succeeds {
+    old @stage is :live
+      and result.call == call
+      and identical(self, Show { ..old self, cue_count: old @cue_count + 1, used: @used })
+  }
+
+  // Whatever has been cued, the host can always finish an ingredient.
+  claim if old @stage is :live and call.direction is :add(name, :rest) {
+    succeeds
+      == (@recipe.ingredients.any(ingredient => ingredient.name == name)
+        and not (old self).is_used_up(name))
+  }
 
   @check_stage(:live)
 
@@ -110,7 +142,26 @@ fn Show.use_ingredient(edit self, name: Name, dose: Dose) -> Action {
   :add(item, used)
 }
 
+// Whether `after` is what's been used of an ingredient once a dose is added to `before`.
+spec fn adds_dose(ingredient: Ingredient, before: Share?, dose: Dose, after: Share) -> Bool {
+  whole = ingredient.amount
+  match dose {
+    :rest => after.top == after.bottom
+    :share(share) => grows_by(before, share.top, share.bottom, after)
+    :amount(part) => part.unit.dimension == whole.unit.dimension
+      and grows_by(before, part.ticks, whole.ticks, after)
+  }
+}
+
+spec fn grows_by(before: Share?, top: Int, bottom: Int, after: Share) -> Bool {
+  earlier = before else return after.top * bottom == top * after.bottom
+  after.is_sum_of(earlier, top, bottom)
+}
+
 fn used_after(ingredient: Ingredient, before: Share?, dose: Dose) -> Share {
+  claim if succeeds { adds_dose(ingredient, before, dose, result) }
+  claim if dose is :rest { succeeds }
+
   (name, whole) = (ingredient.name, ingredient.amount)
   added: Fraction = match dose {
     :rest => return fraction.all

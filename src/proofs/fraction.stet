@@ -1,4 +1,4 @@
-// Why the numbers that fraction.stet writes read back as they were.
+// Why the numbers that fraction.stet writes read back as they were, and why its sums are exact.
 part of fraction
 
 proof fn digits_read_back(number: Int, width: Int) {
@@ -42,4 +42,25 @@ proof fn decimals_read_back(whole: Int, decimals: Int, places: Int) {
   decimals_fit(decimals, places)
   number_reads_back(decimals, places)
   cut_join(signed_decimal(whole), '.', zero_padded(decimals, places))
+}
+
+proof fn common_bottom_adds(
+  a: Fraction,
+  b: Fraction,
+  first: Int,
+  second: Int,
+  bottom: Int,
+  sum: Fraction,
+) {
+  require bottom >= 1, first * a.bottom == bottom * a.top, second * b.bottom == bottom * b.top
+  require sum.top * bottom == (first + second) * sum.bottom
+  claim sum.is_sum_of(a, b.top, b.bottom)
+
+  cross = a.top * b.bottom + b.top * a.bottom
+  prove first * a.bottom * b.bottom == bottom * a.top * b.bottom
+  prove second * b.bottom * a.bottom == bottom * b.top * a.bottom
+  prove (first + second) * a.bottom * b.bottom == bottom * cross
+  prove sum.top * bottom * a.bottom * b.bottom
+    == (first + second) * sum.bottom * a.bottom * b.bottom
+  prove bottom * (sum.top * a.bottom * b.bottom) == bottom * (cross * sum.bottom)
 }

@@ -1,4 +1,6 @@
 // Parses the lines that clients send. Every range is checked here, where the value comes in.
+part meanings
+
 import ./cooking { Temperature, Time }
 import ./cue { Call, Direction, Dose }
 import ./fraction { Fraction }
@@ -23,6 +25,8 @@ pub type HostCommand =
   | change(Change)
 
 pub fn parse_greeting(line: [u8]) -> Greeting {
+  claim if succeeds { words_of(line) returns words and is_greeting(words, result) }
+
   words = words_of(line)
   match words {
     ["HOST", token] => :host(token)
@@ -33,6 +37,8 @@ pub fn parse_greeting(line: [u8]) -> Greeting {
 }
 
 pub fn parse_host_command(line: [u8]) -> HostCommand {
+  claim if succeeds { words_of(line) returns words and is_command(words, result) }
+
   words = words_of(line)
   match words {
     ["NEW", name, servings] => :new(parse_name(name), parse_servings(servings))
@@ -51,6 +57,8 @@ pub fn parse_host_command(line: [u8]) -> HostCommand {
 
 // A cue may end with a bar and a note, as in `ADD 1/2 of flour | sift it in`.
 fn parse_call(words: [Str]) -> Call {
+  claim if succeeds { is_call(words, result) }
+
   if words is ["SAY", first, ..] and first != "|" {
     return Call { direction: :say, note: words[1..].join(" ") }
   }
@@ -61,6 +69,8 @@ fn parse_call(words: [Str]) -> Call {
 }
 
 fn parse_direction(words: [Str]) -> Direction {
+  claim if succeeds { is_direction(words, result) }
+
   match words {
     ["ADD", dose, "of", name] => :add(parse_name(name), parse_dose(dose))
     ["ADD", amount, name] => :add(parse_name(name), :amount(parse_quantity(amount)))
@@ -166,6 +176,8 @@ fn parse_density(word: Str) -> Density? {
 }
 
 fn parse_kitchen(servings: Str, units: Str, tool_words: [Str]) -> Kitchen {
+  claim if succeeds { is_kitchen(servings, units, tool_words, result) }
+
   system = System.from_name(units) else fail Refusal(:bad, "units are metric or us")
   if tool_words.size > max_tools { fail Refusal(:bad, "a cook can name {max_tools} tools") }
   tools = tool_words.map(word => parse_tool(word))
@@ -177,6 +189,8 @@ fn parse_kitchen(servings: Str, units: Str, tool_words: [Str]) -> Kitchen {
 }
 
 fn parse_tool(word: Str) -> Measure {
+  claim if succeeds { is_tool(word, result) }
+
   step = word.strip_prefix("scale=")
   size = parse_quantity(step else word)
   match (step, size.unit.dimension) {

@@ -40,17 +40,58 @@ pub State is saved_state.Stored {
       else => true
     })
 
-    tx.guard_rule("a recipe never changes once cooks have their lists", recipes_are_fixed)
+    kept_recipes =
+      tx.keeps_rule("a recipe never changes once cooks have their lists", recipes_are_fixed)
+    proved require kept_recipes
 
     cues_are_fixed = after.cues.all_changes(
       before.cues,
       (key, was, _) => was is none or not after.shows.has(key.0),
     )
-    tx.guard_rule("a published cue stays as it is until its show is deleted", cues_are_fixed)
+    kept_cues =
+      tx.keeps_rule("a published cue stays as it is until its show is deleted", cues_are_fixed)
+    proved require kept_cues
+
+    shows_go_forward = after.shows.all_changes(before.shows, (_, was, now) => match (was, now) {
+      (some(earlier), some(later)) => later.host == earlier.host
+        and later.name == earlier.name
+        and Int(later.stage) >= Int(earlier.stage)
+        and (later.cue_count == earlier.cue_count
+          or (earlier.stage is :live and later.cue_count > earlier.cue_count))
+      else => true
+    })
+
+    kept_shows =
+      tx.keeps_rule("a show keeps its host and name, and only moves forward", shows_go_forward)
+    proved require kept_shows
+
+    has_one_show = after.shows.all_changes(before.shows, (id, _, _) => {
+      after.shows.all_changes(before.shows, (other, _, _) => other == id)
+        and after.cues.all_changes(before.cues, (key, _, _) => key.0 == id)
+    })
+
+    kept_others = tx.keeps_rule("a change to one show leaves the others alone", has_one_show)
+    proved require kept_others
   }
 }
 
+// Whether every other show, and each of its cues, is as it was.
+spec fn State.differs_only_in(self, was: State, id: ShowId) -> Bool {
+  (every other: ShowId {
+    other == id or identical(@shows.row(other), was.shows.row(other))
+  }) and every key: (ShowId, Int) { key.0 == id or @cues.row(key) == was.cues.row(key) }
+}
+
 pub fn State.create_show(edit self, id: ShowId, host: Str, name: Name, servings: Servings) {
+  claim @differs_only_in(old self, id)
+  claim if succeeds {
+    (old @shows).row(id) is none
+      and @shows.row(id) is some(show)
+      and show.host == host
+      and show.name == name
+      and show.recipe.servings == servings
+  }
+
   show = Show(name, host, servings)
   if @shows.has_conflict(id, show) {
     fail Refusal(:exists, "there is already a show called {name}")
@@ -64,6 +105,8 @@ pub fn State.create_show(edit self, id: ShowId, host: Str, name: Name, servings:
 }
 
 pub fn State.find_show(self, name: Name) -> ShowId {
+  claim if succeeds { @shows.row(result) is some(show) and show.name == name }
+
   (id, _) =
     @shows.find(it => it.name, name) else fail Refusal(:missing, "there is no show called {name}")
   id
@@ -94,6 +137,7 @@ pub fn State.hosted_show(self, id: ShowId, host: Str) -> Show {
 }
 
 pub fn State.edit_show(edit self, id: ShowId, host: Str, change: Change) -> Progress {
+  claim @differs_only_in(old self, id)
   claim if succeeds {
     (old @shows).get(id) is some(earlier) and earlier.host == host
   }
@@ -108,6 +152,11 @@ pub fn State.edit_show(edit self, id: ShowId, host: Str, change: Change) -> Prog
       and (old @shows).get(id) is some(earlier) {
     result.cue_count == earlier.cue_count
       or (result.cue_count == number and number == earlier.cue_count + 1)
+  }
+
+  // A host who's told OK has had that very call saved, under the number that they're told.
+  claim if succeeds and change is :publish(call, number) {
+    @cues.row((id, number else result.cue_count)) is some(cue) and cue.call == call
   }
 
   var show = @hosted_show(id, host)
@@ -137,6 +186,10 @@ fn State.check_repeat(self, id: ShowId, call: Call, number: Int) {
 
 pub fn State.delete_show(edit self, id: ShowId, host: Str) {
   claim if succeeds { (old @shows).get(id) is some(show) and show.host == host }
+  claim @differs_only_in(old self, id)
+  claim if succeeds {
+    @shows.row(id) is none and every number: Int { @cues.row((id, number)) is none }
+  }
 
   _ = @hosted_show(id, host)
   for key in @cues.all().under(id).keys() { @cues.remove(key) }

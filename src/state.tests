@@ -1,9 +1,10 @@
 import ./requests
+import ./samples
 
 // Makes the change that a host's line asks for.
-fn State.run(edit self, line: Str, host: Str = "ann") {
+fn State.run(edit self, line: Str, host: Str = "ann", id: Str = "id") {
   :change(change) = requests.parse_host_command(line) else panic("not a change")
-  _ = @edit_show("id", host, change)
+  _ = @edit_show(id, host, change)
 }
 
 fn show_after(lines: [Str]) -> State {
@@ -93,6 +94,24 @@ test "deleting a show removes its cues" {
   expect state.shows.size() == 0 and state.cues.size() == 0
 }
 
+// Ann's show "id" has neighbors on both sides, one of whose IDs begins with "id".
+fn with_neighbors() -> State {
+  var state = show_after(["INGREDIENT flour 500g", "OPEN", "SAY hello"])
+  for (id, host) in [("i", "bo"), ("id2", "ann"), ("j", "bo")] {
+    state.create_show(id, host, Name("soup-{id}"), 2)
+    for line in ["INGREDIENT leeks 2", "OPEN", "ADD 1 leeks"] { state.run(line, host, id) }
+  }
+
+  state
+}
+
+test "deleting a show leaves the others and their cues" {
+  var state = with_neighbors()
+  state.delete_show("id", "ann")
+  expect state.shows.all().keys() == ["i", "id2", "j"]
+  expect state.cues.all().keys() == [("i", 1), ("id2", 1), ("j", 1)]
+}
+
 test "a show that's out of cues can still be finished" {
   var state = open_show()
   for _ in 0..2_000 { state.run("SAY stir") }
@@ -103,7 +122,7 @@ test "a show that's out of cues can still be finished" {
 }
 
 fn is_allowed(make_edit: fn(edit State) fails Refusal) -> Bool {
-  before = show_after(["INGREDIENT flour 500g", "OPEN", "SAY hello"])
+  before = with_neighbors()
   var after = copy before, tx = saved_state.fake_tx("", Moment.epoch())
   make_edit(edit after)
   saved_state.run_rules(before, after, edit tx)
@@ -118,6 +137,36 @@ test "the store refuses to change what cooks have already been told" {
   })
 
   expect not is_allowed(state => state.shows.put("id", Show("bread", "ann", 8)))
+}
+
+// An open show with the recipe of the one that `is_allowed` starts from, and some cues.
+fn lookalike(name: Name, host: Str, cues: Int) -> Show {
+  var show = Show(name, host, 4)
+  show.add_ingredient(samples.ingredient_of("flour 500g"))
+  show.open()
+  for _ in 0..cues { _ = show.publish(Call { direction: :say, note: "hello" }) }
+
+  show
+}
+
+test "the store refuses to hand a show over, rename it or wind it back" {
+  expect is_allowed(state => state.shows.put("id", lookalike("bread", "ann", 1)))
+  expect not is_allowed(state => state.shows.put("id", lookalike("bread", "bo", 1)))
+  expect not is_allowed(state => state.shows.put("id", lookalike("buns", "ann", 1)))
+  expect not is_allowed(state => state.shows.put("id", lookalike("bread", "ann", 0)))
+}
+
+test "the store refuses a change that reaches into another show" {
+  expect is_allowed(state => state.delete_show("id", "ann"))
+  expect not is_allowed(state => {
+    state.delete_show("id", "ann")
+    state.shows.remove("j")
+  })
+
+  expect not is_allowed(state => {
+    state.run("SAY goodbye")
+    state.cues.put(("j", 2), Cue { call: Call { direction: :say, note: "hi" }, action: :say })
+  })
 }
 
 test "a numbered cue can be repeated, but not replaced or sent early" {

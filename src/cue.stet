@@ -2,7 +2,7 @@
 import ./cooking { Temperature, Time }
 import ./fraction { Share }
 import ./quantity { Quantity }
-import ./recipe { Name }
+import ./recipe { Name, Recipe }
 
 // How much of an ingredient the host adds. A share is of the recipe's whole amount.
 pub type Dose = share(Share) | amount(Quantity) | rest
@@ -16,3 +16,15 @@ pub type Action = add(item: Size, used: Share) | time(Time) | heat(Temperature) 
 
 // The call is kept so that it can be recognized if the host sends it again.
 pub data Cue { call: Call, action: Action }
+
+// Whether what's published is what the host called. Show.publish claims how much an ADD uses.
+pub spec fn Cue.is_right_for(self, recipe: Recipe) -> Bool {
+  match (@call.direction, @action) {
+    (:add(name, _), :add(item, _)) =>
+      recipe.ingredients.get(item) is some(ingredient) and ingredient.name == name
+    (:time(called), :time(published)) => published == called
+    (:heat(called), :heat(published)) => published == called
+    (:say, :say) => true
+    else => false
+  }
+}

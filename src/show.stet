@@ -32,6 +32,24 @@ pub fn Show.new(name: Name, host: Str, servings: Servings) -> Show {
 // How much of an ingredient the host has added so far, if any.
 pub spec fn Show.used_of(self, name: Str) -> Share? { @used.get(name) }
 
+// What's true of every show that this module's functions make. As a claim on the type, it would be
+// tested on each row that's read, so state.stet proves it of the saved shows instead.
+pub spec fn Show.is_valid(self) -> Bool {
+  ingredients = @recipe.ingredients
+
+  // A cue names its ingredient, so it could never reach a second one with that name.
+  (every at, ingredient in ingredients {
+    every earlier in 0..at { ingredients[earlier].name != ingredient.name }
+  })
+    and match @stage {
+      :draft => @cue_count == 0 and @used.is_empty()
+      :live => true
+      :ended => every ingredient in ingredients {
+        @used_of(ingredient.name) is some(share) and share.top == share.bottom
+      }
+    }
+}
+
 // The part of a show that its cooks wait on.
 pub data Progress { stage: Stage, cue_count: Size }
 

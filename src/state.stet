@@ -1,4 +1,6 @@
 // What the broker saves, and the rules that every change to it has to follow.
+part proofs/state
+
 import server/saved_state
 import server/store
 import ./cue { Call, Cue }
@@ -72,6 +74,10 @@ pub State is saved_state.Stored {
 
     kept_others = tx.keeps_rule("a change to one show leaves the others alone", has_one_show)
     proved require kept_others
+
+    if not tx.skips_proof {
+      proved require if before.is_valid() { after.is_valid() }
+    }
   }
 }
 

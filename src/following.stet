@@ -9,7 +9,7 @@ import ./recipe { Name }
 import ./refusal { Refusal }
 import ./requests { max_line_size }
 import ./show { Progress }
-import ./state { ShowId, database }
+import ./state { ShowId, State, database }
 
 pub fn serve(edit connection: listener.Connection, name: Name, kitchen: Kitchen) {
   connection.idle_timeout = forever  // A cook may only listen. TCP keepalive drops a dead one.
@@ -17,6 +17,16 @@ pub fn serve(edit connection: listener.Connection, name: Name, kitchen: Kitchen)
 }
 
 fn follow(edit connection: listener.Connection, name: Name, kitchen: Kitchen) {
+  claim before Cook.new(given, _) { given == kitchen }
+
+  // Cues go out once each and in order, and it only finishes when an ended show has none left.
+  claim before send_cue(number: next) { next == send_cue.calls.size + 1 }
+  claim if succeeds {
+    last State.progress(_, _) returned seen
+      and seen.stage is :ended
+      and send_cue.calls.size >= seen.cue_count
+  }
+
   id = database.state().find_show(name)
   connection.send("OK\n")
   loop {
@@ -32,6 +42,8 @@ fn follow(edit connection: listener.Connection, name: Name, kitchen: Kitchen) {
   connection.send(cook.list_lines())
   var sent = 0, has_caught_up = false
   loop {
+    invariant sent == send_cue.calls.size
+
     progress = database.state().progress(id)
     if sent < progress.cue_count {
       sent += 1
@@ -49,6 +61,22 @@ fn follow(edit connection: listener.Connection, name: Name, kitchen: Kitchen) {
 }
 
 fn send_cue(edit connection: listener.Connection, edit cook: Cook, id: ShowId, number: Int) {
+  // The cook follows the saved cue as it is, and is sent the line for what that gives.
+  claim before Cook.follow(_, action) {
+    last State.cue(_, id, number) returned some(saved) and saved.action == action
+  }
+
+  claim before Cook.cue_line(_, shown, instruction, _) {
+    shown == number and last Cook.follow(_, _) returned adapted and adapted == instruction
+  }
+
+  claim if succeeds {
+    Cook.follow.calls.size == 1
+      and any Cook.cue_line(_, _, _, _) returned line {
+        any listener.Connection.send(_, sent) returned _ { sent == line.bytes }
+      }
+  }
+
   cue = database.state().cue(id, number) else panic("a show's cues are saved along with its count")
   instruction = cook.follow(cue.action)
   connection.send(cook.cue_line(number, instruction, cue.call.note))

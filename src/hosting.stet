@@ -4,12 +4,16 @@ import server/listener
 import server/rules
 import ./refusal { Refusal }
 import ./requests { HostCommand, max_line_size }
-import ./state { ShowId, database }
+import ./state { ShowId, State, database }
 
 // NEW and RESUME choose the show that the other commands change.
 type Session { host: Text, show: ShowId? = none }
 
 pub fn serve(edit connection: listener.Connection, host: Str) {
+  claim before State.create_show(host: named) { named == host }
+  claim before State.edit_show(host: named) { named == host }
+  claim before State.delete_show(host: named) { named == host }
+
   connection.idle_timeout = forever  // A host may have nothing to say while the bread rises.
   var session = Session { host }
   connection.send("OK {host}\n")

@@ -9,8 +9,13 @@ import tasks
 import server/config
 import server/listener
 import server/saved_state
+import ./hosting
 import ./state { database }
 import ./talk
+
+// Nothing is changed but by a host who has signed in.
+claim never uses saved_state.Database.change except [hosting.serve]
+claim never uses hosting.serve except [talk.handle_connection]
 
 data Options is cli.Cli {
   listen: net.Address,  // where hosts and cooks connect

@@ -18,6 +18,17 @@ pub const options: listener.Options = listener.Options {
 }
 
 pub fn handle_connection(edit connection: listener.Connection, host_tokens: config.Tokens) {
+  // A client only acts as a host under the name that their token belongs to.
+  claim before hosting.serve(_, host) {
+    last auth_throttle.verify_token_text(_, _, _) returned :valid(owner) and owner == host
+  }
+
+  claim before following.serve(_, show, kitchen) {
+    last requests.parse_greeting(_) returned :join(asked, described)
+      and asked == show
+      and described == kitchen
+  }
+
   connection.mark_idle()
   line = connection.read_line(max_line_size)
   greeting = requests.parse_greeting(line) catch refused { return connection.send(refused.line()) }

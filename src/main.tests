@@ -38,6 +38,24 @@ test "a wrong token or a line that isn't a command ends the connection" {
   })
 }
 
+// All that a stranger is told while guessing at Ann's token and looking at her show.
+fn told_to_a_stranger(token: Str) -> List<Text> {
+  var told = List<Text>()
+  scenarios.run(main, settings: ["--listen", "127.0.0.1:8090", "HOST_TOKENS=ann:{token}"], () => {
+    send_all("ann", ["HOST {token}", "NEW soup 4", "INGREDIENT leeks 2", "OPEN", "SAY hello"])
+    tries = ["HOST ann", "HOST ann-0123456789abcde", "HOST ann-0123456789abcdeg", "JOIN soup 2 us"]
+    for line in tries { told.push(send(line, line)) }
+  })
+
+  told
+}
+
+test "a stranger is told the same whatever the token is, however near their guess" {
+  denied = "ERR denied that isn't a host's token"
+  expect told_to_a_stranger(each("ann-0123456789abcdef", "quite-another-and-longer-token"))
+    == [denied, denied, denied, "OK\nLIST leeks: 1\nCUE 1 SAY | hello\nLIVE"]
+}
+
 test "when two hosts want one name at once, one gets it, and keeps it through a power failure" {
   with_broker(() => {
     taken = "ERR exists there is already a show called soup"
@@ -266,5 +284,122 @@ test "whatever fails, a confirmed or delivered cue is kept, and sending it again
     if reply == "OK 1" or heard.contains(cue) { expect resumed == "OK live 1" }
     expect send("phone", call) == "OK 1"
     expect send("again", join_di) == "OK\n{di_list}\n{cue}\nLIVE"
+  })
+}
+
+type Host = ann | bo
+type Dish = bread | buns | cake
+type Order = start | add_third | add_rest | rise | repeat_first | end | delete
+type Step = order(Host, Dish, Order) | power_cut
+type Steps = List<Step> where it.size <= 24
+
+// A show as README.md describes it. Its recipe is 900g of flour.
+data PlainShow {
+  host: Host,
+  calls: List<Text> = [],
+  cues: List<Text> = [],
+  grams_left: Int = 900,
+  has_ended: Bool = false,
+}
+
+fn PlainShow.publish(edit self, call: Str, cue: Str) -> (Text, Text) {
+  if @has_ended { return (call, "ERR stage") }
+  @calls.push(call)
+  @cues.push("CUE {@calls.size} {cue}")
+  (call, "OK {@calls.size}")
+}
+
+fn PlainShow.add(edit self, dose: Str, grams: Int) -> (Text, Text) {
+  call = "ADD {dose} of flour"
+  if @grams_left == 0 and not @has_ended { return (call, "ERR over") }
+  if not @has_ended { @grams_left -= grams }
+  @publish(call, "ADD flour: {2 * grams}g on the scale")
+}
+
+// Returns the line for an order from the show's own host, and how the reply should begin.
+fn PlainShow.obey(edit self, order: Order) -> (Text, Text) {
+  match order {
+    :add_third => @add("1/3", 300)
+    :add_rest => @add("rest", @grams_left)
+    :rise => @publish("TIME 150min", "TIME 150min")
+    :repeat_first => if @calls.first() is some(call) {
+      ("CUE 1 {call}", "OK 1")
+    } else {
+      ("CUE 2 SAY hi", "ERR number")
+    }
+    :end if @has_ended => ("END", "ERR stage")
+    :end if @grams_left > 0 => ("END", "ERR unused")
+    :end => {
+      @has_ended = true
+      ("END", "OK")
+    }
+    :start | :delete => panic("that order isn't for one show")
+  }
+}
+
+// What a cook with twice the host's servings is sent.
+fn PlainShow.transcript(self) -> Text {
+  lines: List<Text> = ["OK", "LIST flour: 1800g on the scale"]
+  (lines + @cues + [if @has_ended { "END" } else { "LIVE" }]).join("\n")
+}
+
+fn give_order(edit shows: Map<Dish, PlainShow>, host: Host, dish: Dish, order: Order) {
+  refusal = match shows.get(dish) {
+    none => "ERR missing"
+    some(show) if show.host != host => "ERR denied"
+    else => ""
+  }
+
+  if order is :start {
+    expect send(host.name, "NEW {dish.name} 2")
+      .starts_with(if shows.has(dish) { "ERR exists" } else { "OK" })
+    if shows.has(dish) { return }
+    send_all(host.name, ["INGREDIENT flour 900g", "OPEN"])
+    shows[dish] = PlainShow { host }
+    return
+  }
+
+  command = if order is :delete { "DELETE" } else { "RESUME" }
+  reply = send(host.name, "{command} {dish.name}")
+  expect reply.starts_with(if refusal.is_empty() { "OK" } else { refusal })
+  if not refusal.is_empty() { return }
+  if order is :delete {
+    shows.swap_remove(dish)
+  } else if edit shows.get(dish) is some(show) {
+    (line, expected) = show.obey(order)
+    expect send(host.name, line).words().list().first_items(2).join(" ") == expected
+  }
+}
+
+test "several hosts' shows agree with plain lists, through deletions and power cuts" (
+  steps: Steps,
+) {
+  set_time_limit(120s)
+  opening: List<Step> = [
+    :order(:ann, :bread, :start),
+    :order(:bo, :buns, :start),
+    :order(:bo, :buns, :add_third),
+  ]
+  with_broker(() => {
+    var shows = Map<Dish, PlainShow>()
+    for host in Host.all { sign_in(host.name, host.name) }
+    for step in opening + steps {
+      match step {
+        :order(host, dish, order) => give_order(edit shows, host, dish, order)
+        :power_cut => {
+          for host in Host.all { close(host.name) }
+          power_loss()
+          start([])
+          for host in Host.all { sign_in(host.name, host.name) }
+        }
+      }
+
+      for dish in Dish.all {
+        expected =
+          shows.get(dish)?.transcript() else "ERR missing there is no show called {dish.name}"
+        expect send("cook", "JOIN {dish.name} 4 metric scale=1g") == expected
+        close("cook")
+      }
+    }
   })
 }

@@ -42,6 +42,10 @@ pub fn serve(edit connection: listener.Connection, host: Str) {
 }
 
 fn Session.run(edit self, command: HostCommand) -> Text {
+  claim before State.edit_show(host: named, change: made) {
+    named == old @host and command == :change(made)
+  }
+
   match command {
     :new(name, servings) => {
       @show = database.change(rules.no_caller(), (state, tx) => {

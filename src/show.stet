@@ -79,19 +79,24 @@ pub fn Show.open(edit self) {
   @stage = :live
 }
 
+// Whether an action is for the ingredient that the host named, and adds the host's dose to their
+// earlier ones.
+pub spec fn Show.is_next_add(self, name: Str, dose: Dose, action: Action) -> Bool {
+  action is :add(item, used)
+    and @recipe.ingredients.get(item) is some(ingredient)
+    and ingredient.name == name
+    and adds_dose(ingredient, @used_of(name), dose, used)
+}
+
 // Returns the show's next cue, whose number is then `cue_count`.
 pub fn Show.publish(edit self, call: Call) -> Cue {
   claim if succeeds and call.direction is :time(time) { result.action == :time(time) }
   claim if succeeds and call.direction is :heat(heat) { result.action == :heat(heat) }
   claim if succeeds and call.direction is :say { result.action == :say }
 
-  // An ADD is for the ingredient that the host named, and adds the host's dose to their earlier
-  // ones.
   claim if succeeds and call.direction is :add(name, dose) {
-    result.action is :add(item, used)
-      and @recipe.ingredients.get(item) is some(ingredient)
-      and ingredient.name == name
-      and adds_dose(ingredient, (old self).used_of(name), dose, used)
+    (old self).is_next_add(name, dose, result.action)
+      and result.action is :add(_, used)
       and @used_of(name) == used
   }
 

@@ -165,6 +165,19 @@ pub fn State.edit_show(edit self, id: ShowId, host: Str, change: Change) -> Prog
     @cues.row((id, number else result.cue_count)) is some(cue) and cue.call == call
   }
 
+  claim if succeeds and (old @shows).row(id) is some(earlier) and @shows.row(id) is some(later) {
+    later.recipe.servings == earlier.recipe.servings and match change {
+      :add_ingredient(ingredient) =>
+        later.recipe.ingredients == earlier.recipe.ingredients + [ingredient]
+      :open => later.recipe == earlier.recipe and later.stage is :live
+      :end => later.stage is :ended
+      :publish(Call { direction: :add(name, dose), .. }, _)
+        if later.cue_count != earlier.cue_count => @cues.row((id, later.cue_count)) is some(cue)
+          and earlier.is_next_add(name, dose, cue.action)
+      :publish(_, _) => every name: Text { later.used_of(name) == earlier.used_of(name) }
+    }
+  }
+
   var show = @hosted_show(id, host)
   match change {
     :add_ingredient(ingredient) => show.add_ingredient(ingredient)

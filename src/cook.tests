@@ -1,10 +1,10 @@
 // The claims stop short of the whole lines that are sent. These tests play shows, and read those
 // lines back as a cook would.
 import ./quantity { System }
-import ./reading { read_line }
+import ./reading { read_line, seconds_in }
 import ./recipe { Servings }
 import ./requests
-import ./samples { Scoop, ingredient_of }
+import ./samples { Scoop, ingredient_of, kitchen_of }
 import ./show { Show }
 
 table Food | amount: Str {
@@ -63,4 +63,35 @@ test "the cues that a cook reads add up to their list, and name only their tools
 
   show.end()
   expect list.size == Food.all.size and sums == list and cook.has_used_everything()
+}
+
+type Count = Int where 1 <= it <= 8_760
+type Celsius = Int where -273 <= it <= 1_000
+
+test "the time and the temperature that a cook reads are the ones that the host wrote" (
+  servings: Servings,
+  system: System,
+  count: Count,
+  celsius: Celsius,
+) {
+  var show = Show("dinner", "ann", 4)
+  show.add_ingredient(ingredient_of("eggs 2"))
+  show.open()
+  var cook = Cook(kitchen_of(servings, system, ""), show.recipe)
+  for time in ["{count}s", "{count}min", "{count}h", "{count}.5min", "{count}/4h"] {
+    expect seconds_in(relay(edit show, edit cook, "TIME", time)) == seconds_in(time)
+  }
+
+  fahrenheit = (F64(celsius) * 1.8 + 32.0).round().to_int() else panic("too hot")
+  expect relay(edit show, edit cook, "HEAT", "{celsius}C")
+    == if system is :metric { "{celsius}C" } else { "{fahrenheit}F" }
+}
+
+// Publishes a cue of one word, and returns that word as the cook gets it.
+fn relay(edit show: Show, edit cook: Cook, command: Str, word: Str) -> Text {
+  :change(:publish(call, _)) =
+    requests.parse_host_command("{command} {word}") else panic("not a cue")
+  instruction = cook.follow(show.publish(call).action)
+  line = cook.cue_line(show.cue_count, instruction, "")
+  line.strip_prefix("CUE {show.cue_count} {command} ")?.trim_end() else panic("not the same cue")
 }

@@ -27,6 +27,18 @@ pub fn size_of(word: Str) -> Int {
   times(word.trim_suffix(symbol), size_of_unit(symbol))
 }
 
+pub fn seconds_in(word: Str) -> Int {
+  symbol = symbol_of(word)
+  seconds = match symbol {
+    "h" => 3_600
+    "min" => 60
+    "s" => 1
+    else => panic("an unknown unit of time")
+  }
+
+  times(word.trim_suffix(symbol), seconds)
+}
+
 fn times(text: Str, unit: Int) -> Int {
   if text.cut('-') is (whole, some(part)) { return times(whole, unit) + times(part, unit) }
   if text.cut('/') is (top, some(bottom)) { return unit * number(top) / number(bottom) }

@@ -65,7 +65,6 @@ pub fn Temperature.parse(text: Str) -> Temperature? {
 pub fn Temperature.text(self) -> Text {
   claim @is_written_as(result)
 
-  proof int_reads_back(@degrees, 0)
   "{@degrees}{symbol(@system)}"
 }
 

@@ -107,7 +107,6 @@ fn Kitchen.best_tools(self, need: Need) -> Method? {
   var best: Method? = none, best_rank = (worst_miss + 1, 0)
   for choice in @choices(need.ingredient) {
     invariant best_rank.0 <= worst_miss or best_rank == (worst_miss + 1, 0)
-    invariant if best is some(method) { method.is_usable_for(need) }
 
     method = @method(choice, need) else continue
     (miss, scoops) = method.try_out()

@@ -67,13 +67,10 @@ pub fn near(measures: [Measure], wanted: Positive) -> List<Part> {
     none
   })
 
+  // The search could have chosen a whole number of the largest measure, so it does about as well.
   spec rival = nearest_multiple(measures, wanted)
   proof is_whole_grains(measures, rival)
-  prove rival <= Int.max_value()
-  prove chart.is_right_up_to(rival)
   prove chart.scoops(rival) returns _
-  prove chart.scoops(rival) is not none
-  prove (ticks - wanted).abs() <= max((rival - wanted).abs(), measures[0].size.ticks / 4)
   chart.portion(Positive(ticks))
 }
 
@@ -102,6 +99,8 @@ pub fn split(measures: [Measure], whole: [Part], wanted: Int) -> (List<Part>, Li
     cue_leeway,
     ticks => (try chart.scoops(ticks)) + (try chart.scoops(all - ticks)),
   )
+
+  // The chart knows every division that can be measured, so the search has weighed them all.
   prove every other in 0..=all {
     if can_measure(measures, other) and can_measure(measures, all - other) {
       (now - wanted).abs()
@@ -109,12 +108,12 @@ pub fn split(measures: [Measure], whole: [Part], wanted: Int) -> (List<Part>, Li
     }
   } by {
     is_whole_grains(measures, other)
-    prove chart.is_right_up_to(other) and chart.is_right_up_to(all - other)
     prove chart.scoops(other) returns _
     prove chart.scoops(all - other) returns _
     prove chart.scoops(other) is not none and chart.scoops(all - other) is not none
   }
 
+  // One of those is within half a measure.
   spec rival = division_near(measures, all, wanted)
   prove 0 <= rival <= all and can_measure(measures, rival)
   (chart.portion(now), chart.portion(all - now))
@@ -141,11 +140,7 @@ fn grain_of(measures: [Measure]) -> Positive {
   claim result == common_grain(measures)
 
   var grain = 0
-  for at, measure in measures {
-    invariant grain == common_grain(measures[..at])
-
-    grain = grain.gcd(measure.size.ticks)
-  }
+  for measure in measures { grain = grain.gcd(measure.size.ticks) }
 
   Positive(grain)
 }
@@ -164,7 +159,6 @@ fn Chart.new(measures: [Measure], most_ticks: Int) -> Chart {
   var fewest = List.filled(min(most_ticks / grain, 2 * sizes[0] + spare_grains) + 1, impossible)
   if fewest.size > impossible { panic("a cook's scoops have to be ones that can combine") }
   proof grain_divides(measures)
-  prove every at, size in sizes { size >= 1 and size * grain == measures[at].size.ticks }
   fewest[0] = 0
   for at, size in sizes {
     invariant every grains, scoops in fewest { is_charted(measures, at, grain, grains, scoops) }

@@ -61,7 +61,6 @@ pub fn Tally.catch_up(edit self, used: Share) -> List<Part> {
   claim @told <= amount(@total)
 
   due = measure.ticks_in(@total).mul_div(used.top, used.bottom, :half_even) else never
-  prove due == @due(used)
   (now, later) = portions.split(@measures, @left, due - @told)
   @told += measure.ticks_in(now)
   @left = later

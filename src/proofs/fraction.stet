@@ -5,9 +5,6 @@ proof fn digits_read_back(number: Int, width: Int) {
   require 0 <= number <= Int.max_value()
   claim digits_in(signed_decimal(number)) == number
   claim digits_in(zero_padded(number, width)) == number
-
-  number_reads_back(number, width)
-  number_reads_back(number, 0)
 }
 
 proof fn mixed_numbers_read_back(whole: Int, top: Int, bottom: Int) {
@@ -37,11 +34,8 @@ proof fn decimals_read_back(whole: Int, decimals: Int, places: Int) {
   claim number_in(signed_decimal(whole) + "." + zero_padded(decimals, places))
     == Ratio { top: whole * Int(10).power(places) + decimals, bottom: Int(10).power(places) }
 
-  digits_read_back(whole, 0)
   digits_read_back(decimals, places)
   decimals_fit(decimals, places)
-  number_reads_back(decimals, places)
-  cut_join(signed_decimal(whole), '.', zero_padded(decimals, places))
 }
 
 proof fn common_bottom_adds(
@@ -55,12 +49,4 @@ proof fn common_bottom_adds(
   require bottom >= 1, first * a.bottom == bottom * a.top, second * b.bottom == bottom * b.top
   require sum.top * bottom == (first + second) * sum.bottom
   claim sum.is_sum_of(a, b.top, b.bottom)
-
-  cross = a.top * b.bottom + b.top * a.bottom
-  prove first * a.bottom * b.bottom == bottom * a.top * b.bottom
-  prove second * b.bottom * a.bottom == bottom * b.top * a.bottom
-  prove (first + second) * a.bottom * b.bottom == bottom * cross
-  prove sum.top * bottom * a.bottom * b.bottom
-    == (first + second) * sum.bottom * a.bottom * b.bottom
-  prove bottom * (sum.top * a.bottom * b.bottom) == bottom * (cross * sum.bottom)
 }

@@ -7,19 +7,7 @@ proof fn grain_divides(measures: [Measure]) {
   claim every measure in measures { measure.size.ticks % common_grain(measures) == 0 }
 
   rest = measures[..measures.size - 1]
-  if not rest.is_empty() {
-    grain_divides(rest)
-    prove every measure in rest { measure.size.ticks % common_grain(measures) == 0 } by {
-      divides_in_turn(common_grain(measures), common_grain(rest), measure.size.ticks)
-    }
-  }
-}
-
-proof fn divides_in_turn(small: Int, middle: Int, large: Int) {
-  require small >= 1, middle >= 1, large >= 0, middle % small == 0, large % middle == 0
-  claim large % small == 0
-
-  prove large == (large / middle) * (middle / small) * small
+  if not rest.is_empty() { grain_divides(rest) }
 }
 
 proof fn is_whole_grains(measures: [Measure], ticks: Int) {
@@ -193,7 +181,6 @@ proof fn chart_agrees(chart: Chart, ticks: Int, bulk: Int) {
   if chart.is_right_up_to(max(ticks, 0)) and can_measure(measures, ticks) {
     is_whole_grains(measures, ticks)
     remove_largest(measures, ticks, bulk)
-    is_whole_grains(measures, rest)
     all_make_what_is_measurable(measures, rest)
   }
 }

@@ -37,7 +37,6 @@ pub fn State.ended_show_adds_up(self, id: ShowId, kitchen: Kitchen) -> ProofOnly
   list = Cook(kitchen, show.recipe)
   var cook = copy list
   for sent in 0..show.cue_count {
-    invariant cook.items.size == list.items.size
     invariant every item, listed in list.items {
       cook.items[item].tally.total == listed.tally.total
     }

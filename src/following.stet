@@ -16,16 +16,19 @@ pub fn serve(edit connection: listener.Connection, name: Name, kitchen: Kitchen)
   follow(edit connection, name, kitchen) catch Refusal(refused) { connection.send(refused.line()) }
 }
 
+spec fn has_sent_whole_show() -> Bool {
+  last State.progress(_, _) returned seen
+    and seen.stage is :ended
+    and send_cue.calls.size >= seen.cue_count
+}
+
 fn follow(edit connection: listener.Connection, name: Name, kitchen: Kitchen) {
   claim before Cook.new(given, _) { given == kitchen }
 
   // Cues go out once each and in order, and it only finishes when an ended show has none left.
   claim before send_cue(number: next) { next == send_cue.calls.size + 1 }
-  claim if succeeds {
-    last State.progress(_, _) returned seen
-      and seen.stage is :ended
-      and send_cue.calls.size >= seen.cue_count
-  }
+  claim if succeeds { has_sent_whole_show() }
+  claim before listener.Connection.send(_, bytes) { bytes != "END\n" or has_sent_whole_show() }
 
   id = database.state().find_show(name)
   connection.send("OK\n")

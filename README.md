@@ -79,16 +79,45 @@ After a lost connection, send the same `JOIN`, and skip the cue numbers that you
 
 ## What's proved
 
-These are proved of the lists and instructions that src/cook.stet works out, for any kitchen, recipe and cues:
-- Once the host has used all of an ingredient, a cook's cues for it add up exactly to the total on their list. They never add up to more, and no total is zero.
-- Every cup, spoon and scale in a list or a cue is one that the cook owns.
+The proofs are about calls that return, so none says that a reply always comes. They assume that the store and Stet's other libraries work as documented.
+
+**What a cook is told,** for any kitchen, recipe and cues (src/cook.stet):
+- Once the host has used all of an ingredient, a cook's cues for it add up exactly to the total on their list. They never add up to more.
+- Every cup, spoon and scale in a list or a cue is one that the cook owns, and an amount by eye is never in cups or spoons.
 - A time is the host's. A temperature is the host's, to the nearest degree of the cook's scale.
+- A cue aims at the host's share so far, less what the cook has already added. A cook who's there already adds nothing. Any other ends up within half of the largest measure that they're using for the ingredient. The cue is also within 5% of its aim, unless no nearer amount could be measured with a rest that can be too. For an amount of more than two of the largest scoop, that only counts ways which make the bulk of it with that scoop.
+- Every ingredient is on the list, and no total is zero. A total that's scooped or weighed is within 20% of the recipe, as scaled by the servings and converted by the host's density. Pieces go to the nearest `cut`, and are at least one. A guess is within 5%, or within a pinch, 0.01 g or 0.01 oz.
 
-These are proved of the functions that change a show, assuming that the store works as documented:
+**What the words mean** (src/meanings.stet, src/measure.stet and src/cooking.stet):
+- If a line is accepted, its command, names, amounts, shares, times, temperatures, servings and tools are read as its words say.
+- Each time, temperature and part of a portion, such as `2 x 1/4cup` or `0.25kg on the scale`, is written as exactly its value.
+
+**What's saved** (src/state.stet), through every change that the broker can make:
+- An open show's recipe never changes, nor does a published cue until its show is deleted. A show keeps its host and its name.
+- A change to one show leaves the other shows and their cues alone.
+- Every cue up to a show's count is there, with the ingredient, time or temperature that the host called.
+- A cook who's taken through the saved cues of a show that has ended gets exactly the totals on their list (src/proofs/state.stet).
+
+The last two are proved from an empty store onward, and nothing checks them of data that came from elsewhere. These are proved of today's commands:
 - Editing or deleting a show succeeds only for its own host.
-- A numbered cue raises the show's count of cues only if it has the next number.
-- A live show can end exactly when every ingredient is recorded as used up.
+- An `ADD` is saved with the host's earlier shares plus this one, and `rest` makes that the whole.
+- A cue that's accepted is saved under its number. A numbered cue raises the show's count of cues only if it has the next number.
+- A live show can end exactly when every ingredient is used up.
 
-Three rules are checked as the broker runs: an open show's recipe never changes, a published cue never changes, and no cook is sent `END` with anything left over.
+**On a connection:**
+- Only a host's connection changes anything, and only under the name that the token check gave.
+- A cook is sent the saved cues in order, each once, and isn't sent `END` until the show has ended and they've had them all.
 
-The rest is only tested. That includes reading and writing the lines, checking tokens, that an amount by eye names no tool, adding up the host's shares, how near a total is to the scaled recipe, how closely cues keep to the host's pace, that the search for scoops always finds an answer, and that cues arrive once and in order through races, reconnects and crashes.
+## What's checked as it runs
+
+The store also tests the first two rules under "What's saved" on each change, and saves nothing if one is broken. A cook's connection is dropped if it would be sent `END` with anything left over.
+
+## What's only tested
+
+- Splitting a line into words, which lines are accepted, and a host's notes.
+- The size of each unit, and joining parts and names into whole lines. Tests read those lines back with a reader of their own (src/reading.tests).
+- Which of a cook's tools are chosen, that they're used when they could be, that a total takes few scoops and is within 2% where it can be, and that the search for scoops always ends with an answer.
+- That a connection works on the show that it named, and that a host's replies are right. Drawn runs of two hosts and three shows are compared with plain lists.
+- Checking tokens, and that a stranger's replies don't depend on them.
+- That cues arrive, and are the same, through races, reconnects and crashes.
+- The quotas, and the largest show on real sockets.

@@ -59,6 +59,13 @@ test "pieces are rounded to what the host says they can be cut into, and never t
   expect total(kitchen_of(5, :us, ""), "1 cut=1/4") == "1-1/4"
 }
 
+test "a recipe's half an onion isn't rounded up to a whole one" {
+  expect total(kitchen_of(4, :us, ""), "1/2") == "1/2"
+  expect total(kitchen_of(4, :us, ""), "1-1/2") == "1-1/2"
+  expect total(kitchen_of(8, :us, ""), "1/4") == "1/2"
+  expect total(kitchen_of(4, :us, ""), "1/4 cut=1/2") == "1/4"
+}
+
 test "the largest amount, at the lowest density, for the most servings" {
   tally =
     kitchen_of(1_000, :metric, "1l 1pinch").start_tally(ingredient_of("foam 1000kg 1l=10g"), 1)

@@ -43,6 +43,7 @@ pub spec fn Kitchen.is_fair_total(
     and match first.kind {
       :scoop | :scale => 100 * miss <= 20 * wanted
       :piece => is_nearest(total, wanted, ingredient.cut)
+        and (@servings != host_servings or total == ingredient.amount.ticks)
       :eye => 100 * miss <= 5 * wanted or is_nearest(total, wanted, finest_guess)
     }
 }

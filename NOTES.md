@@ -23,6 +23,7 @@
 - Preferred tools give way to the cook's others if they'd miss by over 5%, take over 12 scoops, or be too big to divide the total. If every tool misses by over 20%, the amount is judged by eye.
 - Without a density from the host, a weight can't be scooped and a volume can't be weighed.
 - A total is at least one piece (or one `cut`), one pinch, 0.01 g or 0.01 oz. Pieces go to the nearest, however far that is from the scaled recipe.
+- A fraction in a recipe's count is a `cut` too, so `INGREDIENT onion 1/2` goes in halves, and `1/2 cut=1/3` in sixths.
 - A cue that rounds to no amount says `nothing`, and another cue carries that share.
 - `ADD 1/2 of eggs` is half of them, `ADD 1/2 eggs` is half an egg, and `ADD 1 of eggs` is one egg. An amount in a cue is of the same kind as the recipe's: weight, volume or count.
 - A cook who joins again with other servings, units or tools starts afresh, with a new list.

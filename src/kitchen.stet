@@ -189,7 +189,7 @@ fn without_tools(need: Need, system: System) -> Method {
   claim every measure in result.measures { needs_no_tool(measure) }
 
   if need.ticks_of(:count) is some(wanted) {
-    cut = Quantity { ticks: need.ingredient.cut, unit: :piece }
+    cut = Quantity { ticks: need.ingredient.smallest_part(), unit: :piece }
     return Method { measures: [Measure { kind: :piece, size: cut }], wanted }
   }
 

@@ -59,6 +59,7 @@ pub fn near(measures: [Measure], wanted: Positive) -> List<Part> {
   // It's off by at most half of the largest measure, unless less than that half is wanted.
   claim is_within_half_a_measure(measures, amount(result) - wanted)
     or wanted < amount(result) <= measures[0].size.ticks
+  claim if measures is [only] and wanted % only.size.ticks == 0 { amount(result) == wanted }
 
   chart = Chart(measures, wanted + measures[0].size.ticks)
   ticks = chart.easiest_near(wanted, total_leeway, ticks => if ticks > 0 {
@@ -71,6 +72,7 @@ pub fn near(measures: [Measure], wanted: Positive) -> List<Part> {
   spec rival = nearest_multiple(measures, wanted)
   proof is_whole_grains(measures, rival)
   prove chart.scoops(rival) returns _
+  proof near_multiple_is_exact(measures, wanted, ticks)
   chart.portion(Positive(ticks))
 }
 

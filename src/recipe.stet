@@ -27,8 +27,11 @@ pub data Ingredient {
   amount: Quantity,
   // This lets a cook weigh what the host scoops, or the other way around.
   density: Density? = none,
-  cut: Ticks = quantity.tick_rate,  // The smallest part of a piece, if it's counted.
+  cut: Ticks = quantity.tick_rate,  // A part that a piece can be cut into, if it's counted.
 }
+
+// A recipe that asks for half an onion has said that an onion can be halved, whatever its `cut` is.
+pub fn Ingredient.smallest_part(self) -> Ticks { @cut.gcd(@amount.ticks) }
 
 pub spec fn Ingredient.can_be_measured_by(self, dimension: Dimension) -> Bool {
   own = @amount.unit.dimension

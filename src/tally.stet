@@ -42,6 +42,7 @@ pub fn Tally.new(measures: [Measure], wanted: fraction.Positive) -> Tally {
   claim amount(result.total) > 0
   claim is_within_half_a_measure(measures, amount(result.total) - wanted)
     or wanted < amount(result.total) <= measures[0].size.ticks
+  claim if measures is [only] and wanted % only.size.ticks == 0 { amount(result.total) == wanted }
 
   total = portions.near(measures, wanted)
   Tally { measures: copy measures, total, left: total }

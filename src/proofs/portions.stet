@@ -22,6 +22,22 @@ proof fn is_whole_grains(measures: [Measure], ticks: Int) {
   }
 }
 
+// Two multiples of a lone measure are equal, unless they're a whole measure apart.
+proof fn near_multiple_is_exact(measures: [Measure], wanted: Int, ticks: Int) {
+  require not measures.is_empty(), can_measure(measures, ticks)
+  claim if measures is [only]
+      and wanted % only.size.ticks == 0
+      and (ticks - wanted).abs() < only.size.ticks {
+    ticks == wanted
+  }
+
+  is_whole_grains(measures, ticks)
+  if measures is [only] {
+    prove common_grain(measures[..0]) == 0
+    prove common_grain(measures) == only.size.ticks
+  }
+}
+
 // The size of the last scoop in one way to measure an amount.
 spec fn last_step(measures: [Measure], ticks: Int) -> Int {
   require ticks > 0, can_measure(measures, ticks)

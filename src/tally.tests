@@ -24,6 +24,12 @@ test "a cue never leaves a rest that can't be measured" {
     == ["2 x 1/4cup", "1 x 1/4cup"]
 }
 
+test "a cue leaves the spoonful that the host keeps back" {
+  var tally = Tally(measures_of(:scoop, cups_and_spoons), quantity_of("2cup").ticks)
+  _ = tally.catch_up(Fraction(31, 32))
+  expect measure.portion_text(tally.catch_up(fraction.all)) == "1 x 1tbsp"
+}
+
 type Milliliters = Int where 1 <= it <= 100_000
 type Weight = Int where 1 <= it <= 100
 

@@ -26,10 +26,10 @@ pub spec fn is_within_half_a_measure(measures: [Measure], miss: Int) -> Bool {
   any measure in measures { 2 * miss.abs() <= measure.size.ticks }
 }
 
-// Whether taking `now` out of `all` is within 5% of `wanted`, or else as near as any amount that
-// can be measured and leaves a rest that can.
+// Whether taking `now` out of `all` is within 5% of `wanted` and leaves within 5% of what that
+// would, or else is as near as any amount that can be measured and leaves a rest that can.
 pub spec fn is_near_enough(measures: [Measure], all: Int, wanted: Int, now: Int) -> Bool {
-  20 * (now - wanted).abs() <= wanted or every other in 0..=all {
+  20 * (now - wanted).abs() <= min(wanted, all - wanted) or every other in 0..=all {
     if can_measure(measures, other) and can_measure(measures, all - other) {
       (now - wanted).abs() <= (other - wanted).abs()
     }

@@ -18,7 +18,7 @@
 ## Other rules that a user would notice
 - A teaspoon is 5 ml, a cup is 240 ml, a pinch is 1/16 tsp and an ounce is 28.35 g. A cook with a metric cup calls it `250ml`.
 - Scoops are filled level, and never partly.
-- To save scoops, a total may be 2% off the scaled recipe, and a cue 5% off its aim.
+- To save scoops, a total may be 2% off the scaled recipe, and a cue off by 5% of its aim or of what it should leave, whichever is less.
 - A metric cook weighs what the host weighs. Anything else is scooped if it can be. One ingredient is measured one way throughout.
 - Preferred tools give way to the cook's others if they'd miss by over 5%, take over 12 scoops, or be too big to divide the total. If every tool misses by over 20%, the amount is judged by eye.
 - Without a density from the host, a weight can't be scooped and a volume can't be weighed.

@@ -85,7 +85,7 @@ The proofs are about calls that return, so none says that a reply always comes. 
 - Once the host has used all of an ingredient, a cook's cues for it add up exactly to the total on their list. They never add up to more.
 - Every cup, spoon and scale in a list or a cue is one that the cook owns, and an amount by eye is never in cups or spoons.
 - A time is the host's. A temperature is the host's, to the nearest degree of the cook's scale.
-- A cue aims at the host's share so far, less what the cook has already added. A cook who's there already adds nothing. Any other ends up within half of the largest measure that they're using for the ingredient. The cue is also within 5% of its aim, unless no nearer amount could be measured with a rest that can be too. For an amount of more than two of the largest scoop, that only counts ways which make the bulk of it with that scoop.
+- A cue aims at the host's share so far, less what the cook has already added. A cook who's there already adds nothing. Any other ends up within half of the largest measure that they're using for the ingredient. The cue is also within 5% of its aim, and leaves within 5% of what it should, unless no nearer amount could be measured with a rest that can be too. For an amount of more than two of the largest scoop, that only counts ways which make the bulk of it with that scoop.
 - Every ingredient is on the list, and no total is zero. A total that's scooped or weighed is within 20% of the recipe, as scaled by the servings and converted by the host's density. Pieces are within half a `cut`, or rounded up to no more than one, and a cook who makes the host's servings gets exactly the host's count. A guess is within 5%, or within a pinch, 0.01 g or 0.01 oz.
 
 **What the words mean** (src/meanings.stet, src/measure.stet and src/cooking.stet):

@@ -62,7 +62,7 @@ pub fn near(measures: [Measure], wanted: Positive) -> List<Part> {
   claim if measures is [only] and wanted % only.size.ticks == 0 { amount(result) == wanted }
 
   chart = Chart(measures, wanted + measures[0].size.ticks)
-  ticks = chart.easiest_near(wanted, total_leeway, ticks => if ticks > 0 {
+  ticks = chart.easiest_near(wanted, wanted / total_leeway, ticks => if ticks > 0 {
     chart.scoops(ticks)
   } else {
     none
@@ -95,18 +95,19 @@ pub fn split(measures: [Measure], whole: [Part], wanted: Int) -> (List<Part>, Li
   if wanted >= all { return (copy whole, []) }
   if wanted <= 0 { return ([], copy whole) }
 
+  // Whatever this cue is off by, the rest is off by too, and that may be only a spoonful.
+  leeway = min(wanted, all - wanted) / cue_leeway
   chart = Chart(measures, all)
   now = chart.easiest_near(
     wanted,
-    cue_leeway,
+    leeway,
     ticks => (try chart.scoops(ticks)) + (try chart.scoops(all - ticks)),
   )
 
   // The chart knows every division that can be measured, so the search has weighed them all.
   prove every other in 0..=all {
     if can_measure(measures, other) and can_measure(measures, all - other) {
-      (now - wanted).abs()
-        <= max((other - wanted).abs(), min(wanted / cue_leeway, measures[0].size.ticks / 4))
+      (now - wanted).abs() <= max((other - wanted).abs(), min(leeway, measures[0].size.ticks / 4))
     }
   } by {
     is_whole_grains(measures, other)
@@ -233,21 +234,21 @@ fn Chart.is_on_the_way(self, ticks: Int, measure: Measure, count: Int) -> Bool {
   rest >= 0 and @scoops(rest) is some(scoops) and @scoops(ticks) == scoops + count
 }
 
-// Returns the amount with the least effort among those within the leeway of `wanted`, or else the
-// nearest that's possible, which some amount has to be. A tie goes to the nearer, and then the
+// Returns the amount with the least effort among those within `leeway` ticks of `wanted`, or else
+// the nearest that's possible, which some amount has to be. A tie goes to the nearer, and then the
 // larger.
-fn Chart.easiest_near(self, wanted: Int, leeway: Positive, effort: fn(Int) -> Int?) -> Int {
+fn Chart.easiest_near(self, wanted: Int, leeway: Int, effort: fn(Int) -> Int?) -> Int {
   proved require wanted >= 0
   claim effort(result) is not none
   claim every other: Int {
     if other % @grain == 0 and effort(other) returns some(_) {
       (result - wanted).abs()
-        <= max((other - wanted).abs(), min(wanted / leeway, @measures[0].size.ticks / 4))
+        <= max((other - wanted).abs(), min(leeway, @measures[0].size.ticks / 4))
     }
   }
 
   // Without the second limit, a large amount would lose whole scoops just to save effort.
-  allowed = min(wanted / leeway, @measures[0].size.ticks / 4)
+  allowed = min(leeway, @measures[0].size.ticks / 4)
   var below = wanted - wanted % @grain, above = below + @grain
   var best: (Int, Int)? = none
   loop {

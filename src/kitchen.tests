@@ -39,6 +39,18 @@ test "other scoops are brought in to save counting out a cue in teaspoons" {
   expect measure.portion_text(tally.catch_up(Fraction(1, 4))) == "2 x 1/4cup + 1 x 1tsp"
 }
 
+fn half_of(kitchen: Kitchen, host_amount: Str) -> Text {
+  var tally = kitchen.start_tally(ingredient_of("food {host_amount}"), 4)
+  measure.portion_text(tally.catch_up(Fraction(1, 2)))
+}
+
+test "scoops that can't halve a total give way to tools that can" {
+  expect half_of(kitchen_of(4, :metric, "250ml 1tbsp", "1g"), "250ml 1ml=1g") == "125g on the scale"
+  expect half_of(kitchen_of(4, :us, "1/3cup 1tbsp", "1g"), "1/3cup 1ml=1g") == "40g on the scale"
+  expect half_of(kitchen_of(4, :us, "1cup 5ml"), "1cup") == "24 x 5ml"
+  expect half_of(kitchen_of(4, :us, "1cup 120ml"), "1cup") == "1 x 120ml"
+}
+
 test "what no tool can measure is judged by eye" {
   expect total(kitchen_of(2, :us, "1cup"), "1/2tsp") == "4pinch by eye"
   expect total(kitchen_of(4, :us, cups_and_spoons), "1lb") == "16oz by eye"

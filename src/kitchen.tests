@@ -125,3 +125,24 @@ test "a cook whose tools can measure an amount isn't left to guess it" (
     expect total(kitchen_of(4, system, cups_and_spoons), host_amount).contains(" x ")
   }
 }
+
+type Cupfuls = Int where 1 <= it <= 3
+type Percent = Int where 1 <= it <= 99
+
+// The claims on pace only speak of the tools that were chosen, so a poor choice would meet them.
+test "a cook who owns a fine tool is never an eighth of the total away from the host's share" (
+  system: System,
+  scoops: [Scoop; 2],
+  cupfuls: Cupfuls,
+  percent: Percent,
+) {
+  owned = scoops.map(scoop => scoop.size).join(" ")
+  for kitchen in [kitchen_of(4, system, owned, "1g"), kitchen_of(4, system, "{owned} 5ml")] {
+    for ml in [60, 80, 100, 120, 240, 250] {
+      var tally = kitchen.start_tally(ingredient_of("milk {cupfuls * ml}ml 1ml=1g"), 4)
+      whole = measure.ticks_in(tally.total)
+      added = measure.ticks_in(tally.catch_up(Fraction(percent, 100)))
+      expect 8 * (100 * added - percent * whole).abs() <= 100 * whole
+    }
+  }
+}

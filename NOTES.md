@@ -20,7 +20,7 @@
 - Scoops are filled level, and never partly.
 - To save scoops, a total may be 2% off the scaled recipe, and a cue off by 5% of its aim or of what it should leave, whichever is less.
 - A metric cook weighs what the host weighs. Anything else is scooped if it can be. One ingredient is measured one way throughout.
-- Preferred tools give way to the cook's others if they'd miss by over 5%, take over 12 scoops, or be too big to divide the total. If every tool misses by over 20%, the amount is judged by eye.
+- Preferred tools give way to the cook's others if they'd miss by over 5%, take over 12 scoops, or be unable to divide the total in steps of at most a quarter of it (or 1/4 tsp). If no tools pass all three, the nearest total wins, then the finest steps, then the fewest scoops. If every tool misses by over 20%, the amount is judged by eye.
 - Without a density from the host, a weight can't be scooped and a volume can't be weighed.
 - A total is at least one piece (or one `cut`), one pinch, 0.01 g or 0.01 oz. Pieces go to the nearest, however far that is from the scaled recipe.
 - A fraction in a recipe's count is a `cut` too, so `INGREDIENT onion 1/2` goes in halves, and `1/2 cut=1/3` in sixths.

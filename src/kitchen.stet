@@ -1,6 +1,7 @@
 // What a cook has and prefers, and which of their tools suit each ingredient.
 import ./fraction { Fraction, Positive }
 import ./measure { Kind, Measure, Part, amount }
+import ./portions
 import ./quantity { Dimension, Quantity, System, tick_rate }
 import ./recipe { Ingredient, Servings }
 import ./tally { Tally }
@@ -59,6 +60,7 @@ const good_miss = 5
 const worst_miss = 20
 
 const most_handy_scoops = 12
+const enough_steps = 4
 
 // Works out this cook's total for an ingredient, and how they'll measure it.
 pub fn Kitchen.start_tally(self, ingredient: Ingredient, host_servings: Servings) -> Tally {
@@ -105,18 +107,16 @@ fn Kitchen.best_tools(self, need: Need) -> Method? {
 
   claim if result is some(method) { method.is_usable_for(need) }
 
-  var best: Method? = none, best_rank = (worst_miss + 1, 0)
+  var best: Method? = none, best_rank = (worst_miss + 1, -enough_steps, 0)
   for choice in @choices(need.ingredient) {
-    invariant best_rank.0 <= worst_miss or best_rank == (worst_miss + 1, 0)
+    invariant best_rank.0 <= worst_miss or best_rank == (worst_miss + 1, -enough_steps, 0)
 
     method = @method(choice, need) else continue
-    (miss, scoops) = method.try_out()
-    if miss <= good_miss and scoops <= most_handy_scoops and method.has_small_steps() {
-      return method
-    }
+    Trial { miss, steps, scoops } = method.try_out()
+    if miss <= good_miss and steps == enough_steps and scoops <= most_handy_scoops { return method }
 
     // One good miss is as good as another.
-    rank = (max(miss, good_miss), scoops)
+    rank = (max(miss, good_miss), -steps, scoops)
     if rank < best_rank { (best, best_rank) = (method, rank) }
   }
 
@@ -165,24 +165,41 @@ fn Kitchen.likes(self, tool: Measure) -> Bool {
     and not @tools.any(other => other.kind is :scoop and other.size.unit.system == @system)
 }
 
-// Returns how far the total would be from the recipe, in percent, and how many scoops a cue might
-// take. A part can take far more than the whole, so that tries a third as well.
-fn Method.try_out(self) -> (Int, Int) {
-  claim result.1 >= 0 and (result.0 > worst_miss or @comes_close())
+data Trial {
+  miss: Int,    // how far the total is from the recipe, in percent
+  steps: Int,   // how finely cues can divide the total
+  scoops: Int,  // how many a cue might take
+}
+
+fn Method.try_out(self) -> Trial {
+  claim result.miss > worst_miss or @comes_close()
+  claim result.steps <= enough_steps and result.scoops >= 0
 
   var tally = Tally(@measures, @wanted)
-  miss = (100 * (measure.ticks_in(tally.total) - @wanted).abs()).ceil_div(@wanted)
+  total = measure.ticks_in(tally.total)
+
+  // A part can take far more scoops than the whole.
   third = tally.catch_up(Fraction(1, 3))
-  (miss, max(scoops_in(tally.total), scoops_in(third)))
+  Trial {
+    miss: (100 * (total - @wanted).abs()).ceil_div(@wanted),
+    steps: @steps_in(total),
+    scoops: max(scoops_in(tally.total), scoops_in(third)),
+  }
 }
 
 fn scoops_in(portion: [Part]) -> Int {
   portion.sum(part => if part.measure.kind is :scoop { part.count } else { 0 })
 }
 
-// Whether the total can be divided among cues, which a single cupful can't.
-fn Method.has_small_steps(self) -> Bool {
-  @measures.any(tool => 4 * tool.size.ticks <= max(@wanted, quantity.Unit.tsp.ticks))
+// Counts the steps in which cues can divide a total, up to enough. A small scoop may be no help:
+// 250 ml isn't a whole number of tablespoons, so it's one step. A quarter teaspoon is always small
+// enough.
+fn Method.steps_in(self, total: Int) -> Int {
+  span = max(total, quantity.Unit.tsp.ticks)
+
+  // No step is wider than the largest measure, so a large total needs no search.
+  if span >= enough_steps * @measures[0].size.ticks { return enough_steps }
+  min(span / portions.widest_step(@measures, total), enough_steps)
 }
 
 fn without_tools(need: Need, system: System) -> Method {
@@ -203,12 +220,12 @@ fn without_tools(need: Need, system: System) -> Method {
 }
 
 // What a guess is rounded to. None is a cup or a spoon, which the cook may not own.
-const metric_volumes = steps("5ml 1ml 1pinch")
-const us_volumes = steps("1/4floz 0.05floz 1pinch")
-const metric_weights = steps("5g 1g 0.1g 0.01g")
-const us_weights = steps("1/4oz 0.05oz 0.01oz")
+const metric_volumes = step_sizes("5ml 1ml 1pinch")
+const us_volumes = step_sizes("1/4floz 0.05floz 1pinch")
+const metric_weights = step_sizes("5g 1g 0.1g 0.01g")
+const us_weights = step_sizes("1/4oz 0.05oz 0.01oz")
 
-fn steps(text: Str) -> List<Quantity> {
+fn step_sizes(text: Str) -> List<Quantity> {
   text.words().map(word => Quantity.parse(word) else panic("a step is misspelled"))
 }
 

@@ -122,6 +122,21 @@ pub fn split(measures: [Measure], whole: [Part], wanted: Int) -> (List<Part>, Li
   (chart.portion(now), chart.portion(all - now))
 }
 
+// Returns the widest gap between the amounts that `split` could take from `all`. Its work grows
+// with `all`.
+pub fn widest_step(measures: [Measure], all: Int) -> Int {
+  chart = Chart(measures, all)
+  var widest = 0, latest = 0
+  for grains in 1..=all / 2 / chart.grain {
+    ticks = grains * chart.grain
+    if chart.scoops(ticks) is none or chart.scoops(all - ticks) is none { continue }
+    (widest, latest) = (max(widest, ticks - latest), ticks)
+  }
+
+  // The second half mirrors the first.
+  max(widest, all - 2 * latest)
+}
+
 // The fewest scoops that make each amount. Taking the largest scoop first won't do, since that
 // can't make 3/4 cup from thirds and quarters.
 type Chart {

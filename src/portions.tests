@@ -58,3 +58,16 @@ test "a total is the easiest within 2%, or else the nearest" (
     if miss > allowed { expect miss <= other_miss }
   }
 }
+
+test "the widest step is the widest gap between the ways to divide a total" (
+  first: Scoop,
+  others: List<Scoop>,
+  ml: Milliliters,
+) {
+  measures = drawer(others + [first])
+  all = measure.ticks_in(near(measures, ml * tick_rate))
+  found = reachable(measures, all)
+  ways = ([0, all] + found.keys().filter(ticks => found.has(all - ticks))).sorted()
+  gaps = List.filled_by(ways.size - 1, at => ways[at + 1] - ways[at])
+  expect widest_step(measures, all) == gaps.max()
+}

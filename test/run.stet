@@ -1,10 +1,13 @@
-// Runs the built broker on real sockets, with a crowd of cooks and with the largest show.
+// Runs the built broker on real sockets, with a crowd of cooks, the largest show and a full house.
 // PROGRAM is its path, and PORT is a free port.
 import exec
 import net
 import settings
 
 const token: Literal = "0123456789abcdef0123456789abcdef"
+
+// A broker that may open only this many is soon full.
+const few_files = 256
 
 fn connect(port: net.Port, lines: [Text]) -> net.Conn {
   client = net.connect("127.0.0.1", port)
@@ -69,21 +72,50 @@ fn play_the_largest_show(port: net.Port) {
   host(port, ["DELETE feast"])
 }
 
-fn main() {
+// Joins cooks until one is turned away, and returns the connections of those who got in.
+fn fill_with_cooks(port: net.Port, show: Str) -> List<net.Conn> {
+  var cooks = List<net.Conn>()
+  while cooks.size < few_files {
+    cook = connect(port, ["JOIN {show} 2 us"])
+    reply = cook.next() else panic("a cook got no reply")
+    if reply == "BYE the broker is full\n" { return cooks }
+    if not reply.starts_with("OK\n") { panic("a cook was refused") }
+    cooks.push(cook)
+  }
+
+  panic("the broker never filled up")
+}
+
+fn resume_in_a_full_house(port: net.Port) {
+  host(port, ["NEW toast 2", "INGREDIENT bread 2", "OPEN"])
+  cooks = fill_with_cooks(port, "toast")
+  host(port, ["RESUME toast", "ADD all of bread", "END"])
+  for cook in cooks { _ = read_through(cook, "CUE 1 ADD bread: 2\nEND") }
+}
+
+fn with_broker<E>(limits: List<exec.ResourceLimit>, work: fn(net.Port) fails E) {
   program = Env.get("PROGRAM") else panic("PROGRAM isn't set")
   port = settings.port("PORT") else panic("PORT isn't set")
   command = exec.any_program(program, ["--listen", "127.0.0.1:{port}"])
   start = exec.Start {
     output: :pipe,
     error: :inherit,
+    limits,
     settings: [exec.EnvVar { name: "HOST_TOKENS", value: "ann:{token}" }],
   }
 
   :started(server) = exec.start(command, start) else panic("the broker didn't start")
   if Exec.stream(server, :output)?.next() is none { panic("the broker didn't start") }
-
-  feed_a_crowd(port)
-  play_the_largest_show(port)
-
+  work(port)
   if exec.stop(server, :term, 10s) is not :exited(0) { panic("the broker didn't stop cleanly") }
+}
+
+fn main() {
+  with_broker([], port => {
+    feed_a_crowd(port)
+    play_the_largest_show(port)
+  })
+
+  limit = exec.ResourceLimit { resource: :files, soft: few_files, hard: few_files }
+  with_broker([limit], port => resume_in_a_full_house(port))
 }

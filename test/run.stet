@@ -93,6 +93,36 @@ fn resume_in_a_full_house(port: net.Port) {
   for cook in cooks { _ = read_through(cook, "CUE 1 ADD bread: 2\nEND") }
 }
 
+// However long the clients with no token stay, and whatever they're waiting for, a host gets in.
+// When a show's cooks have gone, as many can join the next one.
+fn host_among_strangers(port: net.Port) {
+  var audiences = List<Int>()
+  for is_open in [false, true] {
+    for first_words in ["", "JOIN soup", "HOST guess"] {
+      host(port, ["NEW soup 2", "INGREDIENT leeks 2"])
+      if is_open { host(port, ["RESUME soup", "OPEN"]) }
+      cooks = fill_with_cooks(port, "soup")
+      audiences.push(cooks.size)
+
+      var loiterers = List<net.Conn>()
+      for _ in 0..few_files / 4 {
+        loiterer = net.connect("127.0.0.1", port)
+        loiterer.add(first_words.bytes)
+        loiterers.push(loiterer)
+      }
+
+      host(port, ["DELETE soup"])
+      for cook in cooks {
+        _ = read_through(cook, "ERR missing the show has been deleted")
+      }
+    }
+  }
+
+  if audiences.any(size => size != audiences[0] or size < few_files / 2) {
+    panic("too few cooks got in")
+  }
+}
+
 fn with_broker<E>(limits: List<exec.ResourceLimit>, work: fn(net.Port) fails E) {
   program = Env.get("PROGRAM") else panic("PROGRAM isn't set")
   port = settings.port("PORT") else panic("PORT isn't set")
@@ -117,5 +147,8 @@ fn main() {
   })
 
   limit = exec.ResourceLimit { resource: :files, soft: few_files, hard: few_files }
-  with_broker([limit], port => resume_in_a_full_house(port))
+  with_broker([limit], port => {
+    host_among_strangers(port)
+    resume_in_a_full_house(port)
+  })
 }

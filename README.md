@@ -120,4 +120,4 @@ The store also tests the first two rules under "What's saved" on each change, an
 - That a connection works on the show that it named, and that a host's replies are right. Drawn runs of two hosts and three shows are compared with plain lists.
 - Checking tokens, and that a stranger's replies don't depend on them.
 - That cues arrive, and are the same, through races, reconnects and crashes.
-- The quotas, and the largest show on real sockets.
+- The quotas. On real sockets, the largest show, and that a host gets in when the broker is full of cooks.

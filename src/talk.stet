@@ -4,10 +4,13 @@ import tasks
 import server/auth_throttle
 import server/config
 import server/listener
+import server/slots
 import ./following
 import ./hosting
 import ./refusal { Refusal }
 import ./requests { max_line_size }
+
+const most_kept_for_hosts = 64
 
 pub const options: listener.Options = listener.Options {
   request_read_timeout: 30s,
@@ -15,6 +18,16 @@ pub const options: listener.Options = listener.Options {
   files_per_connection: 0,
   memory_per_connection: 160 << 10,  // a cook with the most tools and ingredients
   limits: tasks.Limits { cpu: :per_slice(10s), memory: 8 << 20 },
+}
+
+// Cooks stay as long as they like, so they can't have every connection, or a host who lost theirs
+// couldn't get back to the show.
+fn room_for_cooks() -> slots.Limit {
+  connections = options.effective_max_connections()
+  slots.Limit {
+    name: "cooks",
+    max_per_key: connections - min(connections / 8, most_kept_for_hosts),
+  }
 }
 
 pub fn handle_connection(edit connection: listener.Connection, host_tokens: config.Tokens) {
@@ -33,7 +46,11 @@ pub fn handle_connection(edit connection: listener.Connection, host_tokens: conf
   line = connection.read_line(max_line_size)
   greeting = requests.parse_greeting(line) catch refused { return connection.send(refused.line()) }
   match greeting {
-    :join(show, kitchen) => following.serve(edit connection, show, kitchen)
+    :join(show, kitchen) => slots.try_run(
+      room_for_cooks(),
+      "",
+      () => following.serve(edit connection, show, kitchen),
+    ) else fail listener.EndReason.full
     :host(token) => match auth_throttle.verify_token_text(connection.socket, token, host_tokens) {
       :valid(host) => hosting.serve(edit connection, host)
       :invalid => connection.send(Refusal(:denied, "that isn't a host's token").line())

@@ -3,6 +3,7 @@
 import exec
 import net
 import settings
+import tasks
 
 const token: Literal = "0123456789abcdef0123456789abcdef"
 
@@ -93,6 +94,18 @@ fn resume_in_a_full_house(port: net.Port) {
   for cook in cooks { _ = read_through(cook, "CUE 1 ADD bread: 2\nEND") }
 }
 
+// The listener gives a newcomer up to 5 s to send a first line, before another can take its place.
+fn wait_for_room(port: net.Port) {
+  for _ in 0..12 {
+    reply = connect(port, ["HOST {token}"]).next() else panic("the host got no reply")
+    if reply == "OK ann\n" { return }
+    if reply != "BYE the broker is full\n" { panic("the host was refused") }
+    _ = tasks.sleep(500ms)
+  }
+
+  panic("the host was kept out")
+}
+
 // However long the clients with no token stay, and whatever they're waiting for, a host gets in.
 // When a show's cooks have gone, as many can join the next one.
 fn host_among_strangers(port: net.Port) {
@@ -111,6 +124,7 @@ fn host_among_strangers(port: net.Port) {
         loiterers.push(loiterer)
       }
 
+      wait_for_room(port)
       host(port, ["DELETE soup"])
       for cook in cooks {
         _ = read_through(cook, "ERR missing the show has been deleted")

@@ -62,6 +62,11 @@ test "shares, amounts and the rest all count toward the whole" {
   expect state.add("rest of flour") == "1"
 }
 
+test "four quarters of the eggs are all of them, and not one egg" {
+  var state = open_show()
+  expect state.add(each("4/4 of eggs", "1/1 of eggs", "2/2 of flour")) == "1"
+}
+
 test "seven sevenths leave nothing" {
   var state = open_show()
   for _ in 0..6 { _ = state.add("1/7 of flour") }

@@ -85,11 +85,15 @@ spec fn is_direction(words: [Str], direction: Direction) -> Bool {
 spec fn is_dose(word: [u8], dose: Dose) -> Bool {
   match dose {
     :rest => word == "rest"
-    :share(share) => if share.top == share.bottom {
-      word == "all"
-    } else {
-      fraction.spells(word, share.top, share.bottom)
-    }
+    :share(share) if word == "all" => share.top == share.bottom
+    :share(share) => fraction.spells(word, share.top, share.bottom)
+      and means_a_share(word, share.top, share.bottom)
     :amount(amount) => is_quantity(word, amount)
+      and not (amount.unit is :piece and means_a_share(word, amount.ticks, amount.unit.ticks))
   }
+}
+
+// Before `of`, a person takes 0.5, 1/2 and 2/2 for shares, but 1 and 1-1/2 for counts.
+spec fn means_a_share(word: [u8], top: Int, bottom: Int) -> Bool {
+  top < bottom or (top == bottom and word.has('/'))
 }

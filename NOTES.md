@@ -25,7 +25,7 @@
 - A total is at least one piece (or one `cut`), one pinch, 0.01 g or 0.01 oz. Pieces go to the nearest, however far that is from the scaled recipe.
 - A fraction in a recipe's count is a `cut` too, so `INGREDIENT onion 1/2` goes in halves, and `1/2 cut=1/3` in sixths.
 - A cue that rounds to no amount says `nothing`, and another cue carries that share.
-- `ADD 1/2 of eggs` is half of them, `ADD 1/2 eggs` is half an egg, and `ADD 1 of eggs` is one egg. An amount in a cue is of the same kind as the recipe's: weight, volume or count.
+- `ADD 1/2 of eggs` is half of them, `ADD 2/2 of eggs` is all of them, `ADD 1/2 eggs` is half an egg, and `ADD 1 of eggs` is one egg. An amount in a cue is of the same kind as the recipe's: weight, volume or count.
 - A cook who joins again with other servings, units or tools starts afresh, with a new list.
 - Lists and cues are worked out again on each join, so don't deploy a change to the rounding during a show.
 - A show can be joined from `NEW` until it's deleted, even after `END`. A cook who hasn't had `END` when it's deleted gets `ERR missing`.

@@ -41,6 +41,7 @@ pub spec fn Unit.spells(self, text: [u8], ticks: Int) -> Bool {
 // Reads a number and its unit, such as 250g or 1/2cup. A number alone is a count.
 pub fn Quantity.parse(text: Str) -> Quantity? {
   claim if result is some(quantity) { quantity.unit.spells(text, quantity.ticks) }
+  claim if result is some(quantity) and quantity.unit is :piece { Fraction.parse(text) is not none }
 
   (number, symbol) = split_off_symbol(text)
   unit = try Unit.all.first_where(unit => unit.symbol == symbol)

@@ -81,11 +81,15 @@ fn parse_direction(words: [Str]) -> Direction {
   }
 }
 
-// Only a number below one is a share, since `1 of eggs` means an egg and not all of them.
+// `4/4 of eggs` is all of them, but `1 of eggs` is an egg.
 fn parse_dose(word: Str) -> Dose {
   if word == "rest" { return :rest }
   if word == "all" { return :share(fraction.all) }
-  if Fraction.parse(word) is some(share) and share.top < share.bottom { return :share(share) }
+  if Fraction.parse(word) is some(share)
+      and (share.top < share.bottom or (share.is_one() and word.has('/'))) {
+    return :share(share)
+  }
+
   :amount(parse_quantity(word))
 }
 

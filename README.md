@@ -57,7 +57,7 @@ END
 
 ## The protocol
 
-Lines are UTF-8, of up to 1,024 bytes. A name is up to 40 of `a-z`, `0-9` and `-`. An amount is a number (`2`, `0.5`, `1/3`, `1-1/2`) joined to a unit (`ml l pinch tsp tbsp floz cup g kg oz lb`), or a number alone for pieces. A refused line gets `ERR code reason`, and src/refusal.stet lists the codes. `BYE reason` means that the broker is closing the connection.
+Lines are UTF-8. A client's can have up to 1,024 bytes, and the broker's may be longer. A name is up to 40 of `a-z`, `0-9` and `-`. An amount is a number (`2`, `0.5`, `1/3`, `1-1/2`) joined to a unit (`ml l pinch tsp tbsp floz cup g kg oz lb`), or a number alone for pieces. A refused line gets `ERR code reason`, and src/refusal.stet lists the codes. `BYE reason` means that the broker is closing the connection.
 
 | A host sends | To |
 |-|-|
@@ -85,7 +85,7 @@ The proofs are about calls that return, so none says that a reply always comes. 
 - Once the host has used all of an ingredient, a cook's cues for it add up exactly to the total on their list. They never add up to more.
 - Every cup, spoon and scale in a list or a cue is one that the cook owns, and an amount by eye is never in cups or spoons.
 - A time is the host's. A temperature is the host's, to the nearest degree of the cook's scale.
-- A cue aims at the host's share so far, less what the cook has already added. A cook who's there already adds nothing. Any other ends up within half of the largest measure that they're using for the ingredient. The cue is also within 5% of its aim, and leaves within 5% of what it should, unless no nearer amount could be measured with a rest that can be too. For an amount of more than two of the largest scoop, that only counts ways which make the bulk of it with that scoop.
+- A cue aims at the host's share so far, less what the cook has already added. A cook who's there already adds nothing. Any other ends up within half of the largest measure that they're using for the ingredient, which is loose if the total is only a scoop or two. The cue is also within 5% of its aim, and leaves within 5% of what it should, unless no nearer amount could be measured with a rest that can be too. For an amount of more than two of the largest scoop, that only counts ways which make the bulk of it with that scoop.
 - Every ingredient is on the list, and no total is zero. A total that's scooped or weighed is within 20% of the recipe, as scaled by the servings and converted by the host's density. Pieces are within half a `cut`, or rounded up to no more than one, and a cook who makes the host's servings gets exactly the host's count. A guess is within 5%, or within a pinch, 0.01 g or 0.01 oz.
 
 **What the words mean** (src/meanings.stet, src/measure.stet and src/cooking.stet):
@@ -116,7 +116,7 @@ The store also tests the first two rules under "What's saved" on each change, an
 
 - Splitting a line into words, which lines are accepted, and a host's notes.
 - The size of each unit, and joining parts and names into whole lines. Tests read those lines back with a reader of their own (src/reading.tests).
-- Which of a cook's tools are chosen, that they're used when they could be, that a total takes few scoops and is within 2% where it can be, and that the search for scoops always ends with an answer.
+- Which of a cook's tools are chosen, that they're used when they could be, that a fine tool is brought in to divide a total, that a total takes few scoops and is within 2% where it can be, and that the search for scoops always ends with an answer.
 - That a connection works on the show that it named, and that a host's replies are right. Drawn runs of two hosts and three shows are compared with plain lists.
 - Checking tokens, and that a stranger's replies don't depend on them.
 - That cues arrive, and are the same, through races, reconnects and crashes.

@@ -32,10 +32,7 @@ proof fn near_multiple_is_exact(measures: [Measure], wanted: Int, ticks: Int) {
   }
 
   is_whole_grains(measures, ticks)
-  if measures is [only] {
-    prove common_grain(measures[..0]) == 0
-    prove common_grain(measures) == only.size.ticks
-  }
+  if measures is [only] { prove common_grain(measures) == only.size.ticks }
 }
 
 // The size of the last scoop in one way to measure an amount.

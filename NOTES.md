@@ -1,17 +1,8 @@
 # Notes
 
 ## Open questions about the spec
-- **Is "half the flour" half of all of it, or half of what's left?** Taken as half of all of it. The host says `rest` for what's left.
-- **What if none of a cook's tools can measure an ingredient,** as with a little salt and only a cup? The cook is told an amount to judge by eye, which names no tool. They aren't turned away.
-- **What if the host stops with an ingredient unused?** The cues couldn't add up to the list, so the show can't end. It can be deleted, and its cooks are told so.
-- **Does "only tools that the cook owns" cover the host's own words?** Taken as no. Notes and names are passed on as written, so a host should keep amounts out of them.
-- **Should a total be easy to measure, or easy to divide?** Taken as easy to measure, since the list comes before the cues. A cook with only a 250 ml cup and a tablespoon is told to add all of 250 ml at "half", and then `nothing`. A list of 17 tablespoons could be halved.
 - **May a large cue use up a small one that follows it?** Taken as yes, to save scoops. If the host adds 480 g, 20 g and then 500 g of flour, a cook with cups gets `nothing` for the 20 g. Exact cues would take more spoons. A host can avoid it by making the 20 g an ingredient of its own.
 - **Does `ADD 1/2 onion` mean that an onion can be cut?** Taken as no, unless the recipe has a `cut` or a fraction. The cook is told `1`, and then `nothing`. The broker could refuse that cue instead.
-- **Is a tedious measure better than a guess?** Taken as yes, so a cook with only a teaspoon gets `400 x 1tsp` for 2 l. And a guess under 10 ml (15 ml in US units) is in pinches, even for a liquid, as in `16pinch by eye`. Either could be given in ml or floz.
-- **How does a cook who reconnects know that it's the same show?** They don't. If it was deleted and its name used again, they'd skip the new show's first cues. `OK` could carry an ID, which changes the protocol.
-- **Must a show survive an upgrade that changes the rounding?** Taken as no. Lists and cues are worked out again on each join, so don't deploy such a change during a show. A show could save which rounding it uses.
-- **Should cooks be limited, or have to sign in?** Taken as no. 2,000 joins at once with the most awkward tools can keep another cook waiting some 13 s for their list, and strangers can take every cook's place.
 
 ## Rules that must always hold
 1. My cues for an ingredient add up exactly to the total on my list.
@@ -25,6 +16,12 @@
 ## Other rules that a user would notice
 - A teaspoon is 5 ml, a cup is 240 ml, a pinch is 1/16 tsp and an ounce is 28.35 g. A cook with a metric cup calls it `250ml`.
 - An amount or a tool is refused unless it's a whole number of 1/24,000 ml, g or piece. So `1/16oz` and `scale=0.005oz` work, but `1.234lb`, `1/7cup` and `scale=0.001oz` don't.
+- "Half the flour" is half of all of it. The host says `rest` for what's left.
+- A show can't end with an ingredient unused. It can be deleted, and its cooks are told so.
+- Notes and names are passed on as written, even if they name a tool, so a host should keep amounts out of them.
+- A cook whose tools can't measure an ingredient isn't turned away. They're told an amount to judge by eye, which names no tool.
+- A total is chosen to be easy to measure, rather than easy to divide.
+- A tedious measure beats a guess, so a cook with only a teaspoon gets `400 x 1tsp` for 2 l. A guess under 10 ml (15 ml in US units) is in pinches, even for a liquid.
 - Scoops are filled level, and never partly.
 - To save scoops, a total may be 2% off the scaled recipe, and a cue off by 5% of its aim or of what it should leave, whichever is less.
 - A metric cook weighs what the host weighs. Anything else is scooped if it can be. One ingredient is measured one way throughout.
@@ -36,6 +33,8 @@
 - `ADD 1/2 of eggs` is half of them, `ADD 2/2 of eggs` is all of them, `ADD 1/2 eggs` is half an egg, and `ADD 1 of eggs` is one egg. An amount in a cue is of the same kind as the recipe's: weight, volume or count.
 - A cook who joins again with other servings, units or tools starts afresh, with a new list.
 - A show can be joined from `NEW` until it's deleted, even after `END`. A cook who hasn't had `END` when it's deleted gets `ERR missing`.
+- A show has no ID that a cook can see, and needn't survive a change to the rounding.
+- Cooks don't sign in, and joins are limited only by the number of connections.
 - The connection closes after a refused first line, a line that isn't a command or has a control character (even a tab or a right-to-left mark), and any line from a cook after `JOIN`. A cook who closes their sending side has left.
 - Cooks can't take the last eighth of the connections that the machine allows (at most 64), so that hosts can get in. A cook who's turned away gets `BYE the broker is full`.
 - After a refused `NEW` or `RESUME`, no show is chosen.

@@ -7,7 +7,11 @@ A TCP server for live cook-alongs. The host says to add half the flour, and ever
     stet build
     HOST_TOKENS=ann:replace-with-a-random-token tmp/main --listen 127.0.0.1:7070
 
-`HOST_TOKENS` lists who may host, as `name:token` pairs with commas between. Shows are saved in `data`, or in the folder given by `--data`. Anyone who can connect may cook. There's no TLS, so a remote host should use a tunnel.
+`HOST_TOKENS` lists who may host, as `name:token` pairs with commas between. Shows are saved in `data`, or in the folder given by `--data`. There's no TLS, so a remote host should use a tunnel.
+
+Cooks don't sign in, and joins are limited only by the number of connections. So strangers can take every cook's place, and a flood of joins can keep other cooks waiting for their lists.
+
+**Don't upgrade the broker during a show.** Lists and cues are worked out again on each join, so a version that rounds differently can give a cook amounts that don't fit what's already in their bowl.
 
 Any line client will do, such as `nc 127.0.0.1 7070`. The host sends these, and gets an `OK` for each:
 
@@ -75,7 +79,7 @@ Lines are UTF-8. A client's can have up to 1,024 bytes, and the broker's may be 
 
 A cook sends one line, `JOIN show servings metric|us tool…`, and then listens. A tool is a cup, spoon or jug by its size, such as `1/3cup` or `250ml`, or a scale by its smallest step, such as `scale=1g` or `scale=1/8oz`. They get `OK`, their `LIST` once the show is open, and every `CUE` so far. If the show is still on, `LIVE` comes next, and then the new cues. `END` comes last.
 
-After a lost connection, send the same `JOIN`, and skip the cue numbers that you've already had.
+After a lost connection, send the same `JOIN`, and skip only the `LIST` and `CUE` lines that are identical to those you had. Any difference means that the show has changed, as when it was deleted and its name used again, so don't go by a cue's number alone.
 
 ## What's proved
 

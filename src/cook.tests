@@ -1,10 +1,10 @@
 // The claims stop short of the whole lines that are sent. These tests play shows, and read those
 // lines back as a cook would.
 import ./quantity { System }
-import ./reading { read_line, seconds_in }
+import ./reading { read_line, seconds_in, size_of }
 import ./recipe { Servings }
 import ./requests
-import ./samples { Scoop, ingredient_of, kitchen_of }
+import ./samples { Scoop, cups_and_spoons, ingredient_of, kitchen_of }
 import ./show { Show }
 
 table Food | amount: Str {
@@ -94,4 +94,48 @@ fn relay(edit show: Show, edit cook: Cook, command: Str, word: Str) -> Text {
   instruction = cook.follow(show.publish(call).action)
   line = cook.cue_line(show.cue_count, instruction, "")
   line.strip_prefix("CUE {show.cue_count} {command} ")?.trim_end() else panic("not the same cue")
+}
+
+// Plays a show for four with one ingredient, and returns the portions in a cook's list and cues.
+// `joining` is the end of their JOIN line, and each dose is what comes between ADD and the name.
+fn play(host_amount: Str, doses: [Str], joining: Str) -> List<Text> {
+  var show = Show("dinner", "ann", 4)
+  show.add_ingredient(ingredient_of("food {host_amount}"))
+  show.open()
+  :join(_, kitchen) = requests.parse_greeting("JOIN dinner {joining}") else panic("not a cook")
+  var cook = Cook(kitchen, show.recipe)
+  var sent = cook.list_lines()
+  for dose in doses {
+    :change(:publish(call, _)) =
+      requests.parse_host_command("ADD {dose} food") else panic("not a cue")
+    instruction = cook.follow(show.publish(call).action)
+    sent += cook.cue_line(show.cue_count, instruction, "")
+  }
+
+  sent.lines().map(line => "{line.cut_text(": ").1 else panic("no amount")}")
+}
+
+// The amount in a portion, which has to be made of full scoops from the full set.
+fn in_full_scoops(portion: Str) -> Int {
+  expect portion.split_text(" + ").all(part => not part.cut(' ').0.has('/'))
+  read_line("food: {portion}", cups_and_spoons.words().map(word => "{word}")).1
+}
+
+test "the flour for a sauce doesn't pay for the rounding of the dough's" {
+  portions =
+    play("1kg 1cup=125g", [each("480g", "520g"), "20g", "rest of"], "4 us {cups_and_spoons}")
+  expect portions[0] == "8 x 1cup"
+  expect size_of("33.75ml") <= in_full_scoops(portions[2]) <= size_of("42.5ml")
+  expect portions[1..].map(portion => in_full_scoops(portion)).sum() == size_of("8cup")
+}
+
+test "a spoonful of sugar between two large cues isn't lost" {
+  portions = play("4cup", ["31tbsp", "1tbsp", "rest of"], "4 us {cups_and_spoons}")
+  expect size_of("12.5ml") <= in_full_scoops(portions[2]) <= size_of("17.5ml")
+  expect portions[1..].map(portion => in_full_scoops(portion)).sum() == size_of("4cup")
+}
+
+test "a cue of about one of the smallest scoop is neither lost nor doubled" {
+  doses = [each("31tbsp", "33tbsp"), each("13ml", "15ml", "17ml")]
+  expect play("4cup", doses, "4 us 1cup 1tbsp") == ["4 x 1cup", "2 x 1cup", "1 x 1tbsp"]
 }

@@ -26,6 +26,14 @@ pub spec fn is_within_half_a_measure(measures: [Measure], miss: Int) -> Bool {
   any measure in measures { 2 * miss.abs() <= measure.size.ticks }
 }
 
+// How coarse the measures may force a cue to be. It's the smallest measure if each of the others is
+// a whole number of that, and otherwise the largest.
+pub spec fn step_of(measures: [Measure]) -> Int {
+  sizes = measures.map(measure => Int(measure.size.ticks))
+  smallest = sizes.min() else return 0
+  if every size in sizes { size % smallest == 0 } { smallest } else { sizes.max() else smallest }
+}
+
 // Whether taking `now` out of `all` is within 5% of `wanted` and leaves within 5% of what that
 // would, or else is as near as any amount that can be measured and leaves a rest that can.
 pub spec fn is_near_enough(measures: [Measure], all: Int, wanted: Int, now: Int) -> Bool {

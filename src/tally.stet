@@ -1,13 +1,14 @@
 // One cook's account of one ingredient: the total on their list, and what they've been told to use.
 import ./fraction { Share }
 import ./measure { Measure, Part, amount, uses_only }
-import ./portions { can_measure, is_near_enough, is_within_half_a_measure }
+import ./portions { can_measure, is_near_enough, is_within_half_a_measure, step_of }
 
 pub type Tally {
   pub readonly measures: List<Measure>,  // from the largest to the smallest
   pub readonly total: List<Part>,
   pub readonly left: List<Part>,
-  pub readonly told: Int = 0,  // in ticks
+  pub readonly told: Int = 0,        // in ticks
+  pub readonly used: Share? = none,  // by the host, as of the latest cue
 }
   // Nothing is lost or gained by rounding.
   claim @told + amount(@left) == amount(@total)
@@ -37,6 +38,13 @@ pub spec fn Tally.keeps_pace(self, earlier: Int, used: Share) -> Bool {
     and is_near_enough(@measures, amount(@total) - earlier, due - earlier, @told - earlier)
 }
 
+// Whether `ticks` will do for the next cue, which takes the host to `used`. It has to be within 10%
+// of that cue's own share of the total, plus one step.
+pub spec fn Tally.is_fair_cue(self, ticks: Int, used: Share) -> Bool {
+  own = @due(used) - if @used is some(earlier) { @due(earlier) } else { 0 }
+  10 * (ticks - own).abs() <= own + 10 * step_of(@measures)
+}
+
 pub fn Tally.new(measures: [Measure], wanted: fraction.Positive) -> Tally {
   claim result.measures == measures and result.told == 0
   claim amount(result.total) > 0
@@ -57,6 +65,7 @@ pub fn Tally.catch_up(edit self, used: Share) -> List<Part> {
   claim if used.is_one() { @told == amount(@total) }
 
   claim @keeps_pace(old @told, used)
+  claim (old self).is_fair_cue(amount(result), used) and @used == used
 
   // The cook never runs out.
   claim @told <= amount(@total)
@@ -65,5 +74,6 @@ pub fn Tally.catch_up(edit self, used: Share) -> List<Part> {
   (now, later) = portions.split(@measures, @left, due - @told)
   @told += measure.ticks_in(now)
   @left = later
+  @used = used
   now
 }

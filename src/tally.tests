@@ -126,3 +126,55 @@ test "a scale, pieces and a guess stay within half a step" (
     expect_to_keep_pace(measures, ml, weights + [last], _ => measures[0].size.ticks / 2)
   }
 }
+
+// In each of these, every scoop is a whole number of the last.
+const even_drawers: [Str] = [
+  cups_and_spoons,
+  "1cup 1tbsp",
+  "1cup 1/4cup",
+  "1tbsp 1tsp",
+  "1l 250ml 15ml 5ml",
+  "100ml 1ml",
+]
+
+// Plays a small cue after each large one, and then the rest. Each has to be within 10% of its own
+// share, plus `step`, and to leave the cook within 5% of the host's share, or half of `step`.
+fn expect_fair_cues(measures: [Measure], step: Int, ml: Milliliters, pairs: [(Weight, Weight)]) {
+  var weights = List<Int>()
+  for (large, small) in pairs { weights.extend([20 * large, small]) }
+
+  weights.push(500)
+  var tally = Tally(measures, ml * tick_rate), used = 0, added = 0
+  (total, whole) = (measure.ticks_in(tally.total), weights.sum())
+  for weight in weights {
+    used += weight
+    ticks = measure.ticks_in(tally.catch_up(Fraction(used, whole)))
+    expect 10 * (ticks * whole - total * weight).abs() <= total * weight + 10 * step * whole
+
+    added += ticks
+    due = total * used / whole
+    expect (added - due).abs() <= max(min(due, total - due) / 20, step / 2) + 1
+  }
+}
+
+type Bowlful = Int where 1 <= it <= 3_000
+
+test "a cue is within 10% of its own share, plus the smallest scoop if they're even" (
+  ml: Bowlful,
+  pairs: List<(Weight, Weight)>,
+) {
+  for scoops in even_drawers {
+    measures = measures_of(:scoop, scoops)
+    expect_fair_cues(measures, measures[measures.size - 1].size.ticks, ml, pairs)
+  }
+}
+
+test "with any scoops, a cue is within 10% of its own share, plus the largest" (
+  scoop: Scoop,
+  scoops: List<Scoop>,
+  ml: Bowlful,
+  pairs: List<(Weight, Weight)>,
+) {
+  measures = drawer(scoops + [scoop])
+  expect_fair_cues(measures, measures[0].size.ticks, ml, pairs)
+}

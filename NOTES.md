@@ -1,17 +1,17 @@
 # Notes
 
 ## Open questions about the spec
-- **May a large cue use up a small one that follows it?** Taken as yes, to save scoops. If the host adds 480 g, 20 g and then 500 g of flour, a cook with cups gets `nothing` for the 20 g. Exact cues would take more spoons. A host can avoid it by making the 20 g an ingredient of its own.
 - **Does `ADD 1/2 onion` mean that an onion can be cut?** Taken as no, unless the recipe has a `cut` or a fraction. The cook is told `1`, and then `nothing`. The broker could refuse that cue instead.
 
 ## Rules that must always hold
 1. My cues for an ingredient add up exactly to the total on my list.
 2. I'm only told to use tools that I own.
 3. My cooking times and temperatures are the host's, however many servings I make.
-4. Rounding doesn't pile up: each cue makes up for what my earlier ones rounded.
+4. Rounding doesn't pile up: after each cue, what I've added and what's left are each within 5% of the host's share of my total, or as near as my tools allow.
 5. Nothing on my list is rounded away, or blown up to fit a tool that's too big.
 6. If I join late, lose my connection or the broker restarts, I get the same list and the same cues, in order.
 7. Only a show's host can change it, and a numbered cue that the host sends again isn't published twice.
+8. A step's amount isn't lost or doubled to save me scoops in another step. A cue is within 10% of its own share of my total, plus one of the smallest scoop in use, wherever each is a whole number of the smallest.
 
 ## Other rules that a user would notice
 - A teaspoon is 5 ml, a cup is 240 ml, a pinch is 1/16 tsp and an ounce is 28.35 g. A cook with a metric cup calls it `250ml`.
@@ -23,7 +23,8 @@
 - A total is chosen to be easy to measure, rather than easy to divide.
 - A tedious measure beats a guess, so a cook with only a teaspoon gets `400 x 1tsp` for 2 l. A guess under 10 ml (15 ml in US units) is in pinches, even for a liquid.
 - Scoops are filled level, and never partly.
-- To save scoops, a total may be 2% off the scaled recipe, and a cue off by 5% of its aim or of what it should leave, whichever is less.
+- To save scoops, a total may be 2% off the scaled recipe, and a cue 10% off its own share, within rule 4. Neither leaves the cook off by over a quarter of the largest scoop, so a scale, a guess and pieces keep to the nearest step of the host's share so far.
+- A cue that can't be within 10% of its own share is as near to that as rule 4 allows, however many scoops it takes.
 - A metric cook weighs what the host weighs. Anything else is scooped if it can be. One ingredient is measured one way throughout.
 - Preferred tools give way to the cook's others if they'd miss by over 5%, take over 12 scoops, or be unable to divide the total in steps of at most a quarter of it (or 1/4 tsp). If no tools pass all three, the nearest total wins, then the finest steps, then the fewest scoops. If every tool misses by over 20%, the amount is judged by eye.
 - Without a density from the host, a weight can't be scooped and a volume can't be weighed.

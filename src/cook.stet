@@ -34,6 +34,7 @@ pub type Cook {
 
 pub fn Cook.new(kitchen: Kitchen, recipe: Recipe) -> Cook {
   claim result.kitchen == kitchen and result.heard.is_empty()
+  claim every item in result.items { item.tally.used is none }
 
   // No ingredient is left off the list, rounded away or blown up.
   claim result.items.size == recipe.ingredients.size
@@ -73,12 +74,26 @@ pub fn Cook.follow(edit self, action: Action) -> Instruction {
   // Whatever the cues are, the cook is never told to use more than their list has.
   claim every at, item in @items { added(@heard, at) <= amount(item.tally.total) }
 
-  // **Pace.** A cue is for the ingredient that the host added, and aims at the host's share of it
-  // so far, whatever the earlier cues came to.
+  // **Pace.** A cue is for the ingredient that the host added, and leaves the cook near the host's
+  // share of it so far, whatever the earlier cues came to.
   claim if action is :add(item, used) {
     result is :add(named, _)
       and named == item
       and @items[item].tally.keeps_pace(added(old @heard, item), used)
+  }
+
+  // **Steps.** No cue's own amount is lost or doubled to make up for another's rounding.
+  claim if action is :add(item, used) {
+    result is :add(_, portion) and (old @items)[item].tally.is_fair_cue(amount(portion), used)
+  }
+
+  // A cue's own share is counted from the last one for its ingredient.
+  claim every at, item in @items {
+    if action is :add(named, used) and named == at {
+      item.tally.used == used
+    } else {
+      identical(item, (old @items)[at])
+    }
   }
 
   // **Tools.** Every cup, spoon and scale in a cue is one that the cook owns.

@@ -10,7 +10,7 @@ import ./quantity
 // To save scoops, an amount may be off by one part in this many. A cue gets more room than a total,
 // since later cues make up for it.
 const total_leeway = 50
-const cue_leeway = 20
+const cue_leeway = 10
 
 // The amounts that the search considers: any mix of measures up to a chart's reach, and any number
 // of the largest on top of that.
@@ -26,21 +26,25 @@ pub spec fn is_within_half_a_measure(measures: [Measure], miss: Int) -> Bool {
   any measure in measures { 2 * miss.abs() <= measure.size.ticks }
 }
 
+// Whether `ticks` can be measured out of `all`, and leaves a rest that can be too.
+spec fn can_take(measures: [Measure], all: Int, ticks: Int) -> Bool {
+  can_measure(measures, ticks) and can_measure(measures, all - ticks)
+}
+
 // How coarse the measures may force a cue to be. It's the smallest measure if each of the others is
 // a whole number of that, and otherwise the largest.
 pub spec fn step_of(measures: [Measure]) -> Int {
+  claim result >= 0
+
   sizes = measures.map(measure => Int(measure.size.ticks))
   smallest = sizes.min() else return 0
   if every size in sizes { size % smallest == 0 } { smallest } else { sizes.max() else smallest }
 }
 
-// Whether taking `now` out of `all` is within 5% of `wanted` and leaves within 5% of what that
-// would, or else is as near as any amount that can be measured and leaves a rest that can.
-pub spec fn is_near_enough(measures: [Measure], all: Int, wanted: Int, now: Int) -> Bool {
-  20 * (now - wanted).abs() <= min(wanted, all - wanted) or every other in 0..=all {
-    if can_measure(measures, other) and can_measure(measures, all - other) {
-      (now - wanted).abs() <= (other - wanted).abs()
-    }
+// Whether `now` is as near to `wanted` as any amount that can be taken out of `all`.
+pub spec fn is_nearest_possible(measures: [Measure], all: Int, wanted: Int, now: Int) -> Bool {
+  every other in 0..=all {
+    if can_take(measures, all, other) { (now - wanted).abs() <= (other - wanted).abs() }
   }
 }
 
@@ -59,6 +63,12 @@ spec fn common_grain(measures: [Measure]) -> Int {
   common_grain(measures[..measures.size - 1]).gcd(last.size.ticks)
 }
 
+// Without this limit, a large amount would lose whole scoops just to save effort. With it, a lone
+// measure such as a scale always goes to its nearest step.
+pub fn capped_leeway(measures: [Measure], leeway: Int) -> Int {
+  min(leeway, measures[0].size.ticks / 4)
+}
+
 // Returns a portion of about `wanted` ticks. It's never empty.
 pub fn near(measures: [Measure], wanted: Positive) -> List<Part> {
   claim uses_only(result, measures)
@@ -70,8 +80,9 @@ pub fn near(measures: [Measure], wanted: Positive) -> List<Part> {
   claim if measures is [only] and wanted % only.size.ticks == 0 { amount(result) == wanted }
 
   chart = Chart(measures, wanted + measures[0].size.ticks)
-  ticks = chart.easiest_near(wanted, wanted / total_leeway, ticks => if ticks > 0 {
-    chart.scoops(ticks)
+  leeway = capped_leeway(measures, wanted / total_leeway)
+  ticks = chart.easiest_near(wanted, leeway, ticks => if ticks > 0 {
+    Effort { scoops: try chart.scoops(ticks) }
   } else {
     none
   })
@@ -84,49 +95,52 @@ pub fn near(measures: [Measure], wanted: Positive) -> List<Part> {
   chart.portion(Positive(ticks))
 }
 
-// Divides a portion into about `wanted` ticks for now, and the rest for later. The two are chosen
-// together, so the rest can always be measured exactly.
-pub fn split(measures: [Measure], whole: [Part], wanted: Int) -> (List<Part>, List<Part>) {
+// What a cue should come to, in ticks.
+pub data Aim {
+  share: Int,   // its own share of the total
+  wanted: Int,  // what would also make up for all the earlier rounding, which may be less than none
+  leeway: Int,  // how far it may be from `wanted`
+}
+
+// How far an amount is from being about the cue's own share.
+fn Aim.stray(self, ticks: Int) -> Int { max((ticks - @share).abs() - @share / cue_leeway, 0) }
+
+// Divides a portion into a cue for now, and the rest for later. The two are chosen together, so the
+// rest can always be measured exactly.
+pub fn split(measures: [Measure], whole: [Part], aim: Aim) -> (List<Part>, List<Part>) {
   proved require uses_only(whole, measures) and can_measure(measures, amount(whole))
+  proved require not measures.is_empty()
+  proved require aim.share >= 0 and 0 <= aim.leeway <= amount(whole) - aim.wanted
   claim amount(result.0) + amount(result.1) == amount(whole)
   claim uses_only(result.0, measures) and uses_only(result.1, measures)
   claim can_measure(measures, amount(result.1))
-  claim if wanted >= amount(whole) { result.1.is_empty() }
-  claim if wanted <= 0 { amount(result.0) == 0 }
-  claim if 0 < wanted <= amount(whole) {
-    is_within_half_a_measure(measures, amount(result.0) - wanted)
-  }
+  claim if aim.wanted == amount(whole) { result.1.is_empty() }
+  claim (amount(result.0) - aim.wanted).abs() <= aim.leeway
+    or is_nearest_possible(measures, amount(whole), aim.wanted, amount(result.0))
+  claim aim.is_met_to_a_step(step_of(measures), amount(result.0))
 
-  claim is_near_enough(measures, amount(whole), wanted, amount(result.0))
-
+  proof step_is_a_measure(measures)
   all = measure.ticks_in(whole)
-  if wanted >= all { return (copy whole, []) }
-  if wanted <= 0 { return ([], copy whole) }
+  if aim.wanted == all { return (copy whole, []) }
 
-  // Whatever this cue is off by, the rest is off by too, and that may be only a spoonful.
-  leeway = min(wanted, all - wanted) / cue_leeway
   chart = Chart(measures, all)
-  now = chart.easiest_near(
-    wanted,
-    leeway,
-    ticks => (try chart.scoops(ticks)) + (try chart.scoops(all - ticks)),
-  )
+  now = chart.easiest_near(aim.wanted, aim.leeway, ticks => Effort {
+    stray: aim.stray(ticks),
+    scoops: (try chart.scoops(ticks)) + (try chart.scoops(all - ticks)),
+  })
 
   // The chart knows every division that can be measured, so the search has weighed them all.
   prove every other in 0..=all {
-    if can_measure(measures, other) and can_measure(measures, all - other) {
-      (now - wanted).abs() <= max((other - wanted).abs(), min(leeway, measures[0].size.ticks / 4))
-    }
+    if can_take(measures, all, other) { aim.is_met_no_worse(now, other) }
   } by {
     is_whole_grains(measures, other)
+    prove aim.stray(other) returns _
     prove chart.scoops(other) returns _
     prove chart.scoops(all - other) returns _
     prove chart.scoops(other) is not none and chart.scoops(all - other) is not none
   }
 
-  // One of those is within half a measure.
-  spec rival = division_near(measures, all, wanted)
-  prove 0 <= rival <= all and can_measure(measures, rival)
+  proof best_division_is_near(measures, all, aim, now)
   (chart.portion(now), chart.portion(all - now))
 }
 
@@ -257,30 +271,36 @@ fn Chart.is_on_the_way(self, ticks: Int, measure: Measure, count: Int) -> Bool {
   rest >= 0 and @scoops(rest) is some(scoops) and @scoops(ticks) == scoops + count
 }
 
+// What counts against an amount. Keeping a cue to its own share comes before saving scoops.
+data Effort { stray: Int = 0, scoops: Int }
+
+fn Effort.is_at_most(self, other: Effort) -> Bool {
+  (@stray, @scoops) <= (other.stray, other.scoops)
+}
+
 // Returns the amount with the least effort among those within `leeway` ticks of `wanted`, or else
 // the nearest that's possible, which some amount has to be. A tie goes to the nearer, and then the
 // larger.
-fn Chart.easiest_near(self, wanted: Int, leeway: Int, effort: fn(Int) -> Int?) -> Int {
-  proved require wanted >= 0
+fn Chart.easiest_near(self, wanted: Int, leeway: Int, effort: fn(Int) -> Effort?) -> Int {
   claim effort(result) is not none
   claim every other: Int {
-    if other % @grain == 0 and effort(other) returns some(_) {
-      (result - wanted).abs()
-        <= max((other - wanted).abs(), min(leeway, @measures[0].size.ticks / 4))
+    if other % @grain == 0 and effort(other) returns some(rival) {
+      (result - wanted).abs() <= max((other - wanted).abs(), leeway)
+        and ((other - wanted).abs() > leeway
+          or (effort(result) is some(least) and least.stray <= rival.stray))
     }
   }
 
-  // Without the second limit, a large amount would lose whole scoops just to save effort.
-  allowed = min(leeway, @measures[0].size.ticks / 4)
-  var below = wanted - wanted % @grain, above = below + @grain
-  var best: (Int, Int)? = none
+  var below = wanted - wanted.floor_mod(@grain), above = below + @grain
+  var best: (Int, Effort)? = none
   loop {
     invariant below <= wanted < above and below % @grain == 0 and above % @grain == 0
-    invariant if best is some((chosen, _)) { effort(chosen) is not none }
+    invariant if best is some((chosen, least)) { effort(chosen) == least }
     invariant every other: Int {
-      if other % @grain == 0 and effort(other) returns some(_) {
-        if best is some((chosen, _)) {
-          (chosen - wanted).abs() <= max((other - wanted).abs(), allowed)
+      if other % @grain == 0 and effort(other) returns some(rival) {
+        if best is some((chosen, least)) {
+          (chosen - wanted).abs() <= max((other - wanted).abs(), leeway)
+            and (other <= below or above <= other or least.stray <= rival.stray)
         } else {
           other <= below or above <= other
         }
@@ -288,9 +308,9 @@ fn Chart.easiest_near(self, wanted: Int, leeway: Int, effort: fn(Int) -> Int?) -
     }
 
     ticks = if above - wanted <= wanted - below { above } else { below }
-    if best is some((chosen, _)) and (ticks - wanted).abs() > allowed { return chosen }
-    if effort(ticks) is some(scoops) and not (best is some((_, least)) and least <= scoops) {
-      best = (ticks, scoops)
+    if best is some((chosen, _)) and (ticks - wanted).abs() > leeway { return chosen }
+    if effort(ticks) is some(found) and not (best is some((_, least)) and least.is_at_most(found)) {
+      best = (ticks, found)
     }
 
     if ticks == above { above += @grain } else { below -= @grain }

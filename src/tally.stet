@@ -1,7 +1,10 @@
 // One cook's account of one ingredient: the total on their list, and what they've been told to use.
-import ./fraction { Share }
+import ./fraction { Fraction, Share }
 import ./measure { Measure, Part, amount, uses_only }
-import ./portions { can_measure, is_near_enough, is_within_half_a_measure, step_of }
+import ./portions { Aim, can_measure, is_nearest_possible, is_within_half_a_measure, step_of }
+
+// What a cook has added, and what they have left, may each be off by one part in this many.
+const pace_leeway = 20
 
 pub type Tally {
   pub readonly measures: List<Measure>,  // from the largest to the smallest
@@ -17,36 +20,51 @@ pub type Tally {
   // No cue leaves a rest that later ones couldn't divide.
   claim can_measure(@measures, amount(@left))
 
-// The part of the total that the cook would have used if they could match the host, to a tick.
-pub spec fn Tally.due(self, used: Share) -> Int {
-  claim (result * used.bottom - amount(@total) * used.top).abs() * 2 <= used.bottom
+  // There's little enough rounding so far that the next cue can both be fair and keep pace.
+  claim has_little_rounding(@measures, amount(@total), due(amount(@total), @used), @told)
 
-  share = amount(@total) * used.top
-  (down, rest) = (share.floor_div(used.bottom), share.floor_mod(used.bottom))
-  if 2 * rest > used.bottom or (2 * rest == used.bottom and down % 2 != 0) {
-    down + 1
-  } else {
-    down
+// The part of a total that the cook would have used if they could match the host, to a tick.
+spec fn due(total: Int, used: Share?) -> Int {
+  claim if used is some(share) {
+    (result * share.bottom - total * share.top).abs() * 2 <= share.bottom
   }
+
+  claim if total >= 0 { 0 <= result <= total }
+
+  Fraction { top, bottom } = used else return 0
+  (down, rest) = ((total * top).floor_div(bottom), (total * top).floor_mod(bottom))
+  if 2 * rest > bottom or (2 * rest == bottom and down % 2 != 0) { down + 1 } else { down }
 }
 
-// Whether a cue that has brought `told` up from `earlier` has made up for all the rounding so far.
+spec fn has_little_rounding(measures: [Measure], total: Int, owed: Int, told: Int) -> Bool {
+  if measures.is_empty() { return false }
+  leeway = min(min(owed, total - owed) / 20, measures[0].size.ticks / 4)
+  (told - owed).abs() <= max(leeway, step_of(measures) / 2)
+}
+
+// Whether a cue that has brought `told` up from `earlier` leaves what's added and what's left each
+// within 5% of the host's share, or else as near as the measures allow.
 pub spec fn Tally.keeps_pace(self, earlier: Int, used: Share) -> Bool {
-  due = @due(used)
-  if earlier >= due { return @told == earlier }  // What's in the bowl can't be taken back out.
-  is_within_half_a_measure(@measures, @told - due)
-    and is_near_enough(@measures, amount(@total) - earlier, due - earlier, @told - earlier)
+  total = amount(@total)
+  owed = due(total, used)
+
+  // What's in the bowl can't be taken back out.
+  if earlier >= owed and @told == earlier { return true }
+  is_within_half_a_measure(@measures, @told - owed)
+    and (20 * (@told - owed).abs() <= min(owed, total - owed)
+      or is_nearest_possible(@measures, total - earlier, owed - earlier, @told - earlier))
 }
 
 // Whether `ticks` will do for the next cue, which takes the host to `used`. It has to be within 10%
 // of that cue's own share of the total, plus one step.
 pub spec fn Tally.is_fair_cue(self, ticks: Int, used: Share) -> Bool {
-  own = @due(used) - if @used is some(earlier) { @due(earlier) } else { 0 }
+  own = due(amount(@total), used) - due(amount(@total), @used)
   10 * (ticks - own).abs() <= own + 10 * step_of(@measures)
 }
 
 pub fn Tally.new(measures: [Measure], wanted: fraction.Positive) -> Tally {
-  claim result.measures == measures and result.told == 0
+  require not measures.is_empty()
+  claim result.measures == measures and result.told == 0 and result.used is none
   claim amount(result.total) > 0
   claim is_within_half_a_measure(measures, amount(result.total) - wanted)
     or wanted < amount(result.total) <= measures[0].size.ticks
@@ -57,7 +75,6 @@ pub fn Tally.new(measures: [Measure], wanted: fraction.Positive) -> Tally {
 }
 
 // Returns what the cook should add, now that the host has used `used` of the ingredient in all.
-// Aiming at the running total, and not at this cue's share, is what makes up for earlier rounding.
 pub fn Tally.catch_up(edit self, used: Share) -> List<Part> {
   claim @told == old @told + amount(result)
   claim @total == old @total and @measures == old @measures
@@ -70,10 +87,25 @@ pub fn Tally.catch_up(edit self, used: Share) -> List<Part> {
   // The cook never runs out.
   claim @told <= amount(@total)
 
-  due = measure.ticks_in(@total).mul_div(used.top, used.bottom, :half_even) else never
-  (now, later) = portions.split(@measures, @left, due - @told)
+  total = measure.ticks_in(@total)
+  (before, owed) = (ticks_due(total, @used), ticks_due(total, used))
+  if owed < before { panic("a host can't take an ingredient back out") }
+
+  // Whatever the cook has added too much, they have too little left, and that may be a spoonful.
+  leeway = portions.capped_leeway(@measures, min(owed, total - owed) / pace_leeway)
+  (now, later) =
+    portions.split(@measures, @left, Aim { share: owed - before, wanted: owed - @told, leeway })
+  proof portions.step_is_a_measure(@measures)
   @told += measure.ticks_in(now)
   @left = later
   @used = used
   now
+}
+
+fn ticks_due(total: Int, used: Share?) -> Int {
+  proved require total >= 0
+  claim result == due(total, used)
+
+  share = used else return 0
+  total.mul_div(share.top, share.bottom, :half_even) else never
 }

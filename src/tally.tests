@@ -30,11 +30,17 @@ test "a cue leaves the spoonful that the host keeps back" {
   expect measure.portion_text(tally.catch_up(fraction.all)) == "1 x 1tbsp"
 }
 
+test "a later cue saves scoops too, and a large one makes up for that" {
+  var tally = Tally(measures_of(:scoop, cups_and_spoons), quantity_of("8cup").ticks)
+  expect [25, 48, 75].map(used => measure.portion_text(tally.catch_up(Fraction(used, 100))))
+    == ["2 x 1cup", "2 x 1cup", "2 x 1cup"]
+}
+
 type Milliliters = Int where 1 <= it <= 100_000
 type Weight = Int where 1 <= it <= 100
 
 // Plays cues whose shares are in proportion to `weights`, and checks that the cook is never further
-// from the host's pace than `allowed` says, given the ticks that the cue was aiming to add.
+// from the host's pace than `allowed` says, given the lesser of what's due and what should be left.
 fn expect_to_keep_pace(
   measures: [Measure],
   ml: Milliliters,
@@ -46,14 +52,13 @@ fn expect_to_keep_pace(
   for cues in 1..=weights.size {
     used = weights[..cues].sum(weight => Int(weight))
     due = total * used / whole
-    aim = due - added
+    was_ahead = added > due
     portion = tally.catch_up(Fraction(used, whole))
     added += measure.ticks_in(portion)
-    if aim < 0 {
-      expect portion.is_empty()  // The cook is still ahead, and can't take any back out.
-    } else {
-      expect (added - due).abs() <= allowed(aim) + 1  // `due` is itself rounded to a tick.
-    }
+    if was_ahead and portion.is_empty() { continue }  // The cook can't take any back out.
+
+    // `due` is itself rounded to a tick.
+    expect (added - due).abs() <= allowed(min(due, total - due)) + 1
   }
 
   expect added == total
@@ -70,7 +75,7 @@ test "with any scoops, a cook stays within half of the largest" (
   expect_to_keep_pace(measures, ml, weights + [last], _ => measures[0].size.ticks / 2)
 }
 
-test "with the usual scoops, a cook stays within 1/8 tsp, or 5% of the latest cue" (
+test "with the usual scoops, a cook stays within 1/8 tsp, or 5% of what's due and what's left" (
   ml: Milliliters,
   weights: List<Weight>,
   last: Weight,
@@ -80,15 +85,20 @@ test "with the usual scoops, a cook stays within 1/8 tsp, or 5% of the latest cu
     measures,
     ml,
     weights + [last],
-    aim => max(quantity_of("1/8tsp").ticks, aim / 20),
+    lesser => max(quantity_of("1/8tsp").ticks, lesser / 20),
   )
 }
 
 test "a tiny cue adds nothing while an earlier one has left the cook ahead" {
-  var tally = Tally(measures_of(:scoop, cups_and_spoons), 74 * tick_rate)
-  for used in [11, 69] { _ = tally.catch_up(Fraction(used, 165)) }
+  var tally = Tally(measures_of(:scoop, cups_and_spoons), quantity_of("8cup").ticks)
+  expect measure.portion_text(tally.catch_up(Fraction(4_800, 10_000))) == "4 x 1cup"
+  expect tally.catch_up(Fraction(4_802, 10_000)).is_empty()
+}
 
-  expect tally.catch_up(Fraction(70, 165)).is_empty()
+test "a tiny cue adds a scoop if the cook would otherwise fall over 5% behind" {
+  var tally = Tally(measures_of(:scoop, cups_and_spoons), 74 * tick_rate)
+  expect [11, 69, 70].map(used => measure.portion_text(tally.catch_up(Fraction(used, 165))))
+    == ["1 x 1tsp", "1 x 1tbsp + 2 x 1tsp", "1 x 1/4tsp"]
 }
 
 test "a thousand tiny cues don't drift" {

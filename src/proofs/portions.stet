@@ -67,18 +67,106 @@ spec fn nearest_multiple(measures: [Measure], wanted: Int) -> Int {
   count * largest
 }
 
-// One way to divide `all`: measure it out a scoop at a time, and stop when that's nearest to
-// `wanted`.
-spec fn division_near(measures: [Measure], all: Int, wanted: Int) -> Int {
-  require can_measure(measures, all), 0 <= wanted < all
-  claim 0 <= result <= all and can_measure(measures, result) and can_measure(measures, all - result)
-  claim is_within_half_a_measure(measures, result - wanted)
+pub proof fn step_is_a_measure(measures: [Measure]) {
+  require not measures.is_empty()
+  claim any measure in measures { measure.size.ticks == step_of(measures) }
+  claim divides_each(step_of(measures), measures)
+    or every measure in measures { measure.size.ticks <= step_of(measures) }
+}
+
+spec fn divides_each(step: Int, measures: [Measure]) -> Bool {
+  step > 0 and every measure in measures { measure.size.ticks % step == 0 }
+}
+
+// If each measure is a whole number of one of them, they make just the multiples of that one.
+proof fn multiples_are_measurable(measures: [Measure], step: Int, ticks: Int) {
+  require divides_each(step, measures), any measure in measures { measure.size.ticks == step }
+  require ticks >= 0
+  claim can_measure(measures, ticks) == (ticks % step == 0)
+  decreases ticks
+
+  if ticks == 0 { return }
+  if can_measure(measures, ticks) {
+    multiples_are_measurable(measures, step, ticks - last_step(measures, ticks))
+  } else if ticks > reach(measures) {
+    multiples_are_measurable(measures, step, ticks - measures[0].size.ticks)
+  } else if ticks >= step {
+    multiples_are_measurable(measures, step, ticks - step)
+  }
+}
+
+// Two ways to divide `all`: measure it out a scoop at a time, and stop either side of `ticks`.
+spec fn stops_around(measures: [Measure], all: Int, ticks: Int) -> (Int, Int) {
+  require can_measure(measures, all), 0 <= ticks < all
+  claim 0 <= result.0 <= ticks < result.1 <= all
+  claim can_take(measures, all, result.0) and can_take(measures, all, result.1)
+  claim any measure in measures { result.1 - result.0 == measure.size.ticks }
   decreases all
 
-  step = last_step(measures, all)
-  before = all - step
-  if wanted < before { return division_near(measures, before, wanted) }
-  if 2 * (wanted - before) <= step { before } else { all }
+  before = all - last_step(measures, all)
+  if ticks < before { stops_around(measures, before, ticks) } else { (before, all) }
+}
+
+// Two ways to divide `all` that are either side of `ticks`, and at most a step apart.
+spec fn divisions_around(measures: [Measure], all: Int, ticks: Int) -> (Int, Int) {
+  require can_measure(measures, all), 0 <= ticks < all
+  claim 0 <= result.0 <= ticks < result.1 <= all and result.1 - result.0 <= step_of(measures)
+  claim can_take(measures, all, result.0) and can_take(measures, all, result.1)
+
+  step = step_of(measures)
+  proof step_is_a_measure(measures)
+  if not divides_each(step, measures) { return stops_around(measures, all, ticks) }
+  below = ticks - ticks % step
+  proof multiples_are_measurable(measures, step, all)
+  proof multiples_are_measurable(measures, step, below)
+  proof multiples_are_measurable(measures, step, all - below)
+  proof multiples_are_measurable(measures, step, below + step)
+  proof multiples_are_measurable(measures, step, all - below - step)
+  (below, below + step)
+}
+
+// Whether the search could choose `now` when `other` is possible too.
+spec fn Aim.is_met_no_worse(self, now: Int, other: Int) -> Bool {
+  (now - @wanted).abs() <= max((other - @wanted).abs(), @leeway)
+    and ((other - @wanted).abs() > @leeway
+      or (now - @share).abs() <= max((other - @share).abs(), @share / 10))
+}
+
+// What follows when the possible amounts are at most a step apart. A cue leaves the cook within the
+// leeway or half a step, unless they're further ahead already. And if they were about that near
+// before it, it's near its own share.
+pub spec fn Aim.is_met_to_a_step(self, step: Int, now: Int) -> Bool {
+  ((now - @wanted).abs() <= max(@leeway, step / 2) or (@wanted < 0 and now == 0))
+    and if @share >= 0 and (@share - @wanted).abs() <= max(@leeway + @share / 20 + 1, step / 2) {
+      (now - @share).abs() <= @share / 10 + step
+    }
+}
+
+proof fn best_division_is_near(measures: [Measure], all: Int, aim: Aim, now: Int) {
+  require not measures.is_empty(), can_measure(measures, all), 0 <= now <= all
+  require aim.wanted < all, 0 <= aim.leeway <= all - aim.wanted
+  require every other in 0..=all {
+    if can_take(measures, all, other) { aim.is_met_no_worse(now, other) }
+  }
+
+  claim aim.is_met_to_a_step(step_of(measures), now)
+
+  step_is_a_measure(measures)
+  if aim.wanted < 0 {
+    prove can_take(measures, all, 0)
+  } else {
+    (below, above) = divisions_around(measures, all, aim.wanted)
+    prove aim.is_met_no_worse(now, below) and aim.is_met_no_worse(now, above)
+  }
+
+  // If it were over a step too far from its share, its neighbor on that side would have won.
+  if now > 0 {
+    prove aim.is_met_no_worse(now, divisions_around(measures, all, now - 1).0)
+  }
+
+  if now < all {
+    prove aim.is_met_no_worse(now, divisions_around(measures, all, now).1)
+  }
 }
 
 proof fn remove_largest(measures: [Measure], ticks: Int, count: Int) {

@@ -139,3 +139,29 @@ test "a cue of about one of the smallest scoop is neither lost nor doubled" {
   doses = [each("31tbsp", "33tbsp"), each("13ml", "15ml", "17ml")]
   expect play("4cup", doses, "4 us 1cup 1tbsp") == ["4 x 1cup", "2 x 1cup", "1 x 1tbsp"]
 }
+
+test "half an onion is half an onion, as a count or as a share" {
+  doses = [each("1/2", "1/2 of"), "rest of"]
+  expect play("1", doses, "4 us") == ["1", "1/2", "1/2"]
+  expect play("1", doses, "12 us") == ["3", "1-1/2", "1-1/2"]
+}
+
+test "a cue's cut combines with the recipe's, and with an earlier cue's" {
+  expect play("1 cut=1/2", ["1/4", "rest of"], "4 us") == ["1", "1/4", "3/4"]
+  expect play("1", ["1/2", "1/3", "rest of"], "4 us") == ["1", "1/2", "1/3", "1/6"]
+}
+
+test "eggs stay whole until the host cuts one" {
+  doses = ["1/2 of", "1/2", "rest of"]
+  expect play("4", doses, "5 us") == ["5", "3", "nothing", "2"]
+  expect play("4", doses, "4 us") == ["4", "2", "1/2", "1-1/2"]
+}
+
+test "other fractions make no cut, even if they add up to one that would" {
+  expect play("1", ["1/8", "1/8", "2/5", "rest of"], "4 us")
+    == ["1", "nothing", "nothing", "1", "nothing"]
+}
+
+test "half a gram doesn't cut a scale's step" {
+  expect play("10g", ["2.5g"], "4 metric scale=1g") == ["10g on the scale", "3g on the scale"]
+}

@@ -246,6 +246,28 @@ test "a show ends only once everything is in, and can be replayed afterward" {
   })
 }
 
+test "cooks who join after the end and a restart get the cuts when the others did" {
+  with_broker(() => {
+    sign_in("ann", "ann")
+    send_all("ann", ["NEW flan 4", "INGREDIENT eggs 4", "OPEN"])
+    cooks = [("5", ["3", "nothing", "2"]), ("4", ["2", "1/2", "1-1/2"])]
+    for (servings, _) in cooks {
+      expect send(servings, "JOIN flan {servings} us") == "OK\nLIST eggs: {servings}\nLIVE"
+    }
+
+    send_all("ann", ["ADD 1/2 of eggs", "ADD 1/2 eggs", "ADD rest of eggs", "END"])
+    heard = cooks.map(((servings, _)) => receive(servings))
+    power_loss()
+    start([])
+    for at, (servings, eggs) in cooks {
+      cues = "CUE 1 ADD eggs: {eggs[0]}\nCUE 2 ADD eggs: {eggs[1]}\nCUE 3 ADD eggs: {eggs[2]}\nEND"
+      expect heard[at] == cues
+      expect send("late {servings}", "JOIN flan {servings} us")
+        == "OK\nLIST eggs: {servings}\n{cues}"
+    }
+  })
+}
+
 test "a deleted show's cooks are told, and don't get the cues of a new one with its name" {
   with_broker(() => {
     open_pancakes()

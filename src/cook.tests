@@ -165,3 +165,55 @@ test "other fractions make no cut, even if they add up to one that would" {
 test "half a gram doesn't cut a scale's step" {
   expect play("10g", ["2.5g"], "4 metric scale=1g") == ["10g on the scale", "3g on the scale"]
 }
+
+table Slicing | parts: Int {
+  wholes      | 1
+  halves      | 2
+  thirds      | 3
+  quarters    | 4
+  fifths      | 5
+  sixths      | 6
+  eighths     | 8
+}
+
+type Handful = Int where 1 <= it <= 12
+
+// The model counts in 120ths of a piece, which every slicing divides.
+test "a cook's pieces go to the nearest that the host's cuts so far allow" (
+  pieces: Handful,
+  recipe_cut: Slicing,
+  servings: Handful,
+  cues: List<(Handful, Slicing, Bool)>,
+) {
+  whole = 120 * pieces
+  var cut = 120 / recipe_cut.parts, used = 0, added = 0, doses = List<Text>()
+  total = max(to_nearest(whole * servings, 4, cut), cut)
+  var expected: List<Int> = [total]
+  for (count, slicing, is_share) in cues {
+    dose = 120 * count / slicing.parts
+    if used + dose >= whole { continue }
+    doses.push(if is_share { "{dose}/{whole} of" } else { "{count}/{slicing.parts}" })
+    used += dose
+    match dose % 120 {
+      60 => cut = cut.gcd(60)
+      40 | 80 => cut = cut.gcd(40)
+      30 | 90 => cut = cut.gcd(30)
+      else => {}
+    }
+
+    now = max(to_nearest(total * used, whole, cut) - added, 0)
+    expected.push(now)
+    added += now
+  }
+
+  doses.push("rest of")
+  expected.push(total - added)
+  portions = play("{pieces} cut=1/{recipe_cut.parts}", doses.map(dose => dose[..]), "{servings} us")
+  expect portions.map(portion => read_line("food: {portion}", []).1)
+    == expected.map(size => size * reading.one / 120)
+}
+
+// The multiple of `step` that's nearest to top / bottom. A tie goes up.
+fn to_nearest(top: Int, bottom: Int, step: Int) -> Int {
+  (2 * top + bottom * step) / (2 * bottom * step) * step
+}

@@ -1,7 +1,7 @@
 # Notes
 
 ## Open questions about the spec
-- **Does `ADD 1/2 onion` mean that an onion can be cut?** Taken as no, unless the recipe has a `cut` or a fraction. The cook is told `1`, and then `nothing`. The broker could refuse that cue instead.
+None.
 
 ## Rules that must always hold
 1. My cues for an ingredient add up exactly to the total on my list.
@@ -30,6 +30,7 @@
 - Without a density from the host, a weight can't be scooped and a volume can't be weighed.
 - A total is at least one piece (or one `cut`), one pinch, 0.01 g or 0.01 oz. Pieces go to the nearest, however far that is from the scaled recipe.
 - A fraction in a recipe's count is a `cut` too, so `INGREDIENT onion 1/2` goes in halves, and `1/2 cut=1/3` in sixths.
+- When the pieces that the host adds in one cue end in a half, thirds or quarters, that's a `cut` from that cue on, whether it's given as a count or a share. It combines with earlier cuts in the same way, and changes neither the list nor earlier cues. Other fractions make no cut.
 - A cue that rounds to no amount says `nothing`, and another cue carries that share.
 - `ADD 1/2 of eggs` is half of them, `ADD 2/2 of eggs` is all of them, `ADD 1/2 eggs` is half an egg, and `ADD 1 of eggs` is one egg. An amount in a cue is of the same kind as the recipe's: weight, volume or count.
 - A cook who joins again with other servings, units or tools starts afresh, with a new list.

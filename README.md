@@ -70,7 +70,7 @@ Lines are UTF-8. A client's can have up to 1,024 bytes, and the broker's may be 
 | `RESUME show` | Go back to a show. The reply has its stage and its count of cues, as in `OK live 3` |
 | `INGREDIENT name amount [detail]` | Add an ingredient. With `1cup=125g` it can be scooped or weighed, and with `cut=1/4` a piece can be quartered |
 | `OPEN` | Fix the recipe, and send the lists |
-| `ADD 1/2 of flour`, `ADD 100g flour`, `ADD all of flour`, `ADD rest of flour` | Cue an ingredient. An amount is what the host adds to their own bowl |
+| `ADD 1/2 of flour`, `ADD 100g flour`, `ADD all of flour`, `ADD rest of flour` | Cue an ingredient. An amount is what the host adds to their own bowl. Adding a half, thirds or quarters of a piece lets cooks cut theirs that way too |
 | `TIME 25min`, `HEAT 180C`, `SAY words` | Cue a time (`s`, `min`, `h`), whole degrees (`C`, `F`) or a remark |
 | `END` | Finish, once every ingredient is used up |
 | `DELETE show` | Remove a show at once, and disconnect its cooks |
@@ -89,7 +89,7 @@ The proofs are about calls that return, so none says that a reply always comes. 
 - Once the host has used all of an ingredient, a cook's cues for it add up exactly to the total on their list. They never add up to more.
 - Every cup, spoon and scale in a list or a cue is one that the cook owns, and an amount by eye is never in cups or spoons.
 - A time is the host's. A temperature is the host's, to the nearest degree of the cook's scale.
-- A cue is within 10% of its own share of the cook's total, plus one of the smallest measure chosen for that ingredient, if each of those is a whole number of the smallest. **In other kitchens,** such as `1/3cup 1/4cup`, the limit is 10% plus one of the largest.
+- A cue that's scooped, weighed or guessed is within 10% of its own share of the cook's total, plus one of the smallest measure chosen for that ingredient, if each of those is a whole number of the smallest. **In other kitchens,** such as `1/3cup 1/4cup`, the limit is 10% plus one of the largest.
 - After each cue, what the cook has added and what's left are each within 5% of the host's share of their total, unless no nearer amount could be measured with a rest that can be too. For an amount of more than two of the largest scoop, that only counts ways which make the bulk of it with that scoop. Either way the cook is within half of their largest measure, or was already ahead and adds nothing. Shares are reckoned to 1/24,000 ml, g or piece.
 - Every ingredient is on the list, and no total is zero. A total that's scooped or weighed is within 20% of the recipe, as scaled by the servings and converted by the host's density. Pieces are within half a `cut`, or rounded up to no more than one, and a cook who makes the host's servings gets exactly the host's count. A guess is within 5%, or within a pinch, 0.01 g or 0.01 oz.
 
@@ -122,6 +122,7 @@ The store also tests the first two rules under "What's saved" on each change, an
 - Splitting a line into words, which lines are accepted, and a host's notes.
 - The size of each unit, and joining parts and names into whole lines. Tests read those lines back with a reader of their own (src/reading.tests).
 - Which of a cook's tools are chosen, that they're used when they could be, that a fine tool is brought in to divide a total, that a total takes few scoops and is within 2% where it can be, that cues save scoops, and that the search for scoops always ends with an answer.
+- Which cues cut a piece, and how finely. Drawn counts and shares are compared with a plain model.
 - That a connection works on the show that it named, and that a host's replies are right. Drawn runs of two hosts and three shows are compared with plain lists.
 - Checking tokens, and that a stranger's replies don't depend on them.
 - That cues arrive, and are the same, through races, reconnects and crashes.

@@ -4,12 +4,19 @@
 // joins again is taken through the same steps, and ends up in the same place.
 import ./cooking { Temperature, Time }
 import ./cue { Action }
+import ./fraction { Share }
 import ./kitchen { Kitchen }
 import ./measure { Part, amount, portion_text }
-import ./recipe { Name, Recipe }
-import ./tally { Tally }
+import ./quantity { Quantity }
+import ./recipe { Name, Recipe, cut_between }
+import ./tally { Tally, is_cut_from }
 
-pub data Item { name: Name, tally: Tally }
+pub data Item { name: Name, host_amount: Quantity, tally: Tally }
+
+fn Item.add(edit self, used: Share) -> List<Part> {
+  if cut_between(@host_amount, @tally.used, used) is some(part) { @tally.cut(part) }
+  @tally.catch_up(used)
+}
 
 // A cue, as it applies to one kitchen.
 pub type Instruction = add(item: Size, portion: List<Part>) | time(Time) | heat(Temperature) | say
@@ -29,7 +36,7 @@ pub type Cook {
   // Each tally has counted exactly what this cook has been told to add.
   claim every at, item in @items { item.tally.told == added(@heard, at) }
 
-  // A tally only uses its own measures, so neither the list nor what's left names a missing tool.
+  // A tally's only tools are its measures, so neither the list nor what's left names a missing one.
   claim every item in @items { @kitchen.has_tools_for(item.tally.measures) }
 
 pub fn Cook.new(kitchen: Kitchen, recipe: Recipe) -> Cook {
@@ -46,6 +53,7 @@ pub fn Cook.new(kitchen: Kitchen, recipe: Recipe) -> Cook {
 
   items = recipe.ingredients.map(ingredient => Item {
     name: ingredient.name,
+    host_amount: ingredient.amount,
     tally: kitchen.start_tally(ingredient, recipe.servings),
   })
 
@@ -62,7 +70,8 @@ pub fn Cook.follow(edit self, action: Action) -> Instruction {
     was = (old @items)[at]
     item.name == was.name
       and item.tally.total == was.tally.total
-      and item.tally.measures == was.tally.measures
+      and (item.tally.measures == was.tally.measures
+        or is_cut_from(item.tally.measures, was.tally.measures))
   }
 
   // **Totals.** Once the host has used all of an ingredient, the cook's cues for it add up exactly
@@ -111,7 +120,7 @@ pub fn Cook.follow(edit self, action: Action) -> Instruction {
   }
 
   instruction: Instruction = match action {
-    :add(item, used) => :add(item, @items[item].tally.catch_up(used))
+    :add(item, used) => :add(item, @items[item].add(used))
     :time(time) => :time(time)
     :heat(temperature) => :heat(temperature.in_system(@kitchen.system))
     :say => :say

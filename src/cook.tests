@@ -162,6 +162,11 @@ test "other fractions make no cut, even if they add up to one that would" {
     == ["1", "nothing", "nothing", "1", "nothing"]
 }
 
+test "a cut is seen after shares that are finer than any amount" {
+  doses = ["1/9999991 of", "1/20011 of", "1/2"]
+  expect play("1000000", doses, "4 us") == ["1000000", "nothing", "50", "1/2"]
+}
+
 test "half a gram doesn't cut a scale's step" {
   expect play("10g", ["2.5g"], "4 metric scale=1g") == ["10g on the scale", "3g on the scale"]
 }

@@ -119,6 +119,23 @@ pub fn Fraction.exactly_of(self, whole: Positive) -> Positive? {
   Positive.of(try Int.of(product / @bottom))
 }
 
+pub spec fn grows_by(before: Share?, top: Int, bottom: Int, after: Share) -> Bool {
+  earlier = before else return after.top * bottom == top * after.bottom
+  after.is_sum_of(earlier, top, bottom)
+}
+
+// Returns how much of `whole` lies between two shares of it, or none unless that's a whole number.
+pub fn part_between(whole: Positive, before: Share?, after: Share) -> Int? {
+  claim if result is some(part) { grows_by(before, part, whole, after) }
+
+  earlier = before else return try after.exactly_of(whole)
+  (from, to) = (i128(whole) * earlier.top, i128(whole) * after.top)
+
+  // Comparing just the remainders keeps the products small enough, however fine the shares are.
+  if from % earlier.bottom * after.bottom != to % after.bottom * earlier.bottom { return none }
+  Int(to / after.bottom - from / earlier.bottom)
+}
+
 pub fn Fraction.mixed_text(self) -> Text {
   claim spells(result, @top, @bottom)
 

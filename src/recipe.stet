@@ -1,5 +1,5 @@
 // What the host is making, in the host's own amounts.
-import ./fraction { Positive }
+import ./fraction { Positive, Share }
 import ./quantity { Dimension, Quantity, Ticks }
 
 pub const max_servings = 1_000
@@ -32,6 +32,15 @@ pub data Ingredient {
 
 // A recipe that asks for half an onion has said that an onion can be halved, whatever its `cut` is.
 pub fn Ingredient.smallest_part(self) -> Ticks { @cut.gcd(@amount.ticks) }
+
+// Returns the part that the host cuts a piece into, by going from one share of `amount` to the
+// next. Only halves, thirds and quarters count, since a fifth of the eggs doesn't mean slicing one.
+pub fn cut_between(amount: Quantity, before: Share?, after: Share) -> Ticks? {
+  if amount.unit is not :piece { return none }
+  added = try fraction.part_between(amount.ticks, before, after)
+  part = added.gcd(quantity.tick_rate)
+  if quantity.tick_rate / part is 2..=4 { part } else { none }
+}
 
 pub spec fn Ingredient.can_be_measured_by(self, dimension: Dimension) -> Bool {
   own = @amount.unit.dimension

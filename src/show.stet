@@ -1,7 +1,7 @@
 // One cook-along, and the rules for changing it.
 import server/store
 import ./cue { Action, Call, Cue, Dose }
-import ./fraction { Fraction, Share }
+import ./fraction { Fraction, Share, grows_by }
 import ./recipe { Ingredient, Name, Recipe, Servings }
 import ./refusal { Refusal }
 
@@ -174,11 +174,6 @@ spec fn adds_dose(ingredient: Ingredient, before: Share?, dose: Dose, after: Sha
     :amount(part) => part.unit.dimension == whole.unit.dimension
       and grows_by(before, part.ticks, whole.ticks, after)
   }
-}
-
-spec fn grows_by(before: Share?, top: Int, bottom: Int, after: Share) -> Bool {
-  earlier = before else return after.top * bottom == top * after.bottom
-  after.is_sum_of(earlier, top, bottom)
 }
 
 fn used_after(ingredient: Ingredient, before: Share?, dose: Dose) -> Share {

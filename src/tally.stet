@@ -2,6 +2,7 @@
 import ./fraction { Fraction, Share }
 import ./measure { Measure, Part, amount, uses_only }
 import ./portions { Aim, can_measure, is_nearest_possible, is_within_half_a_measure, step_of }
+import ./quantity { Quantity, Ticks }
 
 // What a cook has added, and what they have left, may each be off by one part in this many.
 const pace_leeway = 20
@@ -15,13 +16,17 @@ pub type Tally {
 }
   // Nothing is lost or gained by rounding.
   claim @told + amount(@left) == amount(@total)
-  claim uses_only(@total, @measures) and uses_only(@left, @measures)
+
+  // The total stays as it was listed, even once its pieces have been cut smaller.
+  claim uses_only(@left, @measures)
+  claim every part in @total { @measures.has(part.measure) or part.measure.kind is :piece }
 
   // No cue leaves a rest that later ones couldn't divide.
   claim can_measure(@measures, amount(@left))
 
   // There's little enough rounding so far that the next cue can both be fair and keep pace.
-  claim has_little_rounding(@measures, amount(@total), due(amount(@total), @used), @told)
+  claim is_counted(@measures)
+    or has_little_rounding(@measures, amount(@total), due(amount(@total), @used), @told)
 
 // The part of a total that the cook would have used if they could match the host, to a tick.
 spec fn due(total: Int, used: Share?) -> Int {
@@ -35,6 +40,9 @@ spec fn due(total: Int, used: Share?) -> Int {
   (down, rest) = ((total * top).floor_div(bottom), (total * top).floor_mod(bottom))
   if 2 * rest > bottom or (2 * rest == bottom and down % 2 != 0) { down + 1 } else { down }
 }
+
+// Pieces have no scoops to save, and a cut can leave a cook several of its parts ahead of the host.
+spec fn is_counted(measures: [Measure]) -> Bool { measures is [only] and only.kind is :piece }
 
 spec fn has_little_rounding(measures: [Measure], total: Int, owed: Int, told: Int) -> Bool {
   if measures.is_empty() { return false }
@@ -56,10 +64,10 @@ pub spec fn Tally.keeps_pace(self, earlier: Int, used: Share) -> Bool {
 }
 
 // Whether `ticks` will do for the next cue, which takes the host to `used`. It has to be within 10%
-// of that cue's own share of the total, plus one step.
+// of that cue's own share of the total, plus one step. Pieces only have to keep pace.
 pub spec fn Tally.is_fair_cue(self, ticks: Int, used: Share) -> Bool {
   own = due(amount(@total), used) - due(amount(@total), @used)
-  10 * (ticks - own).abs() <= own + 10 * step_of(@measures)
+  is_counted(@measures) or 10 * (ticks - own).abs() <= own + 10 * step_of(@measures)
 }
 
 pub fn Tally.new(measures: [Measure], wanted: fraction.Positive) -> Tally {
@@ -72,6 +80,26 @@ pub fn Tally.new(measures: [Measure], wanted: fraction.Positive) -> Tally {
 
   total = portions.near(measures, wanted)
   Tally { measures: copy measures, total, left: total }
+}
+
+// Whether these are the earlier pieces, each cut into a whole number of parts.
+pub spec fn is_cut_from(measures: [Measure], earlier: [Measure]) -> Bool {
+  is_counted(measures)
+    and is_counted(earlier)
+    and earlier[0].size.ticks % measures[0].size.ticks == 0
+}
+
+// Lets later cues use this part of a piece, as well as the parts that they could already.
+pub fn Tally.cut(edit self, part: Ticks) {
+  claim @told == old @told and @total == old @total and @used == old @used
+  claim is_cut_from(@measures, old @measures)
+
+  [Measure { kind: :piece, size }] = @measures else panic("only pieces are cut")
+  finer = Measure { kind: :piece, size: Quantity { ..size, ticks: size.ticks.gcd(part) } }
+  left = measure.ticks_in(@left)
+  proof portions.finer_measure_will_do(@measures, finer, left)
+  @left = if left == 0 { [] } else { [Part { measure: finer, count: left / finer.size.ticks }] }
+  @measures = [finer]
 }
 
 // Returns what the cook should add, now that the host has used `used` of the ingredient in all.

@@ -95,6 +95,15 @@ proof fn multiples_are_measurable(measures: [Measure], step: Int, ticks: Int) {
   }
 }
 
+pub proof fn finer_measure_will_do(measures: [Measure], finer: Measure, ticks: Int) {
+  require measures is [only] and only.size.ticks % finer.size.ticks == 0
+  require can_measure(measures, ticks)
+  claim ticks % finer.size.ticks == 0 and can_measure([finer], ticks)
+
+  multiples_are_measurable(measures, measures[0].size.ticks, ticks)
+  multiples_are_measurable([finer], finer.size.ticks, ticks)
+}
+
 // Two ways to divide `all`: measure it out a scoop at a time, and stop either side of `ticks`.
 spec fn stops_around(measures: [Measure], all: Int, ticks: Int) -> (Int, Int) {
   require can_measure(measures, all), 0 <= ticks < all

@@ -222,3 +222,18 @@ test "a cook's pieces go to the nearest that the host's cuts so far allow" (
 fn to_nearest(top: Int, bottom: Int, step: Int) -> Int {
   (2 * top + bottom * step) / (2 * bottom * step) * step
 }
+
+test "half the milk is half a cup, unless full spoons can divide it" {
+  doses = ["1/2 of", "rest of"]
+  expect play("250ml", doses, "4 metric 250ml 1tbsp") == ["1 x 250ml", "1/2 x 250ml", "1/2 x 250ml"]
+  expect play("250ml", doses, "4 metric 250ml 15ml 5ml")
+    == ["1 x 250ml", "8 x 15ml + 1 x 5ml", "8 x 15ml + 1 x 5ml"]
+}
+
+test "a teaspoon can be half filled, but a cup is still too big for the salt" {
+  vanilla = "1 x 1tsp + 1/2 x 1tsp"
+  expect play("1-1/2tsp", ["all of"], "4 us 1tsp") == [vanilla, vanilla]
+  expect play("1tsp", ["1/2 of", "rest of"], "4 us 1tsp")
+    == ["1 x 1tsp", "1/2 x 1tsp", "1/2 x 1tsp"]
+  expect play("1tsp", [], "4 us 1cup") == ["16pinch by eye"]
+}

@@ -146,3 +146,50 @@ test "a cook who owns a fine tool is never an eighth of the total away from the 
     }
   }
 }
+
+type Quarters = Int where 4 <= it <= 20
+
+fn tally_of(scoops: [Scoop], system: System, ticks: quantity.Ticks) -> Tally {
+  milk = Ingredient { name: "milk", amount: Quantity { ticks, unit: :ml } }
+  Kitchen { servings: 4, system, tools: drawer(scoops) }.start_tally(milk, 4)
+}
+
+test "a cook with one scoop can follow any share of a scoopful or more" (
+  system: System,
+  scoop: Scoop,
+  quarters: Quarters,
+  percent: Percent,
+) {
+  var tally = tally_of([scoop], system, drawer([scoop])[0].size.ticks * quarters / 4)
+  whole = measure.ticks_in(tally.total)
+  added = measure.ticks_in(tally.catch_up(Fraction(percent, 100)))
+  expect 8 * (100 * added - percent * whole).abs() <= 100 * max(whole, quantity.Unit.tsp.ticks)
+}
+
+test "some quarters of a scoop are scooped to within 5%, whatever else the cook owns" (
+  system: System,
+  scoop: Scoop,
+  others: List<Scoop>,
+  quarters: Quarters,
+) {
+  wanted = drawer([scoop])[0].size.ticks * quarters / 4
+  portion = tally_of(others + [scoop], system, wanted).total
+  expect measure.portion_text(portion).contains(" x ")
+  expect 20 * (measure.ticks_in(portion) - wanted).abs() <= wanted
+}
+
+type Drops = Int where 1 <= it <= 8_000  // of 0.05 ml
+
+test "a cook isn't left to guess what some quarters of a scoop come within 20% of" (
+  system: System,
+  scoops: [Scoop; 2],
+  drops: Drops,
+) {
+  (tools, wanted) = (drawer(scoops), drops * tick_rate / 20)
+  is_a_guess = total(Kitchen { servings: 4, system, tools }, "{drops}/20ml").ends_with("by eye")
+  for tool in tools {
+    quarter = tool.size.ticks / 4
+    miss = min(wanted % quarter, quarter - wanted % quarter)
+    expect not is_a_guess or 5 * miss > wanted
+  }
+}

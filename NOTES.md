@@ -1,11 +1,12 @@
 # Notes
 
 ## Open questions about the spec
-None.
+- **Should a fill that's nearer beat full scoops that divide better?** Taken as yes, since the nearest total ranks first. For 64 ml, a cook with `250ml 1tbsp` gets `1/4 x 250ml`, which is all added at "half". `4 x 1tbsp` could be halved, but misses by 6%. The finest steps could rank first instead.
+- **May a cue save scoops right up to rule 4's limit?** Taken as yes. Then the next cue, if it's only about one of the smallest scoop, can still be `nothing` or two of them, which rule 8's limit allows. Of 35 tbsp, a cook with `1cup 1tbsp` gets a cup for the host's 15, and `nothing` for the next one. Stopping short of the limit would make that rarer, for more scoops.
 
 ## Rules that must always hold
 1. My cues for an ingredient add up exactly to the total on my list.
-2. I'm only told to use tools that I own.
+2. I'm only told to use tools that I own, full or partly filled.
 3. My cooking times and temperatures are the host's, however many servings I make.
 4. Rounding doesn't pile up: after each cue, what I've added and what's left are each within 5% of the host's share of my total, or as near as my tools allow.
 5. Nothing on my list is rounded away, or blown up to fit a tool that's too big.
@@ -15,18 +16,18 @@ None.
 
 ## Other rules that a user would notice
 - A teaspoon is 5 ml, a cup is 240 ml, a pinch is 1/16 tsp and an ounce is 28.35 g. A cook with a metric cup calls it `250ml`.
-- An amount or a tool is refused unless it's a whole number of 1/24,000 ml, g or piece. So `1/16oz` and `scale=0.005oz` work, but `1.234lb`, `1/7cup` and `scale=0.001oz` don't.
+- An amount or a tool is refused unless it's a whole number of 1/24,000 ml, g or piece. So `1/16oz` and `scale=0.005oz` work, but `1.234lb`, `1/7cup` and `scale=0.001oz` don't. A fill has to be one too, so a `1/32tsp` is only ever full or half full, and a `1/64tsp` only full.
 - "Half the flour" is half of all of it. The host says `rest` for what's left.
 - A show can't end with an ingredient unused. It can be deleted, and its cooks are told so.
 - Notes and names are passed on as written, even if they name a tool, so a host should keep amounts out of them.
 - A cook whose tools can't measure an ingredient isn't turned away. They're told an amount to judge by eye, which names no tool.
 - A total is chosen to be easy to measure, rather than easy to divide.
 - A tedious measure beats a guess, so a cook with only a teaspoon gets `400 x 1tsp` for 2 l. A guess under 10 ml (15 ml in US units) is in pinches, even for a liquid.
-- Scoops are filled level, and never partly.
+- Scoops are filled level. But if none of a cook's tools both comes within 5% of a total and divides it finely enough (below), any of their scoops may also be filled to a quarter, a half or three quarters. That way is ranked with the others, and loses a tie. Each fill counts as one scoop, in rule 8 too.
 - To save scoops, a total may be 2% off the scaled recipe, and a cue 10% off its own share, within rule 4. Neither leaves the cook off by over a quarter of the largest scoop, so a scale, a guess and pieces keep to the nearest step of the host's share so far.
 - A cue that can't be within 10% of its own share is as near to that as rule 4 allows, however many scoops it takes.
 - A metric cook weighs what the host weighs. Anything else is scooped if it can be. One ingredient is measured one way throughout.
-- Preferred tools give way to the cook's others if they'd miss by over 5%, take over 12 scoops, or be unable to divide the total in steps of at most a quarter of it (or 1/4 tsp). If no tools pass all three, the nearest total wins, then the finest steps, then the fewest scoops. If every tool misses by over 20%, the amount is judged by eye.
+- Preferred tools give way to the cook's others if they'd miss by over 5%, take over 12 scoops, or be unable to divide the total in steps of at most a quarter of it (or 1/4 tsp). If no tools pass all three, the nearest total wins, then the finest steps, then the fewest scoops. If every way misses by over 20%, even with partly filled scoops, the amount is judged by eye.
 - Without a density from the host, a weight can't be scooped and a volume can't be weighed.
 - A total is at least one piece (or one `cut`), one pinch, 0.01 g or 0.01 oz. Pieces go to the nearest, however far that is from the scaled recipe.
 - A fraction in a recipe's count is a `cut` too, so `INGREDIENT onion 1/2` goes in halves, and `1/2 cut=1/3` in sixths.

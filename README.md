@@ -79,6 +79,8 @@ Lines are UTF-8. A client's can have up to 1,024 bytes, and the broker's may be 
 
 A cook sends one line, `JOIN show servings metric|us tool…`, and then listens. A tool is a cup, spoon or jug by its size, such as `1/3cup` or `250ml`, or a scale by its smallest step, such as `scale=1g` or `scale=1/8oz`. They get `OK`, their `LIST` once the show is open, and every `CUE` so far. If the show is still on, `LIVE` comes next, and then the new cues. `END` comes last.
 
+If a cook's tools are too coarse for an ingredient, a scoop may be filled to a quarter, a half or three quarters, as in `1 x 1tsp + 1/2 x 1tsp`.
+
 After a lost connection, send the same `JOIN`, and skip only the `LIST` and `CUE` lines that are identical to those you had. Any difference means that the show has changed, as when it was deleted and its name used again, so don't go by a cue's number alone.
 
 ## What's proved
@@ -87,15 +89,15 @@ The proofs are about calls that return, so none says that a reply always comes. 
 
 **What a cook is told,** for any kitchen, recipe and cues (src/cook.stet):
 - Once the host has used all of an ingredient, a cook's cues for it add up exactly to the total on their list. They never add up to more.
-- Every cup, spoon and scale in a list or a cue is one that the cook owns, and an amount by eye is never in cups or spoons.
+- Every cup, spoon and scale in a list or a cue is one that the cook owns. A scoop is full, or a quarter, a half or three quarters full, and an amount by eye is never in cups or spoons.
 - A time is the host's. A temperature is the host's, to the nearest degree of the cook's scale.
-- A cue that's scooped, weighed or guessed is within 10% of its own share of the cook's total, plus one of the smallest measure chosen for that ingredient, if each of those is a whole number of the smallest. **In other kitchens,** such as `1/3cup 1/4cup`, the limit is 10% plus one of the largest.
+- A cue that's scooped, weighed or guessed is within 10% of its own share of the cook's total, plus one of the smallest measure chosen for that ingredient, if each of those is a whole number of the smallest. **In other kitchens,** such as `1/3cup 1/4cup`, the limit is 10% plus one of the largest. Where scoops may be partly filled, each fill counts as a measure.
 - After each cue, what the cook has added and what's left are each within 5% of the host's share of their total, unless no nearer amount could be measured with a rest that can be too. For an amount of more than two of the largest scoop, that only counts ways which make the bulk of it with that scoop. Either way the cook is within half of their largest measure, or was already ahead and adds nothing. Shares are reckoned to 1/24,000 ml, g or piece.
 - Every ingredient is on the list, and no total is zero. A total that's scooped or weighed is within 20% of the recipe, as scaled by the servings and converted by the host's density. Pieces are within half a `cut`, or rounded up to no more than one, and a cook who makes the host's servings gets exactly the host's count. A guess is within 5%, or within a pinch, 0.01 g or 0.01 oz.
 
 **What the words mean** (src/meanings.stet, src/measure.stet and src/cooking.stet):
 - If a line is accepted, its command, names, amounts, shares, times, temperatures, servings and tools are read as its words say.
-- Each time, temperature and part of a portion, such as `2 x 1/4cup` or `0.25kg on the scale`, is written as exactly its value.
+- Each time, temperature and part of a portion, such as `2 x 1/4cup`, `1/2 x 250ml` or `0.25kg on the scale`, is written as exactly its value.
 
 **What's saved** (src/state.stet), through every change that the broker can make:
 - An open show's recipe never changes, nor does a published cue until its show is deleted. A show keeps its host and its name.
@@ -121,7 +123,7 @@ The store also tests the first two rules under "What's saved" on each change, an
 
 - Splitting a line into words, which lines are accepted, and a host's notes.
 - The size of each unit, and joining parts and names into whole lines. Tests read those lines back with a reader of their own (src/reading.tests).
-- Which of a cook's tools are chosen, that they're used when they could be, that a fine tool is brought in to divide a total, that a total takes few scoops and is within 2% where it can be, that cues save scoops, and that the search for scoops always ends with an answer.
+- Which of a cook's tools are chosen, that they're used when they could be, that a fine tool is brought in to divide a total, when scoops are partly filled, that a total takes few scoops and is within 2% where it can be, that cues save scoops, and that the search for scoops always ends with an answer.
 - Which cues cut a piece, and how finely. Drawn counts and shares are compared with a plain model.
 - That a connection works on the show that it named, and that a host's replies are right. Drawn runs of two hosts and three shows are compared with plain lists.
 - Checking tokens, and that a stranger's replies don't depend on them.

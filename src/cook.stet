@@ -105,11 +105,13 @@ pub fn Cook.follow(edit self, action: Action) -> Instruction {
     }
   }
 
-  // **Tools.** Every cup, spoon and scale in a cue is one that the cook owns.
+  // **Tools.** Every cup, spoon and scale in a cue is one that the cook owns, full or partly
+  // filled.
   claim if result is :add(_, portion) {
     every part in portion {
       @kitchen.can_use(part.measure)
         and if part.measure.kind is :scoop | :scale { @kitchen.tools.has(part.measure) }
+        and if part.measure.kind is :fill(_) { part.measure.is_among(@kitchen.tools) }
     }
   }
 

@@ -10,7 +10,7 @@ pub data Kitchen { servings: Servings, system: System, tools: List<Measure> }
 
 // A guess in cups or spoons would name a tool just as a scoop does.
 pub spec fn Kitchen.can_use(self, measure: Measure) -> Bool {
-  @tools.has(measure) or needs_no_tool(measure)
+  measure.is_among(@tools) or needs_no_tool(measure)
 }
 
 spec fn needs_no_tool(measure: Measure) -> Bool {
@@ -42,7 +42,7 @@ pub spec fn Kitchen.is_fair_total(
   total > 0
     and (every measure in tally.measures { measure.size.unit.dimension == dimension })
     and match first.kind {
-      :scoop | :scale => 100 * miss <= 20 * wanted
+      :scoop | :fill(_) | :scale => 100 * miss <= 20 * wanted
       :piece => is_nearest(total, wanted, ingredient.cut)
         and (@servings != host_servings or total == ingredient.amount.ticks)
       :eye => 100 * miss <= 5 * wanted or is_nearest(total, wanted, finest_guess)
@@ -86,9 +86,8 @@ data Method { measures: List<Measure>, wanted: Positive }
 spec fn Method.is_for(self, need: Need, kind: Kind) -> Bool {
   @measures.first() is some(first)
     and need.ticks_of(first.size.unit.dimension) == @wanted
-    and every measure in @measures {
-      measure.kind == kind and measure.size.unit.dimension == first.size.unit.dimension
-    }
+    and first.kind == kind
+    and every measure in @measures { measure.size.unit.dimension == first.size.unit.dimension }
 }
 
 spec fn Method.comes_close(self) -> Bool {
@@ -102,22 +101,28 @@ spec fn Method.is_usable_for(self, need: Need) -> Bool {
 
 fn Kitchen.best_tools(self, need: Need) -> Method? {
   claim if result is some(method) {
-    every tool in method.measures { @tools.has(tool) }
+    every measure in method.measures { measure.is_among(@tools) }
   }
 
   claim if result is some(method) { method.is_usable_for(need) }
 
-  var best: Method? = none, best_rank = (worst_miss + 1, -enough_steps, 0)
+  var best: Method? = none, best_rank = (worst_miss + 1, -enough_steps, 0), needs_fills = true
   for choice in @choices(need.ingredient) {
     invariant best_rank.0 <= worst_miss or best_rank == (worst_miss + 1, -enough_steps, 0)
 
     method = @method(choice, need) else continue
-    Trial { miss, steps, scoops } = method.try_out()
-    if miss <= good_miss and steps == enough_steps and scoops <= most_handy_scoops { return method }
+    trial = method.try_out()
+    if trial.is_accurate() {
+      if trial.scoops <= most_handy_scoops { return method }
+      needs_fills = false
+    }
 
-    // One good miss is as good as another.
-    rank = (max(miss, good_miss), -steps, scoops)
-    if rank < best_rank { (best, best_rank) = (method, rank) }
+    if trial.rank() < best_rank { (best, best_rank) = (method, trial.rank()) }
+  }
+
+  if needs_fills and @method(:any_scoops, need) is some(full) {
+    method = Method { ..full, measures: measure.with_fills(full.measures) }
+    if method.try_out().rank() < best_rank { return method }
   }
 
   best
@@ -171,6 +176,11 @@ data Trial {
   scoops: Int,  // how many a cue might take
 }
 
+fn Trial.is_accurate(self) -> Bool { @miss <= good_miss and @steps == enough_steps }
+
+// The lower the better. One good miss is as good as another.
+fn Trial.rank(self) -> (Int, Int, Int) { (max(@miss, good_miss), -@steps, @scoops) }
+
 fn Method.try_out(self) -> Trial {
   claim result.miss > worst_miss or @comes_close()
   claim result.steps <= enough_steps and result.scoops >= 0
@@ -188,7 +198,7 @@ fn Method.try_out(self) -> Trial {
 }
 
 fn scoops_in(portion: [Part]) -> Int {
-  portion.sum(part => if part.measure.kind is :scoop { part.count } else { 0 })
+  portion.sum(part => if part.measure.kind is :scoop | :fill(_) { part.count } else { 0 })
 }
 
 // Counts the steps in which cues can divide a total, up to enough. A small scoop may be no help:

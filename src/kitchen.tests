@@ -51,6 +51,34 @@ test "scoops that can't halve a total give way to tools that can" {
   expect half_of(kitchen_of(4, :us, "1cup 120ml"), "1cup") == "1 x 120ml"
 }
 
+test "scoops are only partly filled if that ranks better, and no full tool is accurate" {
+  expect total(kitchen_of(4, :us, "1cup", "1g"), "1/2cup 1ml=1g") == "120g on the scale"
+  expect total(kitchen_of(4, :us, "1cup 1tsp"), "1/2cup") == "24 x 1tsp"
+  expect total(kitchen_of(4, :us, "1cup", "100g"), "1/2cup 1ml=1g") == "1/2 x 1cup"
+
+  // A quarter of the cup is as near as the scale, and as coarse, but counts as a scoop.
+  expect total(kitchen_of(4, :us, "1cup", "60g"), "1/4cup 1ml=1g") == "60g on the scale"
+}
+
+test "partly filled scoops lose a tie" {
+  // Either way the total is one spoon, which misses by 8%.
+  expect half_of(kitchen_of(4, :us, "1/4tsp"), "1.35ml") == "1 x 1/4tsp"
+}
+
+test "a fill is written straight after the full scoops of its size" {
+  expect total(kitchen_of(4, :us, "1cup 1/3cup"), "440ml") == "1 x 1cup + 1/2 x 1cup + 1 x 1/3cup"
+}
+
+test "a fill may miss by 20%, and no more" {
+  expect total(kitchen_of(4, :metric, "1cup"), each("50ml", "75ml")) == "1/4 x 1cup"
+  expect total(kitchen_of(4, :metric, "1cup"), each("49ml", "76ml")).ends_with("by eye")
+}
+
+test "a spoon that's too small to quarter exactly keeps the fills that it has" {
+  expect total(kitchen_of(4, :us, "1/32tsp"), "3/64tsp") == "1 x 1/32tsp + 1/2 x 1/32tsp"
+  expect total(kitchen_of(4, :us, "1/64tsp"), "0.09ml") == "1 x 1/64tsp"
+}
+
 test "what no tool can measure is judged by eye" {
   expect total(kitchen_of(2, :us, "1cup"), "1/2tsp") == "4pinch by eye"
   expect total(kitchen_of(4, :us, cups_and_spoons), "1lb") == "16oz by eye"

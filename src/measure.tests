@@ -40,3 +40,12 @@ test "a portion in any unit reads back as its amount" (first: Count, second: Cou
     }
   }
 }
+
+test "a fill of a scoop in any unit reads back as its amount" {
+  word = "{each("1", "5", "1/3", "1/4")}{each("ml", "l", "tsp", "tbsp", "floz", "cup")}"
+  measures = with_fills(measures_of(:scoop, word))
+  tool = measures[0].size.text_of(1)
+  text = portion_text(measures.reversed().map(measure => Part { measure, count: 1 }))
+  expect text == "1 x {tool} + 3/4 x {tool} + 1/2 x {tool} + 1/4 x {tool}"
+  expect 2 * reading.read_line("LIST food: {text}", [tool]).1 == 5 * reading.size_of(word)
+}

@@ -71,3 +71,15 @@ test "the widest step is the widest gap between the ways to divide a total" (
   gaps = List.filled_by(ways.size - 1, at => ways[at + 1] - ways[at])
   expect widest_step(measures, all) == gaps.max()
 }
+
+test "no scoop is partly filled twice in one portion" (
+  first: Scoop,
+  others: List<Scoop>,
+  ml: Milliliters,
+) {
+  measures = measure.with_fills(drawer(others + [first]))
+  fills = near(measures, ml * tick_rate).filter(part => part.measure.kind is :fill(_))
+  for fill in fills {
+    expect fill.count == 1 and fills.count(other => other.measure.kind == fill.measure.kind) == 1
+  }
+}

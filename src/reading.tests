@@ -62,7 +62,11 @@ fn read_part(part: Str, tools: [Text]) -> Int {
     [pieces] => times(pieces, one)
     [count, "x", scoop] => {
       expect tools.any(tool => tool == scoop)
-      number(count) * size_of(scoop)
+      if count is "1/4" | "1/2" | "3/4" {
+        times(count, size_of(scoop))
+      } else {
+        number(count) * size_of(scoop)
+      }
     }
     [weight, "on", "the", "scale"] => {
       expect tools.any(

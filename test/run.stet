@@ -56,14 +56,13 @@ fn feed_a_crowd(port: net.Port) {
 }
 
 // The most ingredients, cues, servings and tools, with the longest notes. The cook reads nothing
-// until the host has finished.
-fn play_the_largest_show(port: net.Port) {
-  ingredients = List.filled_by(100, i => "INGREDIENT food-{i} 1000kg 1cup=125g")
+// until the host has finished. Returns their list.
+fn play_the_largest_show(port: net.Port, amount: Str, tools: Str) -> Text {
+  ingredients = List.filled_by(100, i => "INGREDIENT food-{i} {amount}")
   host(port, ["NEW feast 1"] + ingredients + ["OPEN"])
 
-  spoons = List.filled_by(22, i => "{i + 1}ml").join(" ")
-  cook = connect(port, ["JOIN feast 1000 metric 1l 1/16tsp {spoons}"])
-  _ = read_through(cook, "LIVE")
+  cook = connect(port, ["JOIN feast 1000 metric {tools}"])
+  list = read_through(cook, "LIVE")
 
   note = "x".repeat(990)
   shares = List.filled_by(2_000, i => "ADD 1/41 of food-{i % 100} | {note}")
@@ -71,6 +70,7 @@ fn play_the_largest_show(port: net.Port) {
   host(port, ["RESUME feast"] + shares + rests + ["END"])
   if read_through(cook, "END").lines().size != 2_101 { panic("the cook missed a cue") }
   host(port, ["DELETE feast"])
+  list
 }
 
 // Joins cooks until one is turned away, and returns the connections of those who got in.
@@ -157,7 +157,13 @@ fn with_broker<E>(limits: List<exec.ResourceLimit>, work: fn(net.Port) fails E) 
 fn main() {
   with_broker([], port => {
     feed_a_crowd(port)
-    play_the_largest_show(port)
+    spoons = List.filled_by(22, i => "{i + 1}ml").join(" ")
+    _ = play_the_largest_show(port, "1000kg 1cup=125g", "1l 1/16tsp {spoons}")
+
+    // These are as uneven as a JOIN allows, and their quarters make the largest chart.
+    jugs = List.filled_by(24, i => "{16_000 - 7 * i}/16ml").join(" ")
+    list = play_the_largest_show(port, "3.5ml", jugs)
+    if not list.contains("1/2 x ") { panic("no jug was partly filled") }
   })
 
   limit = exec.ResourceLimit { resource: :files, soft: few_files, hard: few_files }

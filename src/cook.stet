@@ -51,11 +51,15 @@ pub fn Cook.new(kitchen: Kitchen, recipe: Recipe) -> Cook {
     item.name == ingredient.name and kitchen.is_fair_total(item.tally, ingredient, recipe.servings)
   }
 
-  items = recipe.ingredients.map(ingredient => Item {
-    name: ingredient.name,
-    host_amount: ingredient.amount,
-    tally: kitchen.start_tally(ingredient, recipe.servings),
-  })
+  var items = List<Item>()
+  for ingredient in recipe.ingredients {
+    var tally = kitchen.start_tally(ingredient, recipe.servings)
+
+    // A copy of every fill for each ingredient could outgrow a connection's share of memory.
+    for earlier in items { tally.share_measures(earlier.tally) }
+
+    items.push(Item { name: ingredient.name, host_amount: ingredient.amount, tally })
+  }
 
   Cook { kitchen, items }
 }

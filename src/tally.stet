@@ -8,7 +8,7 @@ import ./quantity { Quantity, Ticks }
 const pace_leeway = 20
 
 pub type Tally {
-  pub readonly measures: List<Measure>,  // from the largest to the smallest
+  pub readonly measures: Frozen<List<Measure>>,  // from the largest to the smallest
   pub readonly total: List<Part>,
   pub readonly left: List<Part>,
   pub readonly told: Int = 0,        // in ticks
@@ -79,7 +79,14 @@ pub fn Tally.new(measures: [Measure], wanted: fraction.Positive) -> Tally {
   claim if measures is [only] and wanted % only.size.ticks == 0 { amount(result.total) == wanted }
 
   total = portions.near(measures, wanted)
-  Tally { measures: copy measures, total, left: total }
+  Tally { measures: Frozen.of(copy measures), total, left: total }
+}
+
+// Keeps one copy of the measures, if the other tally has the same ones.
+pub fn Tally.share_measures(edit self, other: Tally) {
+  claim identical(self, old self)
+
+  if @measures == other.measures { @measures = other.measures }
 }
 
 // Whether these are the earlier pieces, each cut into a whole number of parts.
@@ -99,7 +106,7 @@ pub fn Tally.cut(edit self, part: Ticks) {
   left = measure.ticks_in(@left)
   proof portions.finer_measure_will_do(@measures, finer, left)
   @left = if left == 0 { [] } else { [Part { measure: finer, count: left / finer.size.ticks }] }
-  @measures = [finer]
+  @measures = Frozen.of([finer])
 }
 
 // Returns what the cook should add, now that the host has used `used` of the ingredient in all.

@@ -225,6 +225,22 @@ test "times and temperatures are the same for any number of servings" {
   })
 }
 
+test "a direction mark reaches the cooks, and a tab doesn't disconnect the host" {
+  with_broker(() => {
+    open_pancakes()
+    send_all("cy", [join_cy])
+    expect send("ann", "SAY שלום\u{200F}") == "OK 1"
+    expect receive("cy") == "CUE 1 SAY | שלום\u{200F}"
+
+    refused = "ERR bad a line can't have control characters"
+    expect send("ann", "SAY a\tb") == refused
+    expect send("ann", "SAY next") == "OK 2"
+    expect send("ann", "NEW other\t4") == refused
+    expect send("ann", "SAY more") == "ERR missing choose a show with NEW or RESUME"
+    expect receive("cy") == "CUE 2 SAY | next"
+  })
+}
+
 test "a show ends only once everything is in, and can be replayed afterward" {
   with_broker(() => {
     open_pancakes()

@@ -21,9 +21,58 @@ test "a host's malformed or out-of-range argument is refused" {
   expect parse_host_command(line) fails Refusal { code: :bad, .. }
 }
 
-test "a line with a control character or bad UTF-8 isn't a command" {
-  byte: u8 = each(0, '\r', 0x1b, 0xff)
-  expect parse_host_command(concat(["NEW soup 4", [byte]])) fails Refusal { code: :unknown, .. }
+test "a line with bad UTF-8 isn't a command" {
+  expect parse_host_command(concat(["NEW soup 4", [u8(0xff)]])) fails Refusal { code: :unknown, .. }
+}
+
+// A line for each command, cut where its note begins.
+const commands: [(Str, Str)] = [
+  ("NEW soup 4", ""),
+  ("RESUME soup", ""),
+  ("DELETE soup", ""),
+  ("INGREDIENT flour 250g 1cup=125g", ""),
+  ("INGREDIENT onion 1 cut=1/2", ""),
+  ("OPEN", ""),
+  ("END", ""),
+  ("ADD 1/2 of flour | ", "sift it"),
+  ("TIME 90s | ", "each side"),
+  ("HEAT 190C | ", "the pan"),
+  ("SAY ", "well done"),
+  ("CUE 3 SAY ", "well done"),
+]
+
+const control_characters: List<Char> = List
+  .filled_by(0x2100, code => Char.of(u32(code)))
+  .filter_map(c => c)
+  .filter(c => c.is_unsafe_to_print())
+
+test "a control character anywhere after a command is bad, but for a direction mark in a note" {
+  (head, note) = each(commands)
+  (line, command) = ("{head}{note}", head.cut(' ').0)
+  for c in control_characters {
+    for at in command.size..=line.size {
+      sent = "{line[..at]}{c}{line[at..]}"
+      expect chooses_a_show(sent) == (command is "NEW" | "RESUME")
+      if Int(c) is 0x200e | 0x200f and not note.is_empty() and at >= head.size {
+        expect parse_host_command(sent) is :change(:publish(call, _))
+          and call.note == sent[head.size..]
+      } else {
+        expect parse_host_command(sent) fails Refusal { code: :bad, .. }
+      }
+    }
+  }
+}
+
+test "a control character in any other line still makes it unknown" {
+  for c in control_characters {
+    for line in ["HELLO a{c}b", "{c}SAY hi", "SA{c}Y hi", "SAYS{c}", "HOST token{c}"] {
+      expect parse_host_command(line) fails Refusal { code: :unknown, .. }
+    }
+
+    for line in ["HOST token{c}", "JOIN soup{c}4 us", "SAY a{c}b"] {
+      expect parse_greeting(line) fails Refusal { code: :unknown, .. }
+    }
+  }
 }
 
 test "no line makes a parser panic" (words: List<Text>) {

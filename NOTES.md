@@ -38,7 +38,8 @@
 - A show can be joined from `NEW` until it's deleted, even after `END`. A cook who hasn't had `END` when it's deleted gets `ERR missing`.
 - A show has no ID that a cook can see, and needn't survive a change to the rounding.
 - Cooks don't sign in, and joins are limited only by the number of connections.
-- The connection closes after a refused first line, a line that isn't a command or has a control character (even a tab or a right-to-left mark), and any line from a cook after `JOIN`. A cook who closes their sending side has left.
+- The connection closes after a refused first line, a line that isn't UTF-8 or doesn't begin with a command (as when a tab comes first), and any line from a cook after `JOIN`. A cook who closes their sending side has left.
+- The direction marks U+200E and U+200F are passed on in a note or a `SAY`. Anywhere else in a host's command they get `ERR bad`, as any other control character does, and the connection stays open.
 - Cooks can't take the last eighth of the connections that the machine allows (at most 64), so that hosts can get in. A cook who's turned away gets `BYE the broker is full`.
 - After a refused `NEW` or `RESUME`, no show is chosen.
 - The quotas are 100 shows for a host, 100 ingredients, 2,000 cues (and then only `ADD rest`), 1,000 servings, 24 tools, and amounts of 1,000 kg, 1,000 l or a million pieces. A cook's largest scoop can be at most 16,000 times the greatest common divisor of all their scoops.

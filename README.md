@@ -75,7 +75,7 @@ Lines are UTF-8. A client's can have up to 1,024 bytes, and the broker's may be 
 | `END` | Finish, once every ingredient is used up |
 | `DELETE show` | Remove a show at once, and disconnect its cooks |
 
-`ADD`, `TIME` and `HEAT` may end with ` | note`. A cue's reply has its number. A client should number its own cues, as in `CUE 3 ADD 1/3 of flour`, since it can then safely send one again after a lost reply.
+`ADD`, `TIME` and `HEAT` may end with ` | note`. A note or a `SAY` may have the direction marks U+200E and U+200F, but any other control character, such as a tab, gets `ERR bad`. A cue's reply has its number. A client should number its own cues, as in `CUE 3 ADD 1/3 of flour`, since it can then safely send one again after a lost reply.
 
 A cook sends one line, `JOIN show servings metric|us tool…`, and then listens. A tool is a cup, spoon or jug by its size, such as `1/3cup` or `250ml`, or a scale by its smallest step, such as `scale=1g` or `scale=1/8oz`. They get `OK`, their `LIST` once the show is open, and every `CUE` so far. If the show is still on, `LIVE` comes next, and then the new cues. `END` comes last.
 

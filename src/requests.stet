@@ -28,6 +28,7 @@ pub fn parse_greeting(line: [u8]) -> Greeting {
   claim if succeeds { words_of(line) returns words and is_greeting(words, result) }
 
   words = words_of(line)
+  if has_controls(line.utf8_lossy()) { fail Refusal(:unknown, no_controls) }
   match words {
     ["HOST", token] => :host(token)
     ["JOIN", show, servings, units, ..] =>
@@ -40,6 +41,7 @@ pub fn parse_host_command(line: [u8]) -> HostCommand {
   claim if succeeds { words_of(line) returns words and is_command(words, result) }
 
   words = words_of(line)
+  check_controls(line.utf8_lossy())
   match words {
     ["NEW", name, servings] => :new(parse_name(name), parse_servings(servings))
     ["RESUME", name] => :resume(parse_name(name))
@@ -93,8 +95,17 @@ fn parse_dose(word: Str) -> Dose {
   :amount(parse_quantity(word))
 }
 
-pub fn chooses_a_show(line: [u8]) -> Bool {
-  line.words().first() is some(command) and (command == "NEW" or command == "RESUME")
+pub fn chooses_a_show(line: [u8]) -> Bool { command_in(line.utf8_lossy()) is "NEW" | "RESUME" }
+
+// The word that a line begins with, which a control character ends just as a space does.
+fn command_in(text: Str) -> Text {
+  var command = ""
+  for c in text.trim_chars(" ").chars {
+    if c == ' ' or c.is_unsafe_to_print() { break }
+    command.push_char(c)
+  }
+
+  command
 }
 
 table usage(command: Str) -> Str? {
@@ -111,14 +122,24 @@ table usage(command: Str) -> Str? {
   else            => none
 }
 
-// A host's words reach every cook's screen, where a control character could forge another line.
 fn words_of(line: [u8]) -> List<Str> {
   text = line.utf8() else fail Refusal(:unknown, "a line has to be UTF-8")
-  if text.chars.any(c => c.is_unsafe_to_print()) {
-    fail Refusal(:unknown, "a line can't have control characters")
-  }
-
   text.words().list()
+}
+
+const no_controls = "a line can't have control characters"
+
+fn has_controls(text: Str) -> Bool { text.chars.any(c => c.is_unsafe_to_print()) }
+
+fn is_direction_mark(c: Char) -> Bool { c is '\u{200E}' | '\u{200F}' }
+
+// A host's words reach every cook's screen, where a control character could forge another line. A
+// direction mark can't, and a note is the only argument whose parser accepts one.
+fn check_controls(text: Str) {
+  if has_controls(text.words().first() else "")
+      or text.chars.any(c => c.is_unsafe_to_print() and not is_direction_mark(c)) {
+    fail Refusal(if usage(command_in(text)) is none { :unknown } else { :bad }, no_controls)
+  }
 }
 
 fn parse_name(word: Str) -> Name {

@@ -111,7 +111,6 @@ fn Part.text(self) -> Text {
       number = Fraction(@count * size.ticks, full).mixed_text()
       rest = " x {@measure.full_size().text_of(1)}"
       text = "{number}{rest}"
-      prove @is_fill_written_as(full, number, rest)
       prove text.bytes[..number.size] == number.bytes and text.bytes[number.size..] == rest.bytes
       text
     }

@@ -1,8 +1,7 @@
 # Notes
 
 ## Open questions about the spec
-- **Should a fill that's nearer beat full scoops that divide better?** Taken as yes, since the nearest total ranks first. For 64 ml, a cook with `250ml 1tbsp` gets `1/4 x 250ml`, which is all added at "half". `4 x 1tbsp` could be halved, but misses by 6%. The finest steps could rank first instead.
-- **May a cue save scoops right up to rule 4's limit?** Taken as yes. Then the next cue, if it's only about one of the smallest scoop, can still be `nothing` or two of them, which rule 8's limit allows. Of 35 tbsp, a cook with `1cup 1tbsp` gets a cup for the host's 15, and `nothing` for the next one. Stopping short of the limit would make that rarer, for more scoops.
+- **May a cue save scoops right up to rule 4's limit?** Taken as yes. Then the next cue, if it's only about one of the smallest scoop, can still be `nothing` or two of them, which rule 8's limit allows. Of 62 tbsp, a cook with `1cup 1tbsp` gets two cups for the host's 31, and `nothing` for the next one. Stopping short of the limit would make that rarer, for more scoops.
 
 ## Rules that must always hold
 1. My cues for an ingredient add up exactly to the total on my list.
@@ -21,11 +20,11 @@
 - A show can't end with an ingredient unused. It can be deleted, and its cooks are told so.
 - Notes and names are passed on as written, even if they name a tool, so a host should keep amounts out of them.
 - A cook whose tools can't measure an ingredient isn't turned away. They're told an amount to judge by eye, which names no tool.
-- A total is chosen to be easy to measure, rather than easy to divide.
+- A total is chosen to be easy to measure, rather than easy to divide. So a cook with `100ml 1tbsp` gets `1/4 x 100ml` for 25 ml, and adds it all at "half".
 - A tedious measure beats a guess, so a cook with only a teaspoon gets `400 x 1tsp` for 2 l. A guess under 10 ml (15 ml in US units) is in pinches, even for a liquid.
 - Scoops are filled level. But if none of a cook's tools both comes within 5% of a total and divides it finely enough (below), any of their scoops may also be filled to a quarter, a half or three quarters. That way is ranked with the others, and loses a tie. Each fill counts as one scoop, in rule 8 too.
 - To save scoops, a total may be 2% off the scaled recipe, and a cue 10% off its own share, within rule 4. Neither leaves the cook off by over a quarter of the largest scoop, so a scale, a guess and pieces keep to the nearest step of the host's share so far.
-- A cue that can't be within 10% of its own share is as near to that as rule 4 allows, however many scoops it takes.
+- A cue that can't be within 10% of its own share is as near to that as the other two limits allow, however many scoops it takes.
 - A metric cook weighs what the host weighs. Anything else is scooped if it can be. One ingredient is measured one way throughout.
 - Preferred tools give way to the cook's others if they'd miss by over 5%, take over 12 scoops, or be unable to divide the total in steps of at most a quarter of it (or 1/4 tsp). If no tools pass all three, the nearest total wins, then the finest steps, then the fewest scoops. If every way misses by over 20%, even with partly filled scoops, the amount is judged by eye.
 - Without a density from the host, a weight can't be scooped and a volume can't be weighed.

@@ -1,6 +1,7 @@
 // Finds practical portions: near the amount that's wanted, and in few scoops.
 //
-// Each function takes measures of one dimension, from the largest to the smallest.
+// Each function takes measures of one dimension. The largest is first, and the rest are in order of
+// preference.
 part proofs/portions
 
 import ./fraction { Positive }
@@ -252,7 +253,7 @@ fn Chart.portion(self, ticks: Int) -> List<Part> {
   parts
 }
 
-// Returns as much of the largest measure as a shortest way to make `ticks` can have.
+// Returns as much of the earliest measure as a shortest way to make `ticks` can have.
 fn Chart.first_part(self, ticks: Positive) -> Part {
   claim @measures.has(result.measure)
   claim result.count * result.measure.size.ticks <= ticks

@@ -8,7 +8,7 @@ import ./quantity { Quantity, Ticks }
 const pace_leeway = 20
 
 pub type Tally {
-  pub readonly measures: Frozen<List<Measure>>,  // from the largest to the smallest
+  pub readonly measures: Frozen<List<Measure>>,  // the largest first
   pub readonly total: List<Part>,
   pub readonly left: List<Part>,
   pub readonly told: Int = 0,        // in ticks

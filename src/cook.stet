@@ -45,7 +45,7 @@ pub fn Cook.new(kitchen: Kitchen, recipe: Recipe) -> Cook {
 
   // No ingredient is left off the list, rounded away or blown up.
   claim result.items.size == recipe.ingredients.size
-  claim every item in result.items { amount(item.tally.total) > 0 }
+  claim every item in result.items { amount(item.tally.listed) > 0 }
   claim every at, item in result.items {
     ingredient = recipe.ingredients[at]
     item.name == ingredient.name and kitchen.is_fair_total(item.tally, ingredient, recipe.servings)
@@ -73,7 +73,7 @@ pub fn Cook.follow(edit self, action: Action) -> Instruction {
   claim every at, item in @items {
     was = (old @items)[at]
     item.name == was.name
-      and item.tally.total == was.tally.total
+      and item.tally.listed == was.tally.listed
       and (item.tally.measures == was.tally.measures
         or is_cut_from(item.tally.measures, was.tally.measures))
   }
@@ -81,11 +81,11 @@ pub fn Cook.follow(edit self, action: Action) -> Instruction {
   // **Totals.** Once the host has used all of an ingredient, the cook's cues for it add up exactly
   // to the total on their list.
   claim if action is :add(item, used) and used.top == used.bottom {
-    added(@heard, item) == amount(@items[item].tally.total)
+    added(@heard, item) == amount(@items[item].tally.listed)
   }
 
   // Whatever the cues are, the cook is never told to use more than their list has.
-  claim every at, item in @items { added(@heard, at) <= amount(item.tally.total) }
+  claim every at, item in @items { added(@heard, at) <= amount(item.tally.listed) }
 
   // **Pace.** A cue is for the ingredient that the host added, and leaves the cook near the host's
   // share of it so far, whatever the earlier cues came to.
@@ -138,7 +138,7 @@ pub fn Cook.follow(edit self, action: Action) -> Instruction {
 
 pub fn Cook.has_used_everything(self) -> Bool {
   claim if result {
-    every at, item in @items { added(@heard, at) == amount(item.tally.total) }
+    every at, item in @items { added(@heard, at) == amount(item.tally.listed) }
   }
 
   @items.all(item => item.tally.left.is_empty())
@@ -156,5 +156,5 @@ pub fn Cook.cue_line(self, number: Int, instruction: Instruction, note: Str) -> 
 }
 
 pub fn Cook.list_lines(self) -> Text {
-  @items.map(item => "LIST {item.name}: {portion_text(item.tally.total)}\n").join("")
+  @items.map(item => "LIST {item.name}: {portion_text(item.tally.listed)}\n").join("")
 }

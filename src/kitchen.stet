@@ -30,7 +30,7 @@ pub spec fn Kitchen.is_fair_total(
   host_servings: Servings,
 ) -> Bool {
   first = tally.measures.first() else return false
-  (dimension, total) = (first.size.unit.dimension, amount(tally.total))
+  (dimension, total) = (first.size.unit.dimension, amount(tally.listed))
   wanted = ingredient.scaled(dimension, host_servings, @servings) else return false
   miss = (total - wanted).abs()
   finest_guess = match (dimension, @system) {
@@ -65,7 +65,7 @@ const enough_steps = 4
 // Works out this cook's total for an ingredient, and how they'll measure it.
 pub fn Kitchen.start_tally(self, ingredient: Ingredient, host_servings: Servings) -> Tally {
   claim @has_tools_for(result.measures)
-  claim result.told == 0 and result.used is none and amount(result.total) > 0
+  claim result.told == 0 and result.used is none and amount(result.listed) > 0
   claim @is_fair_total(result, ingredient, host_servings)
 
   need = Need { ingredient, host_servings, servings: @servings }
@@ -92,7 +92,7 @@ spec fn Method.is_for(self, need: Need, kind: Kind) -> Bool {
 
 spec fn Method.comes_close(self) -> Bool {
   Tally(@measures, @wanted) returns _
-    and 100 * (amount(Tally(@measures, @wanted).total) - @wanted).abs() <= worst_miss * @wanted
+    and 100 * (amount(Tally(@measures, @wanted).listed) - @wanted).abs() <= worst_miss * @wanted
 }
 
 spec fn Method.is_usable_for(self, need: Need) -> Bool {
@@ -186,14 +186,14 @@ fn Method.try_out(self) -> Trial {
   claim result.steps <= enough_steps and result.scoops >= 0
 
   var tally = Tally(@measures, @wanted)
-  total = measure.ticks_in(tally.total)
+  total = measure.ticks_in(tally.listed)
 
   // A part can take far more scoops than the whole.
   third = tally.catch_up(Fraction(1, 3))
   Trial {
     miss: (100 * (total - @wanted).abs()).ceil_div(@wanted),
     steps: @steps_in(total),
-    scoops: max(scoops_in(tally.total), scoops_in(third)),
+    scoops: max(scoops_in(tally.listed), scoops_in(third)),
   }
 }
 

@@ -2,7 +2,7 @@ import ./samples { Scoop, cups_and_spoons, drawer, ingredient_of, kitchen_of, me
 
 // The total for a kitchen, of an amount that serves four.
 fn total(kitchen: Kitchen, host_amount: Str) -> Text {
-  measure.portion_text(kitchen.start_tally(ingredient_of("food {host_amount}"), 4).total)
+  measure.portion_text(kitchen.start_tally(ingredient_of("food {host_amount}"), 4).listed)
 }
 
 const flour = "250g 1cup=125g"
@@ -35,7 +35,7 @@ test "a preferred tool gives way if it's coarse or tedious" {
 test "other scoops are brought in to save counting out a cue in teaspoons" {
   var tally =
     kitchen_of(4, :metric, "250ml 1/4cup 1tsp").start_tally(ingredient_of("milk 500ml"), 4)
-  expect measure.portion_text(tally.total) == "2 x 250ml"
+  expect measure.portion_text(tally.listed) == "2 x 250ml"
   expect measure.portion_text(tally.catch_up(Fraction(1, 4))) == "2 x 1/4cup + 1 x 1tsp"
 }
 
@@ -109,7 +109,7 @@ test "a recipe's half an onion isn't rounded up to a whole one" {
 test "the largest amount, at the lowest density, for the most servings" {
   tally =
     kitchen_of(1_000, :metric, "1l 1pinch").start_tally(ingredient_of("foam 1000kg 1l=10g"), 1)
-  expect measure.portion_text(tally.total) == "100000000 x 1l"
+  expect measure.portion_text(tally.listed) == "100000000 x 1l"
 }
 
 test "the order of a cook's tools makes no difference" {
@@ -131,7 +131,7 @@ test "a total is within 20% of the scaled recipe, or else within a pinch" (
 ) {
   tools = drawer(scoops) + measures_of(:scale, if has_scale { "5g" } else { "" })
   ingredient = ingredient_of("oats {decigrams}/10g 1cup=80g")
-  portion = Kitchen { servings, system, tools }.start_tally(ingredient, host_servings).total
+  portion = Kitchen { servings, system, tools }.start_tally(ingredient, host_servings).listed
 
   ml_per_unit = if portion[0].measure.size.unit.dimension is :weight { 3.0 } else { 1.0 }
   listed_ml = F64(measure.ticks_in(portion)) / F64(quantity.tick_rate) * ml_per_unit
@@ -168,7 +168,7 @@ test "a cook who owns a fine tool is never an eighth of the total away from the 
   for kitchen in [kitchen_of(4, system, owned, "1g"), kitchen_of(4, system, "{owned} 5ml")] {
     for ml in [60, 80, 100, 120, 240, 250] {
       var tally = kitchen.start_tally(ingredient_of("milk {cupfuls * ml}ml 1ml=1g"), 4)
-      whole = measure.ticks_in(tally.total)
+      whole = measure.ticks_in(tally.listed)
       added = measure.ticks_in(tally.catch_up(Fraction(percent, 100)))
       expect 8 * (100 * added - percent * whole).abs() <= 100 * whole
     }
@@ -189,7 +189,7 @@ test "a cook with one scoop can follow any share of a scoopful or more" (
   percent: Percent,
 ) {
   var tally = tally_of([scoop], system, drawer([scoop])[0].size.ticks * quarters / 4)
-  whole = measure.ticks_in(tally.total)
+  whole = measure.ticks_in(tally.listed)
   added = measure.ticks_in(tally.catch_up(Fraction(percent, 100)))
   expect 8 * (100 * added - percent * whole).abs() <= 100 * max(whole, quantity.Unit.tsp.ticks)
 }
@@ -201,7 +201,7 @@ test "some quarters of a scoop are scooped to within 5%, whatever else the cook 
   quarters: Quarters,
 ) {
   wanted = drawer([scoop])[0].size.ticks * quarters / 4
-  portion = tally_of(others + [scoop], system, wanted).total
+  portion = tally_of(others + [scoop], system, wanted).listed
   expect measure.portion_text(portion).contains(" x ")
   expect 20 * (measure.ticks_in(portion) - wanted).abs() <= wanted
 }

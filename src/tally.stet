@@ -1,4 +1,5 @@
-// One cook's account of one ingredient: the total on their list, and what they've been told to use.
+// One cook's account of one ingredient: the amount on their list, and what they've been told to
+// use.
 import ./fraction { Fraction, Share }
 import ./measure { Measure, Part, amount, uses_only }
 import ./portions { Aim, can_measure, is_nearest_possible, is_within_half_a_measure, step_of }
@@ -9,24 +10,24 @@ const pace_leeway = 20
 
 pub type Tally {
   pub readonly measures: Frozen<List<Measure>>,  // the largest first
-  pub readonly total: List<Part>,
+  pub readonly listed: List<Part>,
   pub readonly left: List<Part>,
   pub readonly told: Int = 0,        // in ticks
   pub readonly used: Share? = none,  // by the host, as of the latest cue
 }
   // Nothing is lost or gained by rounding.
-  claim @told + amount(@left) == amount(@total)
+  claim @told + amount(@left) == amount(@listed)
 
-  // The total stays as it was listed, even once its pieces have been cut smaller.
+  // What was listed stays as it was, even once its pieces have been cut smaller.
   claim uses_only(@left, @measures)
-  claim every part in @total { @measures.has(part.measure) or part.measure.kind is :piece }
+  claim every part in @listed { @measures.has(part.measure) or part.measure.kind is :piece }
 
   // No cue leaves a rest that later ones couldn't divide.
   claim can_measure(@measures, amount(@left))
 
   // There's little enough rounding so far that the next cue can both be fair and keep pace.
   claim is_counted(@measures)
-    or has_little_rounding(@measures, amount(@total), due(amount(@total), @used), @told)
+    or has_little_rounding(@measures, amount(@listed), due(amount(@listed), @used), @told)
 
 // The part of a total that the cook would have used if they could match the host, to a tick.
 spec fn due(total: Int, used: Share?) -> Int {
@@ -53,7 +54,7 @@ spec fn has_little_rounding(measures: [Measure], total: Int, owed: Int, told: In
 // Whether a cue that has brought `told` up from `earlier` leaves what's added and what's left each
 // within 5% of the host's share, or else as near as the measures allow.
 pub spec fn Tally.keeps_pace(self, earlier: Int, used: Share) -> Bool {
-  total = amount(@total)
+  total = amount(@listed)
   owed = due(total, used)
 
   // What's in the bowl can't be taken back out.
@@ -64,22 +65,22 @@ pub spec fn Tally.keeps_pace(self, earlier: Int, used: Share) -> Bool {
 }
 
 // Whether `ticks` will do for the next cue, which takes the host to `used`. It has to be within 10%
-// of that cue's own share of the total, plus one step. Pieces only have to keep pace.
+// of that cue's own share of the list's, plus one step. Pieces only have to keep pace.
 pub spec fn Tally.is_fair_cue(self, ticks: Int, used: Share) -> Bool {
-  own = due(amount(@total), used) - due(amount(@total), @used)
+  own = due(amount(@listed), used) - due(amount(@listed), @used)
   is_counted(@measures) or 10 * (ticks - own).abs() <= own + 10 * step_of(@measures)
 }
 
 pub fn Tally.new(measures: [Measure], wanted: fraction.Positive) -> Tally {
   require not measures.is_empty()
   claim result.measures == measures and result.told == 0 and result.used is none
-  claim amount(result.total) > 0
-  claim is_within_half_a_measure(measures, amount(result.total) - wanted)
-    or wanted < amount(result.total) <= measures[0].size.ticks
-  claim if measures is [only] and wanted % only.size.ticks == 0 { amount(result.total) == wanted }
+  claim amount(result.listed) > 0
+  claim is_within_half_a_measure(measures, amount(result.listed) - wanted)
+    or wanted < amount(result.listed) <= measures[0].size.ticks
+  claim if measures is [only] and wanted % only.size.ticks == 0 { amount(result.listed) == wanted }
 
   total = portions.near(measures, wanted)
-  Tally { measures: Frozen.of(copy measures), total, left: total }
+  Tally { measures: Frozen.of(copy measures), listed: total, left: total }
 }
 
 // Keeps one copy of the measures, if the other tally has the same ones.
@@ -98,7 +99,7 @@ pub spec fn is_cut_from(measures: [Measure], earlier: [Measure]) -> Bool {
 
 // Lets later cues use this part of a piece, as well as the parts that they could already.
 pub fn Tally.cut(edit self, part: Ticks) {
-  claim @told == old @told and @total == old @total and @used == old @used
+  claim @told == old @told and @listed == old @listed and @used == old @used
   claim is_cut_from(@measures, old @measures)
 
   [Measure { kind: :piece, size }] = @measures else panic("only pieces are cut")
@@ -112,17 +113,17 @@ pub fn Tally.cut(edit self, part: Ticks) {
 // Returns what the cook should add, now that the host has used `used` of the ingredient in all.
 pub fn Tally.catch_up(edit self, used: Share) -> List<Part> {
   claim @told == old @told + amount(result)
-  claim @total == old @total and @measures == old @measures
+  claim @listed == old @listed and @measures == old @measures
   claim uses_only(result, @measures)
-  claim if used.is_one() { @told == amount(@total) }
+  claim if used.is_one() { @told == amount(@listed) }
 
   claim @keeps_pace(old @told, used)
   claim (old self).is_fair_cue(amount(result), used) and @used == used
 
   // The cook never runs out.
-  claim @told <= amount(@total)
+  claim @told <= amount(@listed)
 
-  total = measure.ticks_in(@total)
+  total = measure.ticks_in(@listed)
   (before, owed) = (ticks_due(total, @used), ticks_due(total, used))
   if owed < before { panic("a host can't take an ingredient back out") }
 

@@ -48,7 +48,7 @@ fn expect_to_keep_pace(
   allowed: fn(Int) -> Int,
 ) {
   var tally = Tally(measures, ml * tick_rate), added = 0
-  (total, whole) = (measure.ticks_in(tally.total), weights.sum(weight => Int(weight)))
+  (total, whole) = (measure.ticks_in(tally.listed), weights.sum(weight => Int(weight)))
   for cues in 1..=weights.size {
     used = weights[..cues].sum(weight => Int(weight))
     due = total * used / whole
@@ -155,7 +155,7 @@ fn expect_fair_cues(measures: [Measure], step: Int, ml: Milliliters, pairs: [(We
 
   weights.push(500)
   var tally = Tally(measures, ml * tick_rate), used = 0, added = 0
-  (total, whole) = (measure.ticks_in(tally.total), weights.sum())
+  (total, whole) = (measure.ticks_in(tally.listed), weights.sum())
   for weight in weights {
     used += weight
     ticks = measure.ticks_in(tally.catch_up(Fraction(used, whole)))

@@ -38,16 +38,16 @@ pub fn State.ended_show_adds_up(self, id: ShowId, kitchen: Kitchen) -> ProofOnly
   var cook = copy list
   for sent in 0..show.cue_count {
     invariant every item, listed in list.items {
-      cook.items[item].tally.total == listed.tally.total
+      cook.items[item].tally.listed == listed.tally.listed
     }
 
     invariant every item, listed in list.items {
-      added(cook.heard, item) <= amount(listed.tally.total)
+      added(cook.heard, item) <= amount(listed.tally.listed)
     }
 
     invariant every number in 1..=sent {
       if @cues.row((id, number))?.action is some(:add(item, used)) and used.top == used.bottom {
-        item < list.items.size and added(cook.heard, item) == amount(list.items[item].tally.total)
+        item < list.items.size and added(cook.heard, item) == amount(list.items[item].tally.listed)
       }
     }
 
@@ -56,6 +56,6 @@ pub fn State.ended_show_adds_up(self, id: ShowId, kitchen: Kitchen) -> ProofOnly
   }
 
   proof_only(
-    every item, listed in list.items { added(cook.heard, item) == amount(listed.tally.total) },
+    every item, listed in list.items { added(cook.heard, item) == amount(listed.tally.listed) },
   )
 }

@@ -83,3 +83,38 @@ test "no scoop is partly filled twice in one portion" (
     expect fill.count == 1 and fills.count(other => other.measure.kind == fill.measure.kind) == 1
   }
 }
+
+fn summed(scoops: Str, sum: Str) -> Text {
+  measure.portion_text(exactly(measures_of(:scoop, scoops), quantity_of(sum).ticks))
+}
+
+expect summed("1cup 1/4cup", "9/4cup") == "2 x 1cup + 1 x 1/4cup"
+expect summed("250ml 237ml", "24700ml") == "4 x 250ml + 100 x 237ml"
+expect exactly(measures_of(:scoop, "1cup"), 0).is_empty()
+
+type Repeats = Int where 0 <= it <= 200
+
+test "any sum of scoops and fills is one portion, which names each tool and its fill once" (
+  first: Milliliters,
+  others: [Milliliters?; 3],
+  has_fills: Bool,
+  repeats: [Repeats; 16],
+) {
+  sizes = (others.filter_map(ml => ml) + [first]).sorted().reversed()
+  scoops = sizes.flat_map(ml => measures_of(:scoop, "{ml}ml"))
+  measures = if has_fills { measure.with_fills(scoops) } else { scoops }
+  var sum = 0
+  for at, tool in measures { sum += repeats[at] * tool.size.ticks }
+
+  // A chart knows most sums, so the other way gets each one too.
+  for portion in [exactly(measures, sum), off_the_chart(measures, sum)] {
+    expect measure.ticks_in(portion) == sum
+    for part in portion {
+      expect portion.count(other => other.measure == part.measure) == 1
+      if part.measure.kind is :fill(_) {
+        expect part.count == 1
+          and portion.count(other => other.measure.kind == part.measure.kind) == 1
+      }
+    }
+  }
+}

@@ -19,13 +19,34 @@ fn Item.add(edit self, used: Share) -> List<Part> {
 }
 
 // A cue, as it applies to one kitchen.
-pub type Instruction = add(item: Size, portion: List<Part>) | time(Time) | heat(Temperature) | say
+pub type Instruction =
+  | add(item: Size, portion: List<Part>)
+  | leave(item: Size, left_over: List<Part>, total: List<Part>)
+  | time(Time)
+  | heat(Temperature)
+  | say
+
+// The parts of every amount in it.
+spec fn Instruction.parts(self) -> [Part] {
+  match self {
+    :add(_, portion) => portion
+    :leave(_, portion, total) => portion + total
+    :time(_) | :heat(_) | :say => []
+  }
+}
 
 pub spec fn added(instructions: [Instruction], item: Int) -> Int {
   instructions.sum(instruction => match instruction {
     :add(named, portion) => if named == item { amount(portion) } else { 0 }
-    :time(_) | :heat(_) | :say => 0
+    :leave(_, _, _) | :time(_) | :heat(_) | :say => 0
   })
+}
+
+// The last total that a cue has given for an ingredient, if any has.
+spec fn changed_total(instructions: [Instruction], item: Int) -> Int? {
+  last = try instructions.last()
+  if last is :leave(named, _, total) and named == item { return amount(total) }
+  changed_total(instructions[..instructions.size - 1], item)
 }
 
 pub type Cook {
@@ -33,15 +54,21 @@ pub type Cook {
   pub readonly items: List<Item>,  // in the recipe's order
   pub readonly heard: ProofOnly<List<Instruction>> = proof_only([]),
 }
-  // Each tally has counted exactly what this cook has been told to add.
-  claim every at, item in @items { item.tally.told == added(@heard, at) }
+  // Each tally has counted exactly what this cook has been told to add, and has the total that they
+  // were last given.
+  claim every at, item in @items { item.tally.in_bowl() == added(@heard, at) }
+  claim every at, item in @items { item.tally.total() == @latest_total(at) }
 
   // A tally's only tools are its measures, so neither the list nor what's left names a missing one.
   claim every item in @items { @kitchen.has_tools_for(item.tally.measures) }
 
+pub spec fn Cook.latest_total(self, item: Int) -> Int {
+  changed_total(@heard, item) else amount(@items[item].tally.listed)
+}
+
 pub fn Cook.new(kitchen: Kitchen, recipe: Recipe) -> Cook {
   claim result.kitchen == kitchen and result.heard.is_empty()
-  claim every item in result.items { item.tally.used is none }
+  claim every item in result.items { item.tally.is_unused() }
 
   // No ingredient is left off the list, rounded away or blown up.
   claim result.items.size == recipe.ingredients.size
@@ -78,14 +105,24 @@ pub fn Cook.follow(edit self, action: Action) -> Instruction {
         or is_cut_from(item.tally.measures, was.tally.measures))
   }
 
-  // **Totals.** Once the host has used all of an ingredient, the cook's cues for it add up exactly
-  // to the total on their list.
-  claim if action is :add(item, used) and used.top == used.bottom {
-    added(@heard, item) == amount(@items[item].tally.listed)
+  // **Totals.** Once the host has none of an ingredient left, the cook's cues for it add up exactly
+  // to their latest total, whatever comes after.
+  claim every at in 0..old @items.size {
+    if action.uses_up(at) or added(old @heard, at) == (old self).latest_total(at) {
+      added(@heard, at) == @latest_total(at)
+    }
   }
 
-  // Whatever the cues are, the cook is never told to use more than their list has.
-  claim every at, item in @items { added(@heard, at) <= amount(item.tally.listed) }
+  // Whatever the cues are, the cook is never told to use more than that.
+  claim every at in 0..@items.size { added(@heard, at) <= @latest_total(at) }
+
+  // **Leaving out.** The new total is just what the cook has added, and the rest is left over.
+  claim if action is :leave(item) {
+    result is :leave(named, left_over, total)
+      and named == item
+      and amount(total) == added(old @heard, item)
+      and amount(total) + amount(left_over) == (old self).latest_total(item)
+  }
 
   // **Pace.** A cue is for the ingredient that the host added, and leaves the cook near the host's
   // share of it so far, whatever the earlier cues came to.
@@ -102,21 +139,21 @@ pub fn Cook.follow(edit self, action: Action) -> Instruction {
 
   // A cue's own share is counted from the last one for its ingredient.
   claim every at, item in @items {
-    if action is :add(named, used) and named == at {
-      item.tally.used == used
-    } else {
-      identical(item, (old @items)[at])
+    was = (old @items)[at]
+    match action {
+      :add(named, used) if named == at => item.tally.used == used
+      :leave(named) if named == at =>
+        item.tally.used == was.tally.used and item.tally.is_rest_left_out
+      else => identical(item, was)
     }
   }
 
   // **Tools.** Every cup, spoon and scale in a cue is one that the cook owns, full or partly
   // filled.
-  claim if result is :add(_, portion) {
-    every part in portion {
-      @kitchen.can_use(part.measure)
-        and if part.measure.kind is :scoop | :scale { @kitchen.tools.has(part.measure) }
-        and if part.measure.kind is :fill(_) { part.measure.is_among(@kitchen.tools) }
-    }
+  claim every part in result.parts() {
+    @kitchen.can_use(part.measure)
+      and if part.measure.kind is :scoop | :scale { @kitchen.tools.has(part.measure) }
+      and if part.measure.kind is :fill(_) { part.measure.is_among(@kitchen.tools) }
   }
 
   // **Times and temperatures** are the host's, whatever the servings are.
@@ -127,6 +164,10 @@ pub fn Cook.follow(edit self, action: Action) -> Instruction {
 
   instruction: Instruction = match action {
     :add(item, used) => :add(item, @items[item].add(used))
+    :leave(item) => {
+      left_over = @items[item].tally.leave_out()
+      :leave(item, left_over, @items[item].tally.total_portion())
+    }
     :time(time) => :time(time)
     :heat(temperature) => :heat(temperature.in_system(@kitchen.system))
     :say => :say
@@ -138,15 +179,17 @@ pub fn Cook.follow(edit self, action: Action) -> Instruction {
 
 pub fn Cook.has_used_everything(self) -> Bool {
   claim if result {
-    every at, item in @items { added(@heard, at) == amount(item.tally.listed) }
+    every at in 0..@items.size { added(@heard, at) == @latest_total(at) }
   }
 
-  @items.all(item => item.tally.left.is_empty())
+  @items.all(item => item.tally.left.is_empty() or item.tally.is_rest_left_out)
 }
 
 pub fn Cook.cue_line(self, number: Int, instruction: Instruction, note: Str) -> Text {
   words: Text = match instruction {
     :add(item, portion) => "ADD {@items[item].name}: {portion_text(portion)}"
+    :leave(item, left_over, total) =>
+      "LEAVE {@items[item].name}: {portion_text(left_over)}, total {portion_text(total)}"
     :time(time) => "TIME {time.text()}"
     :heat(temperature) => "HEAT {temperature.text()}"
     :say => "SAY"

@@ -96,18 +96,22 @@ fn relay(edit show: Show, edit cook: Cook, command: Str, word: Str) -> Text {
   line.strip_prefix("CUE {show.cue_count} {command} ")?.trim_end() else panic("not the same cue")
 }
 
-// Plays a show for four with one ingredient, and returns the portions in a cook's list and cues.
-// `joining` is the end of their JOIN line, and each dose is what comes between ADD and the name.
+// Plays only ADDs. Each dose is what comes between that word and the name.
 fn play(host_amount: Str, doses: [Str], joining: Str) -> List<Text> {
+  play_cues(host_amount, doses.map(dose => "ADD {dose} food"), joining)
+}
+
+// Plays a show for four with one ingredient, and returns the amounts in a cook's list and cues.
+// `joining` is the end of their JOIN line.
+fn play_cues(host_amount: Str, lines: [Text], joining: Str) -> List<Text> {
   var show = Show("dinner", "ann", 4)
   show.add_ingredient(ingredient_of("food {host_amount}"))
   show.open()
   :join(_, kitchen) = requests.parse_greeting("JOIN dinner {joining}") else panic("not a cook")
   var cook = Cook(kitchen, show.recipe)
   var sent = cook.list_lines()
-  for dose in doses {
-    :change(:publish(call, _)) =
-      requests.parse_host_command("ADD {dose} food") else panic("not a cue")
+  for line in lines {
+    :change(:publish(call, _)) = requests.parse_host_command(line) else panic("not a cue")
     instruction = cook.follow(show.publish(call).action)
     sent += cook.cue_line(show.cue_count, instruction, "")
   }
@@ -236,4 +240,14 @@ test "a teaspoon can be half filled, but a cup is still too big for the salt" {
   expect play("1tsp", ["1/2 of", "rest of"], "4 us 1tsp")
     == ["1 x 1tsp", "1/2 x 1tsp", "1/2 x 1tsp"]
   expect play("1tsp", [], "4 us 1cup") == ["16pinch by eye"]
+}
+
+test "leaving out makes up for no rounding, and writes the total afresh" {
+  expect play_cues("1kg 1cup=125g", ["ADD 480g food", "LEAVE food"], "4 us {cups_and_spoons}")
+    == ["8 x 1cup", "4 x 1cup", "4 x 1cup, total 4 x 1cup"]
+  expect play_cues("2", ["ADD 1 food", "LEAVE food"], "1 us") == ["1", "1", "nothing, total 1"]
+
+  quarters: List<Text> = List.filled(3, "ADD 1/4 of food")
+  expect play_cues("1tsp", quarters + ["LEAVE food"], "4 us 1tsp")[4]
+    == "1/4 x 1tsp, total 3/4 x 1tsp"
 }

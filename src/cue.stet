@@ -7,12 +7,31 @@ import ./recipe { Name, Recipe }
 // How much of an ingredient the host adds. A share is of the recipe's whole amount.
 pub type Dose = share(Share) | amount(Quantity) | rest
 
-pub type Direction = add(ingredient: Name, dose: Dose) | time(Time) | heat(Temperature) | say
+pub type Direction =
+  | add(ingredient: Name, dose: Dose)
+  | leave(ingredient: Name)
+  | time(Time)
+  | heat(Temperature)
+  | say
 
 pub data Call { direction: Direction, note: Text }
 
 // `item` is the ingredient's place in the recipe. `used` counts this cue and all the earlier ones.
-pub type Action = add(item: Size, used: Share) | time(Time) | heat(Temperature) | say
+pub type Action =
+  | add(item: Size, used: Share)
+  | leave(item: Size)
+  | time(Time)
+  | heat(Temperature)
+  | say
+
+// Whether the host has none of an ingredient left after this.
+pub spec fn Action.uses_up(self, item: Int) -> Bool {
+  match self {
+    :add(named, used) => named == item and used.top == used.bottom
+    :leave(named) => named == item
+    else => false
+  }
+}
 
 // The call is kept so that it can be recognized if the host sends it again.
 pub data Cue { call: Call, action: Action }
@@ -20,7 +39,7 @@ pub data Cue { call: Call, action: Action }
 // Whether what's published is what the host called. Show.publish claims how much an ADD uses.
 pub spec fn Cue.is_right_for(self, recipe: Recipe) -> Bool {
   match (@call.direction, @action) {
-    (:add(name, _), :add(item, _)) =>
+    (:add(name, _), :add(item, _)) | (:leave(name), :leave(item)) =>
       recipe.ingredients.get(item) is some(ingredient) and ingredient.name == name
     (:time(called), :time(published)) => published == called
     (:heat(called), :heat(published)) => published == called

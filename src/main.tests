@@ -284,6 +284,33 @@ test "cooks who join after the end and a restart get the cuts when the others di
   })
 }
 
+test "a show can end once the host has left out what they don't need" {
+  with_broker(() => {
+    sign_in("ann", "ann")
+    send_all("ann", [
+      "NEW dough 4",
+      "INGREDIENT water 400g",
+      "INGREDIENT chili 1",
+      "OPEN",
+      "ADD 3/4 of water",
+    ])
+    send_all("di", ["JOIN dough 2 metric scale=1g"])
+    expect send("ann", "END") == "ERR unused first add the rest of water, chili"
+    expect send("ann", "LEAVE water | wet enough") == "OK 2"
+    expect receive("di")
+      == "CUE 2 LEAVE water: 50g on the scale, total 150g on the scale | wet enough"
+    expect send("ann", "LEAVE chili") == "OK 3"
+    expect receive("di") == "CUE 3 LEAVE chili: 1, total nothing"
+
+    for line in ["ADD rest of water", "LEAVE water"] {
+      expect send("ann", line) == "ERR over there is no water left"
+    }
+
+    expect send("ann", "END") == "OK"
+    expect receive("di") == "END"
+  })
+}
+
 test "a deleted show's cooks are told, and don't get the cues of a new one with its name" {
   with_broker(() => {
     open_pancakes()

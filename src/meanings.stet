@@ -76,6 +76,7 @@ spec fn is_direction(words: [Str], direction: Direction) -> Bool {
       ingredient == name and is_dose(word, dose)
     (["ADD", word, name], :add(ingredient, :amount(amount))) =>
       ingredient == name and is_quantity(word, amount)
+    (["LEAVE", name], :leave(ingredient)) => ingredient == name
     (["TIME", word], :time(time)) => time.is_written_as(word)
     (["HEAT", word], :heat(temperature)) => temperature.is_written_as(word)
     else => false

@@ -51,7 +51,7 @@ pub fn parse_host_command(line: [u8]) -> HostCommand {
       :change(:add_ingredient(with_detail(parse_ingredient(name, amount), detail)))
     ["OPEN"] => :change(:open)
     ["END"] => :change(:end)
-    ["CUE", number, "ADD" | "TIME" | "HEAT" | "SAY", ..] =>
+    ["CUE", number, "ADD" | "LEAVE" | "TIME" | "HEAT" | "SAY", ..] =>
       :change(:publish(parse_call(words[2..]), parse_cue_number(number)))
     else => :change(:publish(parse_call(words), none))
   }
@@ -76,6 +76,7 @@ fn parse_direction(words: [Str]) -> Direction {
   match words {
     ["ADD", dose, "of", name] => :add(parse_name(name), parse_dose(dose))
     ["ADD", amount, name] => :add(parse_name(name), :amount(parse_quantity(amount)))
+    ["LEAVE", name] => :leave(parse_name(name))
     ["TIME", time] => :time(parse_time(time))
     ["HEAT", temperature] => :heat(parse_temperature(temperature))
     [command, ..] if usage(command) is some(form) => fail Refusal(:bad, "write {form}")
@@ -113,9 +114,10 @@ table usage(command: Str) -> Str? {
   "RESUME"        => "RESUME show"
   "INGREDIENT"    => "INGREDIENT name amount [volume=weight | cut=part]"
   "ADD"           => "ADD amount ingredient [| note], or ADD share of ingredient [| note]"
+  "LEAVE"         => "LEAVE ingredient [| note]"
   "TIME"          => "TIME duration [| note]"
   "HEAT"          => "HEAT temperature [| note]"
-  "CUE"           => "CUE number, and then ADD, TIME, HEAT or SAY"
+  "CUE"           => "CUE number, and then ADD, LEAVE, TIME, HEAT or SAY"
   "SAY"           => "SAY note"
   "DELETE"        => "DELETE show"
   "OPEN" or "END" => "it with nothing after it"

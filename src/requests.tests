@@ -17,6 +17,9 @@ test "a host's malformed or out-of-range argument is refused" {
     "ADD 0 of flour",
     "ADD -1/2 of flour",
     "ADD 100 g flour",
+    "LEAVE",
+    "LEAVE Flour",
+    "LEAVE 100g flour",
   )
   expect parse_host_command(line) fails Refusal { code: :bad, .. }
 }
@@ -35,6 +38,7 @@ const commands: [(Str, Str)] = [
   ("OPEN", ""),
   ("END", ""),
   ("ADD 1/2 of flour | ", "sift it"),
+  ("LEAVE water | ", "wet enough"),
   ("TIME 90s | ", "each side"),
   ("HEAT 190C | ", "the pan"),
   ("SAY ", "well done"),

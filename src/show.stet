@@ -29,7 +29,7 @@ pub fn Show.new(name: Name, host: Str, servings: Servings) -> Show {
   Show { name, host, recipe: Recipe { servings } }
 }
 
-// How much of an ingredient the host has added so far, if any.
+// How much of an ingredient the host has added or left out so far, if any.
 pub spec fn Show.used_of(self, name: Str) -> Share? { @used.get(name) }
 
 // What's true of every show that this module's functions make. As a claim on the type, it would be
@@ -100,8 +100,12 @@ pub fn Show.publish(edit self, call: Call) -> Cue {
       and @used_of(name) == used
   }
 
+  claim if succeeds and call.direction is :leave(name) {
+    result.is_right_for(@recipe) and @is_used_up(name)
+  }
+
   claim every other: Text {
-    (succeeds and call.direction is :add(name, _) and name == other)
+    (succeeds and call.direction is :add(name, _) | :leave(name) and name == other)
       or @used_of(other) == (old self).used_of(other)
   }
 
@@ -112,7 +116,7 @@ pub fn Show.publish(edit self, call: Call) -> Cue {
   }
 
   // Whatever has been cued, the host can always finish an ingredient.
-  claim if old @stage is :live and call.direction is :add(name, :rest) {
+  claim if old @stage is :live and call.direction is :add(name, :rest) | :leave(name) {
     succeeds
       == (@recipe.ingredients.any(ingredient => ingredient.name == name)
         and not (old self).is_used_up(name))
@@ -121,12 +125,13 @@ pub fn Show.publish(edit self, call: Call) -> Cue {
   @check_stage(:live)
 
   // Each ingredient has only one rest, and the show couldn't end without it.
-  if @cue_count >= max_cues and call.direction is not :add(_, :rest) {
+  if @cue_count >= max_cues and call.direction is not :add(_, :rest) | :leave(_) {
     fail Refusal(:full, "a show can have {max_cues} cues")
   }
 
   action: Action = match call.direction {
     :add(name, dose) => @use_ingredient(name, dose)
+    :leave(name) => @leave_out(name)
     :time(time) => :time(time)
     :heat(temperature) => :heat(temperature)
     :say => :say
@@ -157,12 +162,24 @@ pub fn Show.end(edit self) {
 
 fn Show.is_used_up(self, name: Str) -> Bool { @used.get(name) is some(share) and share.is_one() }
 
-fn Show.use_ingredient(edit self, name: Name, dose: Dose) -> Action {
+// Finds an ingredient that the host still has some of.
+fn Show.find_unused(self, name: Name) -> Size {
   item = @recipe.find(name) else fail Refusal(:missing, "the recipe has no {name}")
   if @is_used_up(name) { fail Refusal(:over, "there is no {name} left") }
+  item
+}
+
+fn Show.use_ingredient(edit self, name: Name, dose: Dose) -> Action {
+  item = @find_unused(name)
   used = used_after(@recipe.ingredients[item], @used.get(name), dose)
   @used[name] = used
   :add(item, used)
+}
+
+fn Show.leave_out(edit self, name: Name) -> Action {
+  item = @find_unused(name)
+  @used[name] = fraction.all
+  :leave(item)
 }
 
 // Whether `after` is what's been used of an ingredient once a dose is added to `before`.

@@ -174,6 +174,10 @@ pub fn State.edit_show(edit self, id: ShowId, host: Str, change: Change) -> Prog
       :publish(Call { direction: :add(name, dose), .. }, _)
         if later.cue_count != earlier.cue_count => @cues.row((id, later.cue_count)) is some(cue)
           and earlier.is_next_add(name, dose, cue.action)
+      :publish(Call { direction: :leave(name), .. }, _)
+        if later.cue_count != earlier.cue_count => every other: Text {
+          other == name or later.used_of(other) == earlier.used_of(other)
+        }
       :publish(_, _) => every name: Text { later.used_of(name) == earlier.used_of(name) }
     }
   }

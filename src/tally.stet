@@ -13,7 +13,8 @@ pub type Tally {
   pub readonly listed: List<Part>,
   pub readonly left: List<Part>,
   pub readonly told: Int = 0,        // in ticks
-  pub readonly used: Share? = none,  // by the host, as of the latest cue
+  pub readonly used: Share? = none,  // by the host, as of the latest ADD
+  pub readonly is_rest_left_out: Bool = false,
 }
   // Nothing is lost or gained by rounding.
   claim @told + amount(@left) == amount(@listed)
@@ -28,6 +29,13 @@ pub type Tally {
   // There's little enough rounding so far that the next cue can both be fair and keep pace.
   claim is_counted(@measures)
     or has_little_rounding(@measures, amount(@listed), due(amount(@listed), @used), @told)
+
+// All that the cook has been told to add.
+pub spec fn Tally.in_bowl(self) -> Int { @told }
+
+pub spec fn Tally.total(self) -> Int {
+  amount(@listed) - if @is_rest_left_out { amount(@left) } else { 0 }
+}
 
 // The part of a total that the cook would have used if they could match the host, to a tick.
 spec fn due(total: Int, used: Share?) -> Int {
@@ -71,9 +79,11 @@ pub spec fn Tally.is_fair_cue(self, ticks: Int, used: Share) -> Bool {
   is_counted(@measures) or 10 * (ticks - own).abs() <= own + 10 * step_of(@measures)
 }
 
+pub spec fn Tally.is_unused(self) -> Bool { @told == 0 and @used is none and not @is_rest_left_out }
+
 pub fn Tally.new(measures: [Measure], wanted: fraction.Positive) -> Tally {
   require not measures.is_empty()
-  claim result.measures == measures and result.told == 0 and result.used is none
+  claim result.measures == measures and result.is_unused()
   claim amount(result.listed) > 0
   claim is_within_half_a_measure(measures, amount(result.listed) - wanted)
     or wanted < amount(result.listed) <= measures[0].size.ticks
@@ -99,7 +109,7 @@ pub spec fn is_cut_from(measures: [Measure], earlier: [Measure]) -> Bool {
 
 // Lets later cues use this part of a piece, as well as the parts that they could already.
 pub fn Tally.cut(edit self, part: Ticks) {
-  claim @told == old @told and @listed == old @listed and @used == old @used
+  claim identical(self, Tally { ..old self, measures: @measures, left: @left })
   claim is_cut_from(@measures, old @measures)
 
   [Measure { kind: :piece, size }] = @measures else panic("only pieces are cut")
@@ -112,8 +122,9 @@ pub fn Tally.cut(edit self, part: Ticks) {
 
 // Returns what the cook should add, now that the host has used `used` of the ingredient in all.
 pub fn Tally.catch_up(edit self, used: Share) -> List<Part> {
+  require not @is_rest_left_out
   claim @told == old @told + amount(result)
-  claim @listed == old @listed and @measures == old @measures
+  claim identical(self, Tally { ..old self, told: @told, left: @left, used: @used })
   claim uses_only(result, @measures)
   claim if used.is_one() { @told == amount(@listed) }
 
@@ -136,6 +147,26 @@ pub fn Tally.catch_up(edit self, used: Share) -> List<Part> {
   @left = later
   @used = used
   now
+}
+
+// Returns what the cook has left over.
+pub fn Tally.leave_out(edit self) -> List<Part> {
+  require not @is_rest_left_out
+  claim identical(self, Tally { ..old self, is_rest_left_out: true })
+  claim result == @left
+
+  @is_rest_left_out = true
+  @left
+}
+
+pub fn Tally.total_portion(self) -> List<Part> {
+  claim amount(result) == @total() and uses_only(result, @measures)
+
+  portions.exactly(@measures, @total_ticks())
+}
+
+fn Tally.total_ticks(self) -> Int {
+  if @is_rest_left_out { @told } else { measure.ticks_in(@listed) }
 }
 
 fn ticks_due(total: Int, used: Share?) -> Int {

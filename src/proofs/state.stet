@@ -3,7 +3,6 @@ part of state
 
 import ../cook { Cook, added }
 import ../kitchen { Kitchen }
-import ../measure { amount }
 
 // A new broker starts out this way, and `State.rules` proves that every change keeps it so.
 spec fn State.is_valid(self) -> Bool {
@@ -21,13 +20,17 @@ spec fn State.has_cues_of(self, id: ShowId, show: Show) -> Bool {
   })
     and every item, ingredient in show.recipe.ingredients {
       if show.used_of(ingredient.name) is some(share) {
-        any number in 1..=show.cue_count { @cues.row((id, number))?.action == :add(item, share) }
+        any number in 1..=show.cue_count {
+          action = @cues.row((id, number))?.action
+          action == :add(item, share) or (action == :leave(item) and share.top == share.bottom)
+        }
       }
     }
 }
 
 // **Totals, from end to end.** Takes any cook through the saved cues of any show that has ended, as
-// following.stet does, and finds that they add up to the cook's list. Only the prover calls it.
+// following.stet does, and finds that they add up to the cook's latest totals. Only the prover
+// calls it.
 pub fn State.ended_show_adds_up(self, id: ShowId, kitchen: Kitchen) -> ProofOnly<Bool> {
   proved require @is_valid()
   claim result
@@ -41,13 +44,11 @@ pub fn State.ended_show_adds_up(self, id: ShowId, kitchen: Kitchen) -> ProofOnly
       cook.items[item].tally.listed == listed.tally.listed
     }
 
-    invariant every item, listed in list.items {
-      added(cook.heard, item) <= amount(listed.tally.listed)
-    }
-
     invariant every number in 1..=sent {
-      if @cues.row((id, number))?.action is some(:add(item, used)) and used.top == used.bottom {
-        item < list.items.size and added(cook.heard, item) == amount(list.items[item].tally.listed)
+      every item in 0..list.items.size {
+        if @cues.row((id, number)) is some(cue) and cue.action.uses_up(item) {
+          added(cook.heard, item) == cook.latest_total(item)
+        }
       }
     }
 
@@ -56,6 +57,6 @@ pub fn State.ended_show_adds_up(self, id: ShowId, kitchen: Kitchen) -> ProofOnly
   }
 
   proof_only(
-    every item, listed in list.items { added(cook.heard, item) == amount(listed.tally.listed) },
+    every item in 0..list.items.size { added(cook.heard, item) == cook.latest_total(item) },
   )
 }

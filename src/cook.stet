@@ -7,14 +7,13 @@ import ./cue { Action }
 import ./fraction { Share }
 import ./kitchen { Kitchen }
 import ./measure { Part, amount, portion_text }
-import ./quantity { Quantity }
-import ./recipe { Name, Recipe, cut_between }
+import ./recipe { Ingredient, Recipe, Servings, cut_between }
 import ./tally { Tally, is_cut_from }
 
-pub data Item { name: Name, host_amount: Quantity, tally: Tally }
+pub data Item { ingredient: Ingredient, tally: Tally }
 
 fn Item.add(edit self, used: Share) -> List<Part> {
-  if cut_between(@host_amount, @tally.used, used) is some(part) { @tally.cut(part) }
+  if cut_between(@ingredient.amount, @tally.used, used) is some(part) { @tally.cut(part) }
   @tally.catch_up(used)
 }
 
@@ -22,6 +21,7 @@ fn Item.add(edit self, used: Share) -> List<Part> {
 pub type Instruction =
   | add(item: Size, portion: List<Part>)
   | leave(item: Size, left_over: List<Part>, total: List<Part>)
+  | fetch(item: Size, listed: List<Part>)
   | time(Time)
   | heat(Temperature)
   | say
@@ -29,7 +29,7 @@ pub type Instruction =
 // The parts of every amount in it.
 spec fn Instruction.parts(self) -> [Part] {
   match self {
-    :add(_, portion) => portion
+    :add(_, portion) | :fetch(_, portion) => portion
     :leave(_, portion, total) => portion + total
     :time(_) | :heat(_) | :say => []
   }
@@ -38,7 +38,7 @@ spec fn Instruction.parts(self) -> [Part] {
 pub spec fn added(instructions: [Instruction], item: Int) -> Int {
   instructions.sum(instruction => match instruction {
     :add(named, portion) => if named == item { amount(portion) } else { 0 }
-    :leave(_, _, _) | :time(_) | :heat(_) | :say => 0
+    :leave(_, _, _) | :fetch(_, _) | :time(_) | :heat(_) | :say => 0
   })
 }
 
@@ -51,13 +51,17 @@ spec fn changed_total(instructions: [Instruction], item: Int) -> Int? {
 
 pub type Cook {
   pub readonly kitchen: Kitchen,
-  pub readonly items: List<Item>,  // in the recipe's order
+  pub readonly host_servings: Servings,
+  pub readonly items: List<Item>,  // in the recipe's order, and then as they were fetched
   pub readonly heard: ProofOnly<List<Instruction>> = proof_only([]),
 }
   // Each tally has counted exactly what this cook has been told to add, and has the total that they
   // were last given.
   claim every at, item in @items { item.tally.in_bowl() == added(@heard, at) }
   claim every at, item in @items { item.tally.total() == @latest_total(at) }
+  claim every at: Int {
+    at < @items.size or (added(@heard, at) == 0 and changed_total(@heard, at) is none)
+  }
 
   // A tally's only tools are its measures, so neither the list nor what's left names a missing one.
   claim every item in @items { @kitchen.has_tools_for(item.tally.measures) }
@@ -67,7 +71,9 @@ pub spec fn Cook.latest_total(self, item: Int) -> Int {
 }
 
 pub fn Cook.new(kitchen: Kitchen, recipe: Recipe) -> Cook {
-  claim result.kitchen == kitchen and result.heard.is_empty()
+  claim result.kitchen == kitchen
+    and result.host_servings == recipe.servings
+    and result.heard.is_empty()
   claim every item in result.items { item.tally.is_unused() }
 
   // No ingredient is left off the list, rounded away or blown up.
@@ -75,20 +81,22 @@ pub fn Cook.new(kitchen: Kitchen, recipe: Recipe) -> Cook {
   claim every item in result.items { amount(item.tally.listed) > 0 }
   claim every at, item in result.items {
     ingredient = recipe.ingredients[at]
-    item.name == ingredient.name and kitchen.is_fair_total(item.tally, ingredient, recipe.servings)
+    item.ingredient == ingredient and kitchen.is_fair_total(item.tally, ingredient, recipe.servings)
   }
 
   var items = List<Item>()
   for ingredient in recipe.ingredients {
-    var tally = kitchen.start_tally(ingredient, recipe.servings)
-
-    // A copy of every fill for each ingredient could outgrow a connection's share of memory.
-    for earlier in items { tally.share_measures(earlier.tally) }
-
-    items.push(Item { name: ingredient.name, host_amount: ingredient.amount, tally })
+    push_item(edit items, ingredient, kitchen.start_tally(ingredient, recipe.servings))
   }
 
-  Cook { kitchen, items }
+  Cook { kitchen, host_servings: recipe.servings, items }
+}
+
+fn push_item(edit items: List<Item>, ingredient: Ingredient, take tally: Tally) {
+  // A copy of every fill for each ingredient could outgrow a connection's share of memory.
+  for earlier in items { tally.share_measures(earlier.tally) }
+
+  items.push(Item { ingredient, tally })
 }
 
 // Adapts the show's next cue to this kitchen.
@@ -96,10 +104,11 @@ pub fn Cook.follow(edit self, action: Action) -> Instruction {
   claim @heard == old @heard + [result]
 
   // The kitchen and the list stay as they were when the cook joined.
-  claim @kitchen == old @kitchen and @items.size == old @items.size
-  claim every at, item in @items {
-    was = (old @items)[at]
-    item.name == was.name
+  claim @kitchen == old @kitchen and @host_servings == old @host_servings
+  claim @items.size == old @items.size + if action is :fetch(_, _) { 1 } else { 0 }
+  claim every at, was in old @items {
+    item = @items[at]
+    item.ingredient == was.ingredient
       and item.tally.listed == was.tally.listed
       and (item.tally.measures == was.tally.measures
         or is_cut_from(item.tally.measures, was.tally.measures))
@@ -124,6 +133,15 @@ pub fn Cook.follow(edit self, action: Action) -> Instruction {
       and amount(total) + amount(left_over) == (old self).latest_total(item)
   }
 
+  // **Fetching.** A new ingredient starts out as one on the list does.
+  claim if action is :fetch(at, ingredient) {
+    at == old @items.size
+      and result == :fetch(at, @items[at].tally.listed)
+      and @items[at].ingredient == ingredient
+      and @items[at].tally.is_unused()
+      and @kitchen.is_fair_total(@items[at].tally, ingredient, @host_servings)
+  }
+
   // **Pace.** A cue is for the ingredient that the host added, and leaves the cook near the host's
   // share of it so far, whatever the earlier cues came to.
   claim if action is :add(item, used) {
@@ -138,8 +156,8 @@ pub fn Cook.follow(edit self, action: Action) -> Instruction {
   }
 
   // A cue's own share is counted from the last one for its ingredient.
-  claim every at, item in @items {
-    was = (old @items)[at]
+  claim every at, was in old @items {
+    item = @items[at]
     match action {
       :add(named, used) if named == at => item.tally.used == used
       :leave(named) if named == at =>
@@ -168,6 +186,11 @@ pub fn Cook.follow(edit self, action: Action) -> Instruction {
       left_over = @items[item].tally.leave_out()
       :leave(item, left_over, @items[item].tally.total_portion())
     }
+    :fetch(item, ingredient) => {
+      if item != @items.size { panic("a cook follows every cue, in order") }
+      push_item(edit @items, ingredient, @kitchen.start_tally(ingredient, @host_servings))
+      :fetch(item, @items[item].tally.listed)
+    }
     :time(time) => :time(time)
     :heat(temperature) => :heat(temperature.in_system(@kitchen.system))
     :say => :say
@@ -187,9 +210,10 @@ pub fn Cook.has_used_everything(self) -> Bool {
 
 pub fn Cook.cue_line(self, number: Int, instruction: Instruction, note: Str) -> Text {
   words: Text = match instruction {
-    :add(item, portion) => "ADD {@items[item].name}: {portion_text(portion)}"
+    :add(item, portion) => "ADD {@name_of(item)}: {portion_text(portion)}"
     :leave(item, left_over, total) =>
-      "LEAVE {@items[item].name}: {portion_text(left_over)}, total {portion_text(total)}"
+      "LEAVE {@name_of(item)}: {portion_text(left_over)}, total {portion_text(total)}"
+    :fetch(item, listed) => "FETCH {@name_of(item)}: {portion_text(listed)}"
     :time(time) => "TIME {time.text()}"
     :heat(temperature) => "HEAT {temperature.text()}"
     :say => "SAY"
@@ -198,6 +222,9 @@ pub fn Cook.cue_line(self, number: Int, instruction: Instruction, note: Str) -> 
   if note.is_empty() { "CUE {number} {words}\n" } else { "CUE {number} {words} | {note}\n" }
 }
 
+fn Cook.name_of(self, item: Size) -> Str { @items[item].ingredient.name }
+
+// These go out before the first cue, so they never have an ingredient that was fetched.
 pub fn Cook.list_lines(self) -> Text {
-  @items.map(item => "LIST {item.name}: {portion_text(item.tally.listed)}\n").join("")
+  @items.map(item => "LIST {item.ingredient.name}: {portion_text(item.tally.listed)}\n").join("")
 }

@@ -251,3 +251,17 @@ test "leaving out makes up for no rounding, and writes the total afresh" {
   expect play_cues("1tsp", quarters + ["LEAVE food"], "4 us 1tsp")[4]
     == "1/4 x 1tsp, total 3/4 x 1tsp"
 }
+
+test "a fetched ingredient gives what it would have if it had been listed" (
+  food: Food,
+  servings: Servings,
+  system: System,
+  scoops: [Scoop?; 4],
+  scale: Scale?,
+) {
+  tools = scoops.filter_map(scoop => scoop?.size).join(" ")
+  joining = "{servings} {system.name} {tools} {scale?.word else ""}"
+  lines: List<Text> = ["ADD 1/3 of food", "ADD 1/4 of food", "LEAVE food"]
+  fetching = ["FETCH late {food.amount}"] + lines.map(line => line.replace("food", "late"))
+  expect play_cues("1cup", fetching, joining)[1..] == play_cues(food.amount, lines, joining)
+}

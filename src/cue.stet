@@ -2,7 +2,7 @@
 import ./cooking { Temperature, Time }
 import ./fraction { Share }
 import ./quantity { Quantity }
-import ./recipe { Name, Recipe }
+import ./recipe { Ingredient, Name }
 
 // How much of an ingredient the host adds. A share is of the recipe's whole amount.
 pub type Dose = share(Share) | amount(Quantity) | rest
@@ -10,16 +10,19 @@ pub type Dose = share(Share) | amount(Quantity) | rest
 pub type Direction =
   | add(ingredient: Name, dose: Dose)
   | leave(ingredient: Name)
+  | fetch(Ingredient)
   | time(Time)
   | heat(Temperature)
   | say
 
 pub data Call { direction: Direction, note: Text }
 
-// `item` is the ingredient's place in the recipe. `used` counts this cue and all the earlier ones.
+// `item` is the ingredient's place in the recipe, or after that among those fetched. `used` counts
+// this cue and all the earlier ones.
 pub type Action =
   | add(item: Size, used: Share)
   | leave(item: Size)
+  | fetch(item: Size, ingredient: Ingredient)
   | time(Time)
   | heat(Temperature)
   | say
@@ -37,10 +40,12 @@ pub spec fn Action.uses_up(self, item: Int) -> Bool {
 pub data Cue { call: Call, action: Action }
 
 // Whether what's published is what the host called. Show.publish claims how much an ADD uses.
-pub spec fn Cue.is_right_for(self, recipe: Recipe) -> Bool {
+pub spec fn Cue.is_right_for(self, ingredients: [Ingredient]) -> Bool {
   match (@call.direction, @action) {
     (:add(name, _), :add(item, _)) | (:leave(name), :leave(item)) =>
-      recipe.ingredients.get(item) is some(ingredient) and ingredient.name == name
+      ingredients.get(item) is some(ingredient) and ingredient.name == name
+    (:fetch(called), :fetch(item, published)) =>
+      published == called and ingredients.get(item) == called
     (:time(called), :time(published)) => published == called
     (:heat(called), :heat(published)) => published == called
     (:say, :say) => true

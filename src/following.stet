@@ -24,6 +24,7 @@ spec fn has_sent_whole_show() -> Bool {
 
 fn follow(edit connection: listener.Connection, name: Name, kitchen: Kitchen) {
   claim before Cook.new(given, _) { given == kitchen }
+  claim before Cook.list_lines(_) { send_cue never called }
 
   // Cues go out once each and in order, and it only finishes when an ended show has none left.
   claim before send_cue(number: next) { next == send_cue.calls.size + 1 }

@@ -311,6 +311,30 @@ test "a show can end once the host has left out what they don't need" {
   })
 }
 
+test "a fetched ingredient never joins the list, even after a restart" {
+  with_broker(() => {
+    join = "JOIN flan 8 us 1cup 1/4cup"
+    sign_in("ann", "ann")
+    send_all("ann", ["NEW flan 4", "INGREDIENT eggs 2", "OPEN"])
+    expect send("cy", join) == "OK\nLIST eggs: 4\nLIVE"
+    send_all("ann", ["ADD all of eggs", "FETCH sugar 100g 1cup=200g | I forgot"])
+    expect send("ann", "END") == "ERR unused first add the rest of sugar"
+    send_all("ann", ["ADD 1/2 of sugar", "LEAVE sugar", "END"])
+
+    cues = """
+      CUE 1 ADD eggs: 4
+      CUE 2 FETCH sugar: 1 x 1cup | I forgot
+      CUE 3 ADD sugar: 2 x 1/4cup
+      CUE 4 LEAVE sugar: 2 x 1/4cup, total 2 x 1/4cup
+      END
+      """
+    expect receive("cy") == cues
+    power_loss()
+    start([])
+    expect send("again", join) == "OK\nLIST eggs: 4\n{cues}"
+  })
+}
+
 test "a deleted show's cooks are told, and don't get the cues of a new one with its name" {
   with_broker(() => {
     open_pancakes()

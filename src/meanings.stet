@@ -35,16 +35,20 @@ spec fn is_command(words: [Str], command: HostCommand) -> Bool {
     (["NEW", word, digits], :new(name, servings)) =>
       name == word and digits.parse_digits(10) == servings
     (["RESUME", word], :resume(name)) | (["DELETE", word], :delete(name)) => name == word
-    (["INGREDIENT", name, amount, ..], :change(:add_ingredient(ingredient))) => ingredient.name
-        == name
-      and is_quantity(amount, ingredient.amount)
-      and is_detail(words[3..], ingredient)
+    (["INGREDIENT", name, amount, ..], :change(:add_ingredient(ingredient))) =>
+      is_ingredient(name, amount, words[3..], ingredient)
     (["OPEN"], :change(:open)) | (["END"], :change(:end)) => true
     (["CUE", digits, ..], :change(:publish(call, some(number)))) =>
       digits.parse_digits(10) == number and is_call(words[2..], call)
     (_, :change(:publish(call, none))) => is_call(words, call)
     else => false
   }
+}
+
+spec fn is_ingredient(name: Str, amount: Str, detail: [Str], ingredient: Ingredient) -> Bool {
+  ingredient.name == name
+    and is_quantity(amount, ingredient.amount)
+    and is_detail(detail, ingredient)
 }
 
 spec fn is_detail(words: [Str], ingredient: Ingredient) -> Bool {
@@ -77,6 +81,8 @@ spec fn is_direction(words: [Str], direction: Direction) -> Bool {
     (["ADD", word, name], :add(ingredient, :amount(amount))) =>
       ingredient == name and is_quantity(word, amount)
     (["LEAVE", name], :leave(ingredient)) => ingredient == name
+    (["FETCH", name, amount, ..], :fetch(ingredient)) =>
+      is_ingredient(name, amount, words[3..], ingredient)
     (["TIME", word], :time(time)) => time.is_written_as(word)
     (["HEAT", word], :heat(temperature)) => temperature.is_written_as(word)
     else => false

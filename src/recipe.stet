@@ -100,7 +100,3 @@ pub fn Ingredient.scaled(
 }
 
 pub data Recipe { servings: Servings, ingredients: List<Ingredient> = [] }
-
-pub fn Recipe.find(self, name: Str) -> Size? {
-  @ingredients.find_where(ingredient => ingredient.name == name)
-}

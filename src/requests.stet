@@ -51,7 +51,7 @@ pub fn parse_host_command(line: [u8]) -> HostCommand {
       :change(:add_ingredient(with_detail(parse_ingredient(name, amount), detail)))
     ["OPEN"] => :change(:open)
     ["END"] => :change(:end)
-    ["CUE", number, "ADD" | "LEAVE" | "TIME" | "HEAT" | "SAY", ..] =>
+    ["CUE", number, "ADD" | "LEAVE" | "FETCH" | "TIME" | "HEAT" | "SAY", ..] =>
       :change(:publish(parse_call(words[2..]), parse_cue_number(number)))
     else => :change(:publish(parse_call(words), none))
   }
@@ -77,6 +77,8 @@ fn parse_direction(words: [Str]) -> Direction {
     ["ADD", dose, "of", name] => :add(parse_name(name), parse_dose(dose))
     ["ADD", amount, name] => :add(parse_name(name), :amount(parse_quantity(amount)))
     ["LEAVE", name] => :leave(parse_name(name))
+    ["FETCH", name, amount] => :fetch(parse_ingredient(name, amount))
+    ["FETCH", name, amount, detail] => :fetch(with_detail(parse_ingredient(name, amount), detail))
     ["TIME", time] => :time(parse_time(time))
     ["HEAT", temperature] => :heat(parse_temperature(temperature))
     [command, ..] if usage(command) is some(form) => fail Refusal(:bad, "write {form}")
@@ -115,9 +117,10 @@ table usage(command: Str) -> Str? {
   "INGREDIENT"    => "INGREDIENT name amount [volume=weight | cut=part]"
   "ADD"           => "ADD amount ingredient [| note], or ADD share of ingredient [| note]"
   "LEAVE"         => "LEAVE ingredient [| note]"
+  "FETCH"         => "FETCH name amount [volume=weight | cut=part] [| note]"
   "TIME"          => "TIME duration [| note]"
   "HEAT"          => "HEAT temperature [| note]"
-  "CUE"           => "CUE number, and then ADD, LEAVE, TIME, HEAT or SAY"
+  "CUE"           => "CUE number, and then ADD, LEAVE, FETCH, TIME, HEAT or SAY"
   "SAY"           => "SAY note"
   "DELETE"        => "DELETE show"
   "OPEN" or "END" => "it with nothing after it"

@@ -20,6 +20,11 @@ test "a host's malformed or out-of-range argument is refused" {
     "LEAVE",
     "LEAVE Flour",
     "LEAVE 100g flour",
+    "FETCH flour",
+    "FETCH flour 0g",
+    "FETCH flour 250g cut=1/2",
+    "FETCH eggs 2 1cup=125g",
+    "FETCH flour 250g 1cup=125g sifted",
   )
   expect parse_host_command(line) fails Refusal { code: :bad, .. }
 }
@@ -39,6 +44,7 @@ const commands: [(Str, Str)] = [
   ("END", ""),
   ("ADD 1/2 of flour | ", "sift it"),
   ("LEAVE water | ", "wet enough"),
+  ("FETCH sugar 100g 1cup=200g | ", "I forgot"),
   ("TIME 90s | ", "each side"),
   ("HEAT 190C | ", "the pan"),
   ("SAY ", "well done"),

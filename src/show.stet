@@ -17,10 +17,11 @@ pub table Stage | description: Str {
 pub type Show {
   pub readonly name: Name,
   pub readonly host: Text,
-  pub readonly recipe: Recipe,
+  pub readonly recipe: Recipe,  // as it was opened, which is what the lists give
   pub readonly stage: Stage = :draft,
   pub readonly cue_count: Size = 0,
-  used: Map<Text, Share> = Map(),  // for each ingredient that a cue has named
+  used: Map<Text, Share> = Map(),  // for each ingredient that an ADD or a LEAVE has named
+  fetched: List<Ingredient> = [],
 }
 
 pub Show is store.Row
@@ -29,20 +30,25 @@ pub fn Show.new(name: Name, host: Str, servings: Servings) -> Show {
   Show { name, host, recipe: Recipe { servings } }
 }
 
+pub spec fn Show.ingredients(self) -> [Ingredient] { @recipe.ingredients + @fetched }
+
 // How much of an ingredient the host has added or left out so far, if any.
 pub spec fn Show.used_of(self, name: Str) -> Share? { @used.get(name) }
 
 // What's true of every show that this module's functions make. As a claim on the type, it would be
 // tested on each row that's read, so state.stet proves it of the saved shows instead.
 pub spec fn Show.is_valid(self) -> Bool {
-  ingredients = @recipe.ingredients
+  ingredients = @ingredients()
 
   // A cue names its ingredient, so it could never reach a second one with that name.
   (every at, ingredient in ingredients {
     every earlier in 0..at { ingredients[earlier].name != ingredient.name }
   })
+    and (every name, _ in @used {
+      any ingredient in ingredients { ingredient.name == name }
+    })
     and match @stage {
-      :draft => @cue_count == 0 and @used.is_empty()
+      :draft => @cue_count == 0 and @used.is_empty() and @fetched.is_empty()
       :live => true
       :ended => every ingredient in ingredients {
         @used_of(ingredient.name) is some(share) and share.top == share.bottom
@@ -59,16 +65,35 @@ fn Show.check_stage(self, needed: Stage) {
   if @stage != needed { fail Refusal(:stage, "the show {@stage.description}") }
 }
 
-pub fn Show.add_ingredient(edit self, ingredient: Ingredient) {
-  @check_stage(:draft)
-  if @recipe.find(ingredient.name) is not none {
+// Returns an ingredient with its place, whether it was listed or fetched.
+fn Show.find(self, name: Str) -> (Size, Ingredient)? {
+  claim (result is none) == every ingredient in @ingredients() { ingredient.name != name }
+  claim if result is some((item, found)) {
+    @ingredients().get(item) == found and found.name == name
+  }
+
+  listed = @recipe.ingredients
+  if listed.find_where(ingredient => ingredient.name == name) is some(at) {
+    return (at, listed[at])
+  }
+
+  at = try @fetched.find_where(ingredient => ingredient.name == name)
+  (listed.size + at, @fetched[at])
+}
+
+fn Show.check_new(self, ingredient: Ingredient) {
+  if @find(ingredient.name) is not none {
     fail Refusal(:exists, "the recipe already has {ingredient.name}")
   }
 
-  if @recipe.ingredients.size >= max_ingredients {
+  if @recipe.ingredients.size + @fetched.size >= max_ingredients {
     fail Refusal(:full, "a recipe can have {max_ingredients} ingredients")
   }
+}
 
+pub fn Show.add_ingredient(edit self, ingredient: Ingredient) {
+  @check_stage(:draft)
+  @check_new(ingredient)
   @recipe.ingredients.push(ingredient)
 }
 
@@ -83,7 +108,7 @@ pub fn Show.open(edit self) {
 // earlier ones.
 pub spec fn Show.is_next_add(self, name: Str, dose: Dose, action: Action) -> Bool {
   action is :add(item, used)
-    and @recipe.ingredients.get(item) is some(ingredient)
+    and @ingredients().get(item) is some(ingredient)
     and ingredient.name == name
     and adds_dose(ingredient, @used_of(name), dose, used)
 }
@@ -100,8 +125,14 @@ pub fn Show.publish(edit self, call: Call) -> Cue {
       and @used_of(name) == used
   }
 
-  claim if succeeds and call.direction is :leave(name) {
-    result.is_right_for(@recipe) and @is_used_up(name)
+  claim if succeeds and call.direction is :leave(name) { @is_used_up(name) }
+  claim if succeeds { result.is_right_for(@ingredients()) }
+  claim if fails { identical(self, old self) }
+
+  claim if succeeds and call.direction is :fetch(ingredient) {
+    @fetched == old @fetched + [ingredient]
+  } else {
+    @fetched == old @fetched
   }
 
   claim every other: Text {
@@ -110,15 +141,18 @@ pub fn Show.publish(edit self, call: Call) -> Cue {
   }
 
   claim if succeeds {
-    old @stage is :live
-      and result.call == call
-      and identical(self, Show { ..old self, cue_count: old @cue_count + 1, used: @used })
+    old @stage is :live and result.call == call and identical(self, Show {
+      ..old self,
+      cue_count: old @cue_count + 1,
+      used: @used,
+      fetched: @fetched,
+    })
   }
 
   // Whatever has been cued, the host can always finish an ingredient.
   claim if old @stage is :live and call.direction is :add(name, :rest) | :leave(name) {
     succeeds
-      == (@recipe.ingredients.any(ingredient => ingredient.name == name)
+      == (@ingredients().any(ingredient => ingredient.name == name)
         and not (old self).is_used_up(name))
   }
 
@@ -132,6 +166,7 @@ pub fn Show.publish(edit self, call: Call) -> Cue {
   action: Action = match call.direction {
     :add(name, dose) => @use_ingredient(name, dose)
     :leave(name) => @leave_out(name)
+    :fetch(ingredient) => @fetch(ingredient)
     :time(time) => :time(time)
     :heat(temperature) => :heat(temperature)
     :say => :say
@@ -141,15 +176,15 @@ pub fn Show.publish(edit self, call: Call) -> Cue {
   Cue { call, action }
 }
 
-// With an ingredient left over, no cook's cues would add up to their list.
+// With an ingredient left over, no cook's cues would add up to their total.
 pub fn Show.end(edit self) {
   claim succeeds
-    == (old @stage is :live and every ingredient in old @recipe.ingredients {
+    == (old @stage is :live and every ingredient in (old self).ingredients() {
       (old @used).get(ingredient.name) is some(share) and share.top == share.bottom
     })
 
   @check_stage(:live)
-  unused = @recipe.ingredients.filter(ingredient => not @is_used_up(ingredient.name))
+  unused = (@recipe.ingredients + @fetched).filter(ingredient => not @is_used_up(ingredient.name))
   if not unused.is_empty() {
     fail Refusal(
       :unused,
@@ -163,23 +198,30 @@ pub fn Show.end(edit self) {
 fn Show.is_used_up(self, name: Str) -> Bool { @used.get(name) is some(share) and share.is_one() }
 
 // Finds an ingredient that the host still has some of.
-fn Show.find_unused(self, name: Name) -> Size {
-  item = @recipe.find(name) else fail Refusal(:missing, "the recipe has no {name}")
+fn Show.find_unused(self, name: Name) -> (Size, Ingredient) {
+  found = @find(name) else fail Refusal(:missing, "the recipe has no {name}")
   if @is_used_up(name) { fail Refusal(:over, "there is no {name} left") }
-  item
+  found
 }
 
 fn Show.use_ingredient(edit self, name: Name, dose: Dose) -> Action {
-  item = @find_unused(name)
-  used = used_after(@recipe.ingredients[item], @used.get(name), dose)
+  (item, ingredient) = @find_unused(name)
+  used = used_after(ingredient, @used.get(name), dose)
   @used[name] = used
   :add(item, used)
 }
 
 fn Show.leave_out(edit self, name: Name) -> Action {
-  item = @find_unused(name)
+  (item, _) = @find_unused(name)
   @used[name] = fraction.all
   :leave(item)
+}
+
+fn Show.fetch(edit self, ingredient: Ingredient) -> Action {
+  @check_new(ingredient)
+  item = @recipe.ingredients.size + @fetched.size
+  @fetched.push(ingredient)
+  :fetch(item, ingredient)
 }
 
 // Whether `after` is what's been used of an ingredient once a dose is added to `before`.

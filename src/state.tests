@@ -123,7 +123,22 @@ test "a show that's out of cues can still be finished" {
 
   expect state.run("SAY stir") fails Refusal { code: :full, .. }
   expect state.run("ADD 1/2 of flour") fails Refusal { code: :full, .. }
+  expect state.run("FETCH salt 1tsp") fails Refusal { code: :full, .. }
   for line in ["ADD rest of flour", "ADD rest of eggs", "END"] { state.run(line) }
+}
+
+test "changes to the recipe count toward the quotas, but the rest can always be left out" {
+  var state = show_after(["INGREDIENT flour 500g"])
+  for number in 1..99 { state.run("INGREDIENT spice-{number} 1tsp") }
+
+  for line in ["OPEN", "CUE 1 FETCH salt 1tsp"] { state.run(line) }
+
+  expect state.run("FETCH flour 1cup") fails Refusal { code: :exists, .. }
+  expect state.run("FETCH rice 1cup") fails Refusal { code: :full, .. }
+  for _ in 1..2_000 { state.run("SAY stir") }
+
+  state.run("LEAVE salt")
+  expect state.progress("id").cue_count == 2_001
 }
 
 fn is_allowed(make_edit: fn(edit State) fails Refusal) -> Bool {

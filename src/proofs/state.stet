@@ -16,9 +16,9 @@ pub proof fn new_state_is_valid() { claim State {}.is_valid() }
 // No cue is missing, and what a show counts as used is what one of its cues has told the cooks.
 spec fn State.has_cues_of(self, id: ShowId, show: Show) -> Bool {
   (every number in 1..=show.cue_count {
-    @cues.row((id, number)) is some(cue) and cue.is_right_for(show.recipe)
+    @cues.row((id, number)) is some(cue) and cue.is_right_for(show.ingredients())
   })
-    and every item, ingredient in show.recipe.ingredients {
+    and every item, ingredient in show.ingredients() {
       if show.used_of(ingredient.name) is some(share) {
         any number in 1..=show.cue_count {
           action = @cues.row((id, number))?.action
@@ -45,9 +45,9 @@ pub fn State.ended_show_adds_up(self, id: ShowId, kitchen: Kitchen) -> ProofOnly
     }
 
     invariant every number in 1..=sent {
-      every item in 0..list.items.size {
+      every item in 0..show.ingredients().size {
         if @cues.row((id, number)) is some(cue) and cue.action.uses_up(item) {
-          added(cook.heard, item) == cook.latest_total(item)
+          item < cook.items.size and added(cook.heard, item) == cook.latest_total(item)
         }
       }
     }
@@ -57,6 +57,6 @@ pub fn State.ended_show_adds_up(self, id: ShowId, kitchen: Kitchen) -> ProofOnly
   }
 
   proof_only(
-    every item in 0..list.items.size { added(cook.heard, item) == cook.latest_total(item) },
+    every item in 0..show.ingredients().size { added(cook.heard, item) == cook.latest_total(item) },
   )
 }

@@ -170,7 +170,7 @@ pub data Aim {
 }
 
 // How far an amount is from being about the cue's own share.
-fn Aim.stray(self, ticks: Int) -> Int { max((ticks - @share).abs() - @share / cue_leeway, 0) }
+fn stray(share: Int, ticks: Int) -> Int { max((ticks - share).abs() - share / cue_leeway, 0) }
 
 // Divides a portion into a cue for now, and the rest for later. The two are chosen together, so the
 // rest can always be measured exactly.
@@ -192,7 +192,7 @@ pub fn split(measures: [Measure], whole: [Part], aim: Aim) -> (List<Part>, List<
 
   chart = Chart(measures, all)
   now = chart.easiest_near(aim.wanted, aim.leeway, ticks => Effort {
-    stray: aim.stray(ticks),
+    stray: stray(aim.share, ticks),
     scoops: (try chart.scoops(ticks)) + (try chart.scoops(all - ticks)),
   })
 
@@ -201,7 +201,7 @@ pub fn split(measures: [Measure], whole: [Part], aim: Aim) -> (List<Part>, List<
     if can_take(measures, all, other) { aim.is_met_no_worse(now, other) }
   } by {
     is_whole_grains(measures, other)
-    prove aim.stray(other) returns _
+    prove stray(aim.share, other) returns _
     prove chart.scoops(other) returns _
     prove chart.scoops(all - other) returns _
     prove chart.scoops(other) is not none and chart.scoops(all - other) is not none
@@ -209,6 +209,51 @@ pub fn split(measures: [Measure], whole: [Part], aim: Aim) -> (List<Part>, List<
 
   proof best_division_is_near(measures, all, aim, now)
   (chart.portion(now), chart.portion(all - now))
+}
+
+// What an extra should come to, in ticks.
+pub data Extra {
+  own: Int,    // the host's extra, scaled
+  total: Int,  // the host's total with it, scaled
+  ahead: Int,  // how far the cook's total was above the host's before it, which may be below
+}
+
+// How far the cook's total is from the host's, once they've added `ticks`.
+fn Extra.miss(self, ticks: Int) -> Int { (@ahead + ticks - @own).abs() }
+
+pub fn scoop_extra(measures: [Measure], extra: Extra) -> List<Part> {
+  proved require not measures.is_empty() and extra.own >= 0
+  claim uses_only(result, measures)
+  claim 10 * (amount(result) - extra.own).abs() <= extra.own + 10 * step_of(measures)
+  claim (extra.ahead + amount(result) - extra.own).abs()
+    <= max(max(extra.total / 50, step_of(measures) / 2), extra.ahead.abs())
+
+  (largest, step) = (measures[0].size.ticks, step_size(measures))
+  limit = max(max(extra.total / total_leeway, step / 2), extra.ahead.abs())
+  leeway = max(capped_leeway(measures, extra.total / total_leeway), extra.ahead.abs())
+
+  // The limit grows with the total, so the search keeps to less than a scoop from the extra's own
+  // amount. The nearest that's possible on one side or the other is always within the limit.
+  chart = Chart(measures, extra.own + max(largest, step))
+  ticks = chart.easiest_near(extra.own, largest - 1, ticks => if extra.miss(ticks) <= limit {
+    Effort {
+      stray: stray(extra.own, ticks),
+      drift: max(extra.miss(ticks) - leeway, 0),
+      scoops: try chart.scoops(ticks),
+    }
+  } else {
+    none
+  })
+
+  chart.portion(ticks)
+}
+
+fn step_size(measures: [Measure]) -> Int {
+  claim result == step_of(measures)
+
+  sizes = measures.map(measure => Int(measure.size.ticks))
+  (some(smallest), some(largest)) = (sizes.min(), sizes.max()) else panic("a tally has a measure")
+  if sizes.all(size => size % smallest == 0) { smallest } else { largest }
 }
 
 // Returns the widest gap between the amounts that `split` could take from `all`. Its work grows
@@ -338,11 +383,12 @@ fn Chart.is_on_the_way(self, ticks: Int, measure: Measure, count: Int) -> Bool {
   rest >= 0 and @scoops(rest) is some(scoops) and @scoops(ticks) == scoops + count
 }
 
-// What counts against an amount. Keeping a cue to its own share comes before saving scoops.
-data Effort { stray: Int = 0, scoops: Int }
+// What counts against an amount. Keeping a cue to its own share comes first, then keeping a total
+// from drifting, and then saving scoops.
+data Effort { stray: Int = 0, drift: Int = 0, scoops: Int }
 
 fn Effort.is_at_most(self, other: Effort) -> Bool {
-  (@stray, @scoops) <= (other.stray, other.scoops)
+  (@stray, @drift, @scoops) <= (other.stray, other.drift, other.scoops)
 }
 
 // Returns the amount with the least effort among those within `leeway` ticks of `wanted`, or else

@@ -118,3 +118,57 @@ test "any sum of scoops and fills is one portion, which names each tool and its 
     }
   }
 }
+
+fn extra_on(scoops: Str, own: Str, total: Str, ml_ahead: Int = 0) -> Text {
+  extra = Extra {
+    own: quantity_of(own).ticks,
+    total: quantity_of(total).ticks,
+    ahead: ml_ahead * tick_rate,
+  }
+
+  measure.portion_text(scoop_extra(measures_of(:scoop, scoops), extra))
+}
+
+test "an extra saves a spoon, but not whole cups" {
+  expect extra_on(cups_and_spoons, each("230ml", "250ml"), "5cup") == "1 x 1cup"
+  expect extra_on(cups_and_spoons, "20cup", "120cup") == "20 x 1cup"
+}
+
+test "an extra keeps to its own amount, unless the total would drift past its limit" {
+  expect extra_on(cups_and_spoons, "1cup", "5cup", ml_ahead: each(-40, 40)) == "1 x 1cup"
+  expect extra_on("1cup 1tbsp", "10ml", "1l", ml_ahead: 15) == "1 x 1tbsp"
+  expect extra_on("1cup 1tbsp", "10ml", "1l", ml_ahead: 16) == "nothing"
+}
+
+type Lead = Int where -60 <= it <= 60
+
+test "no other extra within the limits is nearer its own amount, or as good in fewer scoops" (
+  first: Scoop,
+  others: List<Scoop>,
+  ml: Milliliters,
+  earlier_ml: Milliliters,
+  lead: Lead,
+) {
+  measures = drawer(others + [first])
+  (largest, smallest) = (measures[0].size.ticks, measures[measures.size - 1].size.ticks)
+  scoop = if measures.all(tool => tool.size.ticks % smallest == 0) { smallest } else { largest }
+  (own, ahead) = (ml * tick_rate / each(1, 20), lead * tick_rate)
+  total = own + earlier_ml * tick_rate
+  allowed = max(max(total / 50, scoop / 2), ahead.abs())
+
+  portion = scoop_extra(measures, Extra { own, total, ahead })
+  error = measure.ticks_in(portion) - own
+  expect 10 * error.abs() <= own + 10 * scoop and (ahead + error).abs() <= allowed
+
+  var rivals = reachable(measures, own + 2 * largest)
+  rivals[0] = 0
+  for rival, scoops in rivals {
+    (rival_error, rival_miss) = ((rival - own).abs(), (ahead + rival - own).abs())
+    if rival_miss > allowed { continue }
+    expect error.abs() <= max(rival_error, own / 10)
+    if rival_error <= min(own / 10, largest - 1)
+        and rival_miss <= max(min(total / 50, largest / 4), ahead.abs()) {
+      expect portion.sum(part => part.count) <= scoops
+    }
+  }
+}

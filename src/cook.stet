@@ -7,14 +7,24 @@ import ./cue { Action }
 import ./fraction { Share }
 import ./kitchen { Kitchen }
 import ./measure { Part, amount, portion_text }
-import ./recipe { Ingredient, Recipe, Servings, cut_between }
+import ./recipe { Ingredient, Recipe, Revision, Servings, cut_between }
 import ./tally { Tally, is_cut_from }
 
-pub data Item { ingredient: Ingredient, tally: Tally }
+pub data Item { ingredient: Ingredient, revision: Revision = Revision {}, tally: Tally }
+
+// The host's total, scaled and converted for this cook.
+fn Item.wanted(self, host_servings: Servings, servings: Servings) -> Int {
+  @ingredient.scaled_total(@revision, @tally.dimension(), host_servings, servings)
+}
 
 fn Item.add(edit self, used: Share) -> List<Part> {
   if cut_between(@ingredient.amount, @tally.used, used) is some(part) { @tally.cut(part) }
   @tally.catch_up(used)
+}
+
+fn Item.leave_out(edit self, host_servings: Servings, servings: Servings) -> List<Part> {
+  @revision.kept = @tally.used
+  @tally.leave_out(@wanted(host_servings, servings))
 }
 
 // A cue, as it applies to one kitchen.
@@ -183,7 +193,7 @@ pub fn Cook.follow(edit self, action: Action) -> Instruction {
   instruction: Instruction = match action {
     :add(item, used) => :add(item, @items[item].add(used))
     :leave(item) => {
-      left_over = @items[item].tally.leave_out()
+      left_over = @items[item].leave_out(@host_servings, @kitchen.servings)
       :leave(item, left_over, @items[item].tally.total_portion())
     }
     :fetch(item, ingredient) => {

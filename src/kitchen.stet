@@ -40,6 +40,7 @@ pub spec fn Kitchen.is_fair_total(
   }
 
   total > 0
+    and tally.wanted == wanted
     and (every measure in tally.measures { measure.size.unit.dimension == dimension })
     and match first.kind {
       :scoop | :fill(_) | :scale => 100 * miss <= 20 * wanted

@@ -88,15 +88,72 @@ pub fn Ingredient.scaled(
     }
   }
 
-  (converted, original): (Int, Int) = match (@amount.unit.dimension, dimension, @density) {
+  (converted, original) = try @conversion(dimension)
+  (@amount.ticks * servings).mul_div(converted, original * host_servings, :ceiling)
+    else panic("amounts, servings and densities are limited")
+}
+
+// Two equal amounts of this food: one in a dimension's ticks, and one in the host's.
+fn Ingredient.conversion(self, dimension: Dimension) -> (Ticks, Ticks)? {
+  match (@amount.unit.dimension, dimension, @density) {
     (from, to, _) if from == to => (1, 1)
     (:weight, :volume, some(density)) => (density.volume, density.weight)
     (:volume, :weight, some(density)) => (density.weight, density.volume)
-    else => return none
+    else => none
+  }
+}
+
+// How the host's total of an ingredient has changed since it was listed.
+pub data Revision {
+  kept: Share? = fraction.all,  // the part of what was listed that isn't left out
+  extra: Int = 0,               // every extra, in the host's ticks
+}
+
+// Whether `ticks` is the least that gives each of a cook's servings as much of the host's total.
+pub spec fn Ingredient.total_scales_to(
+  self,
+  revision: Revision,
+  ticks: Int,
+  dimension: Dimension,
+  host_servings: Int,
+  servings: Int,
+) -> Bool {
+  (top, bottom): (Int, Int) = if revision.kept is some(share) {
+    (share.top, share.bottom)
+  } else {
+    (0, 1)
   }
 
-  (@amount.ticks * servings).mul_div(converted, original * host_servings, :ceiling)
-    else panic("amounts, servings and densities are limited")
+  needed =
+    @food_in(@amount.ticks * top + revision.extra * bottom, @amount.unit.dimension) * servings
+  @can_be_measured_by(dimension)
+    and @food_in(ticks - 1, dimension) * host_servings * bottom < needed
+    and needed <= @food_in(ticks, dimension) * host_servings * bottom
+}
+
+// Scales the host's total as `scaled` does the listed amount. What they kept may not be a whole
+// number of ticks, so it isn't rounded first.
+pub fn Ingredient.scaled_total(
+  self,
+  revision: Revision,
+  dimension: Dimension,
+  host_servings: Servings,
+  servings: Servings,
+) -> Int {
+  claim @total_scales_to(revision, result, dimension, host_servings, servings)
+
+  (converted, original) =
+    @conversion(dimension) else panic("an ingredient is measured one way throughout")
+  factor = i128(converted) * servings
+  kept = if revision.kept is some(share) {
+    (factor * @amount.ticks).mul_div(share.top, share.bottom, :ceiling)
+      else panic("a share is at most the whole")
+  } else {
+    0
+  }
+
+  divisor = original * host_servings
+  Int((kept + factor * revision.extra + divisor - 1).floor_div(divisor))
 }
 
 pub data Recipe { servings: Servings, ingredients: List<Ingredient> = [] }

@@ -2,8 +2,10 @@
 // use.
 import ./fraction { Fraction, Share }
 import ./measure { Measure, Part, amount, uses_only }
-import ./portions { Aim, can_measure, is_nearest_possible, is_within_half_a_measure, step_of }
-import ./quantity { Quantity, Ticks }
+import ./portions {
+  Aim, Extra, can_measure, is_nearest_possible, is_within_half_a_measure, step_of,
+}
+import ./quantity { Dimension, Quantity, Ticks }
 
 // What a cook has added, and what they have left, may each be off by one part in this many.
 const pace_leeway = 20
@@ -11,11 +13,21 @@ const pace_leeway = 20
 pub type Tally {
   pub readonly measures: Frozen<List<Measure>>,  // the largest first
   pub readonly listed: List<Part>,
-  pub readonly left: List<Part>,
-  pub readonly told: Int = 0,        // in ticks
+  pub readonly left: List<Part>,     // of what was listed
+  pub readonly told: Int = 0,        // of what was listed, in ticks
   pub readonly used: Share? = none,  // by the host, as of the latest ADD
   pub readonly is_rest_left_out: Bool = false,
+  // every extra, in ticks. It's kept apart so that no ADD depends on it.
+  pub readonly extra: Int = 0,
+  pub readonly wanted: Int,  // the host's total, scaled
+
+  // How far off the list or a LEAVE left the total, or half a step if that's more.
+  pub readonly rounding: ProofOnly<Int>,
 }
+  // However many extras there are, their rounding doesn't pile up.
+  claim (@total() - @wanted).abs() <= max(@wanted / 50, @rounding)
+  claim step_of(@measures) / 2 <= @rounding and not @measures.is_empty()
+
   // Nothing is lost or gained by rounding.
   claim @told + amount(@left) == amount(@listed)
 
@@ -31,10 +43,14 @@ pub type Tally {
     or has_little_rounding(@measures, amount(@listed), due(amount(@listed), @used), @told)
 
 // All that the cook has been told to add.
-pub spec fn Tally.in_bowl(self) -> Int { @told }
+pub spec fn Tally.in_bowl(self) -> Int { @told + @extra }
 
 pub spec fn Tally.total(self) -> Int {
-  amount(@listed) - if @is_rest_left_out { amount(@left) } else { 0 }
+  amount(@listed) + @extra - if @is_rest_left_out { amount(@left) } else { 0 }
+}
+
+pub spec fn Tally.rounding_now(self) -> Int {
+  max((@total() - @wanted).abs(), step_of(@measures) / 2)
 }
 
 // The part of a total that the cook would have used if they could match the host, to a tick.
@@ -79,19 +95,49 @@ pub spec fn Tally.is_fair_cue(self, ticks: Int, used: Share) -> Bool {
   is_counted(@measures) or 10 * (ticks - own).abs() <= own + 10 * step_of(@measures)
 }
 
-pub spec fn Tally.is_unused(self) -> Bool { @told == 0 and @used is none and not @is_rest_left_out }
+// Whether `ticks` will do for an extra that takes the host's scaled total to `wanted`.
+pub spec fn Tally.is_fair_extra(self, ticks: Int, wanted: Int) -> Bool {
+  first = @measures.first() else return false
+  (own, miss) = (wanted - @wanted, @total() + ticks - wanted)
+  if first.kind is not :scoop {
+    return -first.size.ticks < 2 * miss and (2 * miss <= first.size.ticks or ticks == 0)
+  }
+
+  step = step_of(@measures)
+  10 * (ticks - own).abs() <= own + 10 * step
+    and (50 * miss.abs() <= wanted
+      or 2 * miss.abs() <= step
+      or miss.abs() <= (@total() - @wanted).abs())
+}
+
+pub spec fn Tally.is_unused(self) -> Bool {
+  @told == 0
+    and @extra == 0
+    and @used is none
+    and not @is_rest_left_out
+    and @rounding == @rounding_now()
+}
 
 pub fn Tally.new(measures: [Measure], wanted: fraction.Positive) -> Tally {
   require not measures.is_empty()
-  claim result.measures == measures and result.is_unused()
+  claim result.measures == measures and result.wanted == wanted and result.is_unused()
   claim amount(result.listed) > 0
   claim is_within_half_a_measure(measures, amount(result.listed) - wanted)
     or wanted < amount(result.listed) <= measures[0].size.ticks
   claim if measures is [only] and wanted % only.size.ticks == 0 { amount(result.listed) == wanted }
 
   total = portions.near(measures, wanted)
-  Tally { measures: Frozen.of(copy measures), listed: total, left: total }
+  spec rounding = max((amount(total) - wanted).abs(), step_of(measures) / 2)
+  Tally {
+    measures: Frozen.of(copy measures),
+    listed: total,
+    left: total,
+    wanted,
+    rounding: proof_only(rounding),
+  }
 }
+
+pub fn Tally.dimension(self) -> Dimension { @measures[0].size.unit.dimension }
 
 // Keeps one copy of the measures, if the other tally has the same ones.
 pub fn Tally.share_measures(edit self, other: Tally) {
@@ -149,13 +195,44 @@ pub fn Tally.catch_up(edit self, used: Share) -> List<Part> {
   now
 }
 
-// Returns what the cook has left over.
-pub fn Tally.leave_out(edit self) -> List<Part> {
+// Returns what the cook should add, now that an extra has made the host's scaled total `wanted`.
+pub fn Tally.add_extra(edit self, wanted: Int) -> List<Part> {
+  require wanted >= @wanted
+  claim identical(self, Tally { ..old self, extra: @extra, wanted })
+  claim @extra == old @extra + amount(result) and uses_only(result, @measures)
+  claim (old self).is_fair_extra(amount(result), wanted)
+
+  total = @total_ticks()
+  portion = if @measures[0].kind is :scoop {
+    portions.scoop_extra(@measures, Extra {
+      own: wanted - @wanted,
+      total: wanted,
+      ahead: total - @wanted,
+    })
+  } else {
+    nearest_steps(@measures[0], wanted - total)
+  }
+
+  @extra += measure.ticks_in(portion)
+  @wanted = wanted
+  portion
+}
+
+// A tie goes up, and nothing is taken back out.
+fn nearest_steps(step: Measure, ticks: Int) -> List<Part> {
+  count = (2 * ticks + step.size.ticks).floor_div(2 * step.size.ticks)
+  if count > 0 { [Part { measure: step, count }] } else { [] }
+}
+
+// Returns what the cook has left over. `wanted` is the host's scaled total, without their rest.
+pub fn Tally.leave_out(edit self, wanted: Int) -> List<Part> {
   require not @is_rest_left_out
-  claim identical(self, Tally { ..old self, is_rest_left_out: true })
-  claim result == @left
+  claim identical(self, Tally { ..old self, is_rest_left_out: true, wanted, rounding: @rounding })
+  claim result == @left and @rounding == @rounding_now()
 
   @is_rest_left_out = true
+  @wanted = wanted
+  @rounding = proof_only(max((@told + @extra - wanted).abs(), step_of(@measures) / 2))
   @left
 }
 
@@ -166,7 +243,7 @@ pub fn Tally.total_portion(self) -> List<Part> {
 }
 
 fn Tally.total_ticks(self) -> Int {
-  if @is_rest_left_out { @told } else { measure.ticks_in(@listed) }
+  @extra + if @is_rest_left_out { @told } else { measure.ticks_in(@listed) }
 }
 
 fn ticks_due(total: Int, used: Share?) -> Int {

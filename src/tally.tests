@@ -188,3 +188,22 @@ test "with any scoops, a cue is within 10% of its own share, plus the largest" (
   measures = drawer(scoops + [scoop])
   expect_fair_cues(measures, measures[0].size.ticks, ml, pairs)
 }
+
+test "two thousand small extras don't pile up" {
+  (kind, sizes, step): (measure.Kind, Str, Str) = each(
+    (:scoop, cups_and_spoons, "1/4tsp"),
+    (:scoop, "1cup 1tbsp", "1tbsp"),
+    (:scoop, "1/3cup 1/4cup", "1/3cup"),
+    (:scale, "5g", "5g"),
+  )
+  (half_step, extra) = (quantity_of(step).ticks / 2, each(1, 7, 14, 75, 140) * tick_rate / 10)
+  var wanted = 240 * tick_rate, added = 0, tally = Tally(measures_of(kind, sizes), 240 * tick_rate)
+  added += measure.ticks_in(tally.catch_up(fraction.all))
+  for _ in 0..2_000 {
+    wanted += extra
+    added += measure.ticks_in(tally.add_extra(wanted))
+    expect (added - wanted).abs() <= max(if kind is :scoop { wanted / 50 } else { 0 }, half_step)
+  }
+
+  expect measure.ticks_in(tally.total_portion()) == added
+}

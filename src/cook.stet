@@ -7,7 +7,8 @@ import ./cue { Action }
 import ./fraction { Share }
 import ./kitchen { Kitchen }
 import ./measure { Part, amount, portion_text }
-import ./recipe { Ingredient, Recipe, Revision, Servings, cut_between }
+import ./quantity { Ticks }
+import ./recipe { Ingredient, Recipe, Revision, Servings, cut_between, cut_for }
 import ./tally { Tally, is_cut_from }
 
 pub data Item { ingredient: Ingredient, revision: Revision = Revision {}, tally: Tally }
@@ -22,6 +23,17 @@ fn Item.add(edit self, used: Share) -> List<Part> {
   @tally.catch_up(used)
 }
 
+fn Item.add_extra(
+  edit self,
+  extra: Ticks,
+  host_servings: Servings,
+  servings: Servings,
+) -> List<Part> {
+  if @ingredient.amount.unit is :piece and cut_for(extra) is some(part) { @tally.cut(part) }
+  @revision.extra += extra
+  @tally.add_extra(@wanted(host_servings, servings))
+}
+
 fn Item.leave_out(edit self, host_servings: Servings, servings: Servings) -> List<Part> {
   @revision.kept = @tally.used
   @tally.leave_out(@wanted(host_servings, servings))
@@ -30,6 +42,7 @@ fn Item.leave_out(edit self, host_servings: Servings, servings: Servings) -> Lis
 // A cue, as it applies to one kitchen.
 pub type Instruction =
   | add(item: Size, portion: List<Part>)
+  | more(item: Size, extra: List<Part>, total: List<Part>)
   | leave(item: Size, left_over: List<Part>, total: List<Part>)
   | fetch(item: Size, listed: List<Part>)
   | time(Time)
@@ -40,14 +53,18 @@ pub type Instruction =
 spec fn Instruction.parts(self) -> [Part] {
   match self {
     :add(_, portion) | :fetch(_, portion) => portion
-    :leave(_, portion, total) => portion + total
+    :more(_, portion, total) | :leave(_, portion, total) => portion + total
     :time(_) | :heat(_) | :say => []
   }
 }
 
 pub spec fn added(instructions: [Instruction], item: Int) -> Int {
   instructions.sum(instruction => match instruction {
-    :add(named, portion) => if named == item { amount(portion) } else { 0 }
+    :add(named, portion) | :more(named, portion, _) => if named == item {
+      amount(portion)
+    } else {
+      0
+    }
     :leave(_, _, _) | :fetch(_, _) | :time(_) | :heat(_) | :say => 0
   })
 }
@@ -55,7 +72,10 @@ pub spec fn added(instructions: [Instruction], item: Int) -> Int {
 // The last total that a cue has given for an ingredient, if any has.
 spec fn changed_total(instructions: [Instruction], item: Int) -> Int? {
   last = try instructions.last()
-  if last is :leave(named, _, total) and named == item { return amount(total) }
+  if last is :more(named, _, total) | :leave(named, _, total) and named == item {
+    return amount(total)
+  }
+
   changed_total(instructions[..instructions.size - 1], item)
 }
 
@@ -135,6 +155,13 @@ pub fn Cook.follow(edit self, action: Action) -> Instruction {
   // Whatever the cues are, the cook is never told to use more than that.
   claim every at in 0..@items.size { added(@heard, at) <= @latest_total(at) }
 
+  // **Extras.** The total goes up by just what the cook adds, which is near the host's extra.
+  claim if action is :more(item, _) {
+    result is :more(named, extra, total)
+      and named == item
+      and amount(total) == (old self).latest_total(item) + amount(extra)
+  }
+
   // **Leaving out.** The new total is just what the cook has added, and the rest is left over.
   claim if action is :leave(item) {
     result is :leave(named, left_over, total)
@@ -170,6 +197,7 @@ pub fn Cook.follow(edit self, action: Action) -> Instruction {
     item = @items[at]
     match action {
       :add(named, used) if named == at => item.tally.used == used
+      :more(named, _) if named == at => item.tally.used == was.tally.used
       :leave(named) if named == at =>
         item.tally.used == was.tally.used and item.tally.is_rest_left_out
       else => identical(item, was)
@@ -192,6 +220,10 @@ pub fn Cook.follow(edit self, action: Action) -> Instruction {
 
   instruction: Instruction = match action {
     :add(item, used) => :add(item, @items[item].add(used))
+    :more(item, extra) => {
+      portion = @items[item].add_extra(extra, @host_servings, @kitchen.servings)
+      :more(item, portion, @items[item].tally.total_portion())
+    }
     :leave(item) => {
       left_over = @items[item].leave_out(@host_servings, @kitchen.servings)
       :leave(item, left_over, @items[item].tally.total_portion())
@@ -221,6 +253,8 @@ pub fn Cook.has_used_everything(self) -> Bool {
 pub fn Cook.cue_line(self, number: Int, instruction: Instruction, note: Str) -> Text {
   words: Text = match instruction {
     :add(item, portion) => "ADD {@name_of(item)}: {portion_text(portion)}"
+    :more(item, extra, total) =>
+      "MORE {@name_of(item)}: {portion_text(extra)}, total {portion_text(total)}"
     :leave(item, left_over, total) =>
       "LEAVE {@name_of(item)}: {portion_text(left_over)}, total {portion_text(total)}"
     :fetch(item, listed) => "FETCH {@name_of(item)}: {portion_text(listed)}"

@@ -113,7 +113,7 @@ fn play_cues(host_amount: Str, lines: [Text], joining: Str) -> List<Text> {
   for line in lines {
     :change(:publish(call, _)) = requests.parse_host_command(line) else panic("not a cue")
     instruction = cook.follow(show.publish(call).action)
-    sent += cook.cue_line(show.cue_count, instruction, "")
+    sent += cook.cue_line(show.cue_count, instruction, call.note)
   }
 
   sent.lines().map(line => "{line.cut_text(": ").1 else panic("no amount")}")
@@ -264,4 +264,44 @@ test "a fetched ingredient gives what it would have if it had been listed" (
   lines: List<Text> = ["ADD 1/3 of food", "ADD 1/4 of food", "LEAVE food"]
   fetching = ["FETCH late {food.amount}"] + lines.map(line => line.replace("food", "late"))
   expect play_cues("1cup", fetching, joining)[1..] == play_cues(food.amount, lines, joining)
+}
+
+test "more flour raises the total, and the rest is what it was" {
+  lines: List<Text> = [
+    "ADD 450g food",
+    each("MORE 30g food | it's sticky", "MORE 0.03kg of food | it's sticky"),
+    "ADD rest of food",
+  ]
+  expect play_cues("500g 1cup=125g", lines, "2 metric scale=1g") == [
+    "250g on the scale",
+    "225g on the scale",
+    "15g on the scale, total 265g on the scale | it's sticky",
+    "25g on the scale",
+  ]
+  expect play_cues("500g 1cup=125g", lines, "4 us 1cup 1/4cup") == [
+    "4 x 1cup",
+    "3 x 1cup + 2 x 1/4cup",
+    "1 x 1/4cup, total 4 x 1cup + 1 x 1/4cup | it's sticky",
+    "2 x 1/4cup",
+  ]
+}
+
+test "extra eggs keep the total nearest to the host's" {
+  egg: Text = each("MORE 1 food", "MORE 1 of food")
+  lines: List<Text> = ["ADD all of food", egg, egg, egg, egg]
+  expect play_cues("2", lines, "1 us")
+    == ["1", "1", "nothing, total 1", "nothing, total 1", "nothing, total 1", "1, total 2"]
+  expect play_cues("2", lines, "6 us")
+    == ["3", "3", "2, total 5", "1, total 6", "2, total 8", "1, total 9"]
+}
+
+test "a scooped extra isn't lost in the list's rounding" {
+  expect play_cues("990g 1cup=125g", ["ADD all of food", "MORE 10g food"], "4 us {cups_and_spoons}")
+    == ["8 x 1cup", "8 x 1cup", "1 x 1tbsp + 1 x 1tsp, total 8 x 1cup + 1 x 1tbsp + 1 x 1tsp"]
+}
+
+test "an extra half lemon makes a cut" {
+  lines: List<Text> = ["MORE 1/2 food", "ADD 1 food", "ADD rest of food"]
+  expect play_cues("2", lines, "4 us") == ["2", "1/2, total 2-1/2", "1", "1"]
+  expect play_cues("2", lines, "6 us") == ["3", "1, total 4", "1-1/2", "1-1/2"]
 }

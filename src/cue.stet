@@ -1,7 +1,7 @@
 // A cue on its way: as the host calls it, and then as it's published to every kitchen.
 import ./cooking { Temperature, Time }
 import ./fraction { Share }
-import ./quantity { Quantity }
+import ./quantity { Quantity, Ticks }
 import ./recipe { Ingredient, Name }
 
 // How much of an ingredient the host adds. A share is of the recipe's whole amount.
@@ -9,6 +9,7 @@ pub type Dose = share(Share) | amount(Quantity) | rest
 
 pub type Direction =
   | add(ingredient: Name, dose: Dose)
+  | more(ingredient: Name, amount: Quantity)
   | leave(ingredient: Name)
   | fetch(Ingredient)
   | time(Time)
@@ -21,6 +22,7 @@ pub data Call { direction: Direction, note: Text }
 // this cue and all the earlier ones.
 pub type Action =
   | add(item: Size, used: Share)
+  | more(item: Size, extra: Ticks)
   | leave(item: Size)
   | fetch(item: Size, ingredient: Ingredient)
   | time(Time)
@@ -44,6 +46,10 @@ pub spec fn Cue.is_right_for(self, ingredients: [Ingredient]) -> Bool {
   match (@call.direction, @action) {
     (:add(name, _), :add(item, _)) | (:leave(name), :leave(item)) =>
       ingredients.get(item) is some(ingredient) and ingredient.name == name
+    (:more(name, amount), :more(item, extra)) => ingredients.get(item) is some(ingredient)
+      and ingredient.name == name
+      and ingredient.amount.unit.dimension == amount.unit.dimension
+      and extra == amount.ticks
     (:fetch(called), :fetch(item, published)) =>
       published == called and ingredients.get(item) == called
     (:time(called), :time(published)) => published == called

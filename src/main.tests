@@ -306,6 +306,8 @@ test "a show can end once the host has left out what they don't need" {
       expect send("ann", line) == "ERR over there is no water left"
     }
 
+    expect send("ann", "MORE 20g water") == "OK 4"
+    expect receive("di") == "CUE 4 MORE water: 10g on the scale, total 160g on the scale"
     expect send("ann", "END") == "OK"
     expect receive("di") == "END"
   })
@@ -332,6 +334,51 @@ test "a fetched ingredient never joins the list, even after a restart" {
     power_loss()
     start([])
     expect send("again", join) == "OK\nLIST eggs: 4\n{cues}"
+  })
+}
+
+test "a change to the recipe needs a live show, can be sent again, and does nothing if refused" {
+  with_broker(() => {
+    out_of_place = ["MORE 30g flour", "LEAVE flour", "FETCH rice 1cup"]
+    sign_in("ann", "ann")
+    send_all("ann", ["NEW dough 4", "INGREDIENT flour 500g"])
+    for line in out_of_place {
+      expect send("ann", line) == "ERR stage the show isn't open yet"
+    }
+
+    send_all("ann", ["OPEN"])
+    for _ in 0..2 {
+      expect send("ann", "CUE 1 MORE 30g flour\nCUE 2 FETCH salt 1tsp\nCUE 3 LEAVE salt")
+        == "OK 1\nOK 2\nOK 3"
+    }
+
+    for (line, code) in [
+      ("CUE 1 MORE 40g flour", "number"),
+      ("FETCH salt 1tsp", "exists"),
+      ("MORE 1g rice", "missing"),
+      ("LEAVE rice", "missing"),
+      ("MORE 1cup flour", "bad"),
+      ("MORE 1/2 of flour", "bad"),
+      ("MORE rest of flour", "bad"),
+      ("MORE 999471g flour", "bad"),
+    ] {
+      expect send("ann", line).starts_with("ERR {code} ")
+    }
+
+    heard = """
+      OK
+      LIST flour: 500g on the scale
+      CUE 1 MORE flour: 30g on the scale, total 530g on the scale
+      CUE 2 FETCH salt: 1 x 1tsp
+      CUE 3 LEAVE salt: 1 x 1tsp, total nothing
+      LIVE
+      """
+    expect send("di", "JOIN dough 4 metric scale=1g 1tsp") == heard
+    expect send("ann", "MORE 999470g flour") == "OK 4"
+    send_all("ann", ["LEAVE flour"])
+    expect send("ann", "MORE 1g flour") == "ERR bad that would be too much flour in all"
+    send_all("ann", ["END"])
+    for line in out_of_place { expect send("ann", line) == "ERR stage the show has ended" }
   })
 }
 

@@ -80,6 +80,10 @@ spec fn is_direction(words: [Str], direction: Direction) -> Bool {
       ingredient == name and is_dose(word, dose)
     (["ADD", word, name], :add(ingredient, :amount(amount))) =>
       ingredient == name and is_quantity(word, amount)
+    (["MORE", word, "of", name], :more(ingredient, amount)) =>
+      ingredient == name and is_dose(word, :amount(amount))
+    (["MORE", word, name], :more(ingredient, amount)) =>
+      ingredient == name and is_quantity(word, amount)
     (["LEAVE", name], :leave(ingredient)) => ingredient == name
     (["FETCH", name, amount, ..], :fetch(ingredient)) =>
       is_ingredient(name, amount, words[3..], ingredient)

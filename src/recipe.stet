@@ -34,10 +34,14 @@ pub data Ingredient {
 pub fn Ingredient.smallest_part(self) -> Ticks { @cut.gcd(@amount.ticks) }
 
 // Returns the part that the host cuts a piece into, by going from one share of `amount` to the
-// next. Only halves, thirds and quarters count, since a fifth of the eggs doesn't mean slicing one.
+// next.
 pub fn cut_between(amount: Quantity, before: Share?, after: Share) -> Ticks? {
   if amount.unit is not :piece { return none }
-  added = try fraction.part_between(amount.ticks, before, after)
+  cut_for(try fraction.part_between(amount.ticks, before, after))
+}
+
+// Only halves, thirds and quarters count, since a fifth of the eggs doesn't mean slicing one.
+pub fn cut_for(added: Int) -> Ticks? {
   part = added.gcd(quantity.tick_rate)
   if quantity.tick_rate / part is 2..=4 { part } else { none }
 }

@@ -51,7 +51,7 @@ pub fn parse_host_command(line: [u8]) -> HostCommand {
       :change(:add_ingredient(with_detail(parse_ingredient(name, amount), detail)))
     ["OPEN"] => :change(:open)
     ["END"] => :change(:end)
-    ["CUE", number, "ADD" | "LEAVE" | "FETCH" | "TIME" | "HEAT" | "SAY", ..] =>
+    ["CUE", number, "ADD" | "MORE" | "LEAVE" | "FETCH" | "TIME" | "HEAT" | "SAY", ..] =>
       :change(:publish(parse_call(words[2..]), parse_cue_number(number)))
     else => :change(:publish(parse_call(words), none))
   }
@@ -76,6 +76,12 @@ fn parse_direction(words: [Str]) -> Direction {
   match words {
     ["ADD", dose, "of", name] => :add(parse_name(name), parse_dose(dose))
     ["ADD", amount, name] => :add(parse_name(name), :amount(parse_quantity(amount)))
+    ["MORE", dose, "of", name] => {
+      :amount(amount) =
+        parse_dose(dose) else fail Refusal(:bad, "an extra is an amount, and not a share")
+      :more(parse_name(name), amount)
+    }
+    ["MORE", amount, name] => :more(parse_name(name), parse_quantity(amount))
     ["LEAVE", name] => :leave(parse_name(name))
     ["FETCH", name, amount] => :fetch(parse_ingredient(name, amount))
     ["FETCH", name, amount, detail] => :fetch(with_detail(parse_ingredient(name, amount), detail))
@@ -116,11 +122,12 @@ table usage(command: Str) -> Str? {
   "RESUME"        => "RESUME show"
   "INGREDIENT"    => "INGREDIENT name amount [volume=weight | cut=part]"
   "ADD"           => "ADD amount ingredient [| note], or ADD share of ingredient [| note]"
+  "MORE"          => "MORE amount ingredient [| note]"
   "LEAVE"         => "LEAVE ingredient [| note]"
   "FETCH"         => "FETCH name amount [volume=weight | cut=part] [| note]"
   "TIME"          => "TIME duration [| note]"
   "HEAT"          => "HEAT temperature [| note]"
-  "CUE"           => "CUE number, and then ADD, LEAVE, FETCH, TIME, HEAT or SAY"
+  "CUE"           => "CUE number, and then ADD, MORE, LEAVE, FETCH, TIME, HEAT or SAY"
   "SAY"           => "SAY note"
   "DELETE"        => "DELETE show"
   "OPEN" or "END" => "it with nothing after it"

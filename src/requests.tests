@@ -17,6 +17,11 @@ test "a host's malformed or out-of-range argument is refused" {
     "ADD 0 of flour",
     "ADD -1/2 of flour",
     "ADD 100 g flour",
+    "MORE flour",
+    "MORE 0g flour",
+    "MORE all of flour",
+    "MORE 0.5 of eggs",
+    "MORE 2/2 of eggs",
     "LEAVE",
     "LEAVE Flour",
     "LEAVE 100g flour",
@@ -43,6 +48,7 @@ const commands: [(Str, Str)] = [
   ("OPEN", ""),
   ("END", ""),
   ("ADD 1/2 of flour | ", "sift it"),
+  ("MORE 30g flour | ", "it's sticky"),
   ("LEAVE water | ", "wet enough"),
   ("FETCH sugar 100g 1cup=200g | ", "I forgot"),
   ("TIME 90s | ", "each side"),

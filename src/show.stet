@@ -2,6 +2,7 @@
 import server/store
 import ./cue { Action, Call, Cue, Dose }
 import ./fraction { Fraction, Share, grows_by }
+import ./quantity { Quantity, Ticks }
 import ./recipe { Ingredient, Name, Recipe, Servings }
 import ./refusal { Refusal }
 
@@ -22,6 +23,7 @@ pub type Show {
   pub readonly cue_count: Size = 0,
   used: Map<Text, Share> = Map(),  // for each ingredient that an ADD or a LEAVE has named
   fetched: List<Ingredient> = [],
+  extras: Map<Text, Ticks> = Map(),  // the sum of each ingredient's
 }
 
 pub Show is store.Row
@@ -34,6 +36,8 @@ pub spec fn Show.ingredients(self) -> [Ingredient] { @recipe.ingredients + @fetc
 
 // How much of an ingredient the host has added or left out so far, if any.
 pub spec fn Show.used_of(self, name: Str) -> Share? { @used.get(name) }
+
+pub fn Show.extra_of(self, name: Str) -> Int { @extras.get(name) else 0 }
 
 // What's true of every show that this module's functions make. As a claim on the type, it would be
 // tested on each row that's read, so state.stet proves it of the saved shows instead.
@@ -146,7 +150,28 @@ pub fn Show.publish(edit self, call: Call) -> Cue {
       cue_count: old @cue_count + 1,
       used: @used,
       fetched: @fetched,
+      extras: @extras,
     })
+  }
+
+  claim every name: Text {
+    @extra_of(name)
+      == (old self).extra_of(name)
+        + if succeeds and call.direction is :more(named, amount) and named == name {
+          amount.ticks
+        } else {
+          0
+        }
+  }
+
+  // An extra is taken even when none is left, so long as the sum is still an amount.
+  claim if old @stage is :live
+      and old @cue_count < 2_000
+      and call.direction is :more(name, amount) {
+    succeeds
+      == ((old self).find(name) is some((_, found))
+        and found.amount.unit.dimension == amount.unit.dimension
+        and found.amount.ticks + (old self).extra_of(name) + amount.ticks <= quantity.max_ticks)
   }
 
   // Whatever has been cued, the host can always finish an ingredient.
@@ -165,6 +190,7 @@ pub fn Show.publish(edit self, call: Call) -> Cue {
 
   action: Action = match call.direction {
     :add(name, dose) => @use_ingredient(name, dose)
+    :more(name, amount) => @add_extra(name, amount)
     :leave(name) => @leave_out(name)
     :fetch(ingredient) => @fetch(ingredient)
     :time(time) => :time(time)
@@ -197,9 +223,13 @@ pub fn Show.end(edit self) {
 
 fn Show.is_used_up(self, name: Str) -> Bool { @used.get(name) is some(share) and share.is_one() }
 
+fn Show.find_known(self, name: Name) -> (Size, Ingredient) {
+  @find(name) else fail Refusal(:missing, "the recipe has no {name}")
+}
+
 // Finds an ingredient that the host still has some of.
 fn Show.find_unused(self, name: Name) -> (Size, Ingredient) {
-  found = @find(name) else fail Refusal(:missing, "the recipe has no {name}")
+  found = @find_known(name)
   if @is_used_up(name) { fail Refusal(:over, "there is no {name} left") }
   found
 }
@@ -209,6 +239,22 @@ fn Show.use_ingredient(edit self, name: Name, dose: Dose) -> Action {
   used = used_after(ingredient, @used.get(name), dose)
   @used[name] = used
   :add(item, used)
+}
+
+fn Show.add_extra(edit self, name: Name, amount: Quantity) -> Action {
+  (item, ingredient) = @find_known(name)
+  listed = ingredient.amount
+  if amount.unit.dimension != listed.unit.dimension {
+    fail Refusal(:bad, "give a {listed.unit.dimension.name} of {name}")
+  }
+
+  extra = @extra_of(name) + amount.ticks
+  if listed.ticks + extra > quantity.max_ticks {
+    fail Refusal(:bad, "that would be too much {name} in all")
+  }
+
+  @extras[name] = extra
+  :more(item, amount.ticks)
 }
 
 fn Show.leave_out(edit self, name: Name) -> Action {

@@ -137,6 +137,7 @@ test "changes to the recipe count toward the quotas, but the rest can always be 
   expect state.run("FETCH rice 1cup") fails Refusal { code: :full, .. }
   for _ in 1..2_000 { state.run("SAY stir") }
 
+  expect state.run("MORE 30g flour") fails Refusal { code: :full, .. }
   state.run("LEAVE salt")
   expect state.progress("id").cue_count == 2_001
 }

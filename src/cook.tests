@@ -1,7 +1,7 @@
 // The claims stop short of the whole lines that are sent. These tests play shows, and read those
 // lines back as a cook would.
 import ./quantity { System }
-import ./reading { read_line, seconds_in, size_of }
+import ./reading { read_change, read_line, read_portion, seconds_in, size_of }
 import ./recipe { Servings }
 import ./requests
 import ./samples { Scoop, cups_and_spoons, ingredient_of, kitchen_of }
@@ -304,4 +304,118 @@ test "an extra half lemon makes a cut" {
   lines: List<Text> = ["MORE 1/2 food", "ADD 1 food", "ADD rest of food"]
   expect play_cues("2", lines, "4 us") == ["2", "1/2, total 2-1/2", "1", "1"]
   expect play_cues("2", lines, "6 us") == ["3", "1, total 4", "1-1/2", "1-1/2"]
+}
+
+type Grams = Int where 1 <= it <= 400
+type Move = add(Denominator) | more(Grams) | leave
+
+// The model counts shares in these parts, which every denominator divides.
+const all_parts = 27_720
+
+// Returns the cues that a host could send for these moves, ending with none left. Each comes with
+// the host's total after it, in parts of a gram or whatever else `unit` is.
+fn host_cues(listed: Int, unit: Str, moves: [Move]) -> List<(Text, Int)> {
+  var cues = List<(Text, Int)>(), left = all_parts, total = listed * all_parts
+  for move in moves {
+    match move {
+      :add(bottom) if all_parts / bottom <= left => {
+        left -= all_parts / bottom
+        cues.push(("ADD 1/{bottom} of food", total))
+      }
+      :more(extra) => {
+        total += extra * all_parts
+        cues.push(("MORE {extra}{unit} food", total))
+      }
+      :leave if left > 0 => {
+        (total, left) = (total - listed * left, 0)
+        cues.push(("LEAVE food", total))
+      }
+      :add(_) | :leave => {}
+    }
+  }
+
+  if left > 0 { cues.push(("ADD rest of food", total)) }
+  cues
+}
+
+test "whatever the host changes, a cook ends at their latest total, and no extra changes an ADD" (
+  listed: Grams,
+  servings: Handful,
+  system: System,
+  scoops: List<Scoop>,
+  has_odd_cup: Bool,
+  scale: Scale?,
+  moves: List<Move>,
+) {
+  tools = Set.of(scoops.map(scoop => "{scoop.size}")).keys()
+    + [if has_odd_cup { "237ml" } else { "" }, "{scale?.word else ""}"]
+  (host_amount, joining) = ("{listed}g 1cup=125g", "{servings} {system.name} {tools.join(" ")}")
+  lines = host_cues(listed, "g", moves).map(cue => cue.0)
+  portions = play_cues(host_amount, lines, joining)
+  var total = read_portion(portions[0], tools), added = 0, adds = List<Text>()
+  for at, line in lines {
+    portion = portions[at + 1]
+    if line.starts_with("ADD") {
+      added += read_portion(portion, tools)
+      adds.push(portion)
+    } else {
+      (size, new_total) = read_change(portion, tools)
+      if line.starts_with("MORE") {
+        expect new_total == total + size
+        added += size
+      } else {
+        expect new_total == total - size and new_total == added
+      }
+
+      total = new_total
+    }
+
+    expect added <= total
+  }
+
+  expect added == total
+  expect play_cues(host_amount, lines.filter(line => line.starts_with("ADD")), joining)[1..] == adds
+}
+
+test "an extra that's weighed, counted or guessed raises the total to the nearest step" (
+  listed: Handful,
+  servings: Handful,
+  moves: List<Move>,
+) {
+  // `converted` is one of the host's units, as the cook measures it.
+  (unit, detail, tool, first_step, converted): (Str, Str, Text, Str, Str) = each(
+    ("g", "", "scale=1g", "1g", "1g"),
+    ("tsp", "1cup=120g", "scale=1/16oz", "1/16oz", "2.5g"),
+    ("g", "", "", "5g", "1g"),
+    ("", "", "", "1", "1"),
+  )
+  whole = 200 + listed  // so that a guess goes in its largest step
+  cues = host_cues(whole, unit, moves)
+  portions = play_cues("{whole}{unit} {detail}", cues.map(cue => cue.0), "{servings} metric {tool}")
+  var total = read_portion(portions[0], [tool]), step = size_of(first_step)
+  for at, (line, hosts) in cues {
+    if line.words().list() is ["ADD", share, ..] {
+      if not unit.is_empty() or share == "rest" { continue }
+      bottom = share.trim_prefix("1/").to_int() else panic("not a share")
+      parts = bottom / bottom.gcd(whole)
+      if parts <= 4 { step = step.gcd(reading.one / parts) }
+      continue
+    }
+
+    (_, new_total) = read_change(portions[at + 1], [tool])
+    common = step.gcd(size_of(converted))  // Dividing by this keeps the product in an Int.
+    scaled = hosts * servings * (size_of(converted) / common)
+    nearest = common * to_nearest(scaled, 4 * all_parts, step / common)
+    if line.starts_with("MORE") { expect new_total == max(total, nearest) }
+    total = new_total
+  }
+}
+
+test "a total names each tool once, however many extras used it" {
+  halves: List<Text> = List.filled(3, "MORE 1/2tsp food")
+  expect play_cues("1tsp", halves, "4 us 1tsp")[3] == "1/2 x 1tsp, total 2 x 1tsp + 1/2 x 1tsp"
+
+  cups: List<Text> = List.filled(30, "MORE 237ml food")
+  expect play_cues("2l", cups, "4 metric 250ml 237ml")[30]
+    == "1 x 237ml, total 8 x 250ml + 30 x 237ml"
 }

@@ -202,6 +202,27 @@ test "cooks who join while two connections publish all get the same cues, once a
   })
 }
 
+test "cooks who join while two connections change the recipe hear what a latecomer does" {
+  with_broker(() => {
+    open_pancakes()
+    sign_in("phone", "ann")
+    send_all("phone", ["RESUME pancakes"])
+    lines = [
+      ("one", join_di),
+      ("ann", "FETCH salt 1tsp\nMORE 30g flour\nADD 1/2 of flour"),
+      ("two", join_di),
+      ("phone", "FETCH salt 2tsp\nLEAVE flour\nMORE 1tsp salt"),
+    ]
+    replies = simulate(only: [], () => tasks.map(lines, ((name, line)) => send(name, line)))
+    expect replies.count(reply => reply.starts_with("ERR exists")) == 1
+    late = send("late", join_di).lines().filter(line => line != "LIVE")
+    for at in [0, 2] {
+      heard = "{replies[at]}\n{receive(lines[at].0)}"
+      expect heard.lines().filter(line => line != "LIVE") == late
+    }
+  })
+}
+
 test "a shutdown tells the cooks, and doesn't wait for them" {
   with_broker(() => {
     open_pancakes()

@@ -56,6 +56,25 @@ pub fn read_line(line: Str, tools: [Text]) -> (Text, Int) {
   (name, portion.split_text(" + ").map(part => read_part(part, tools)).sum())
 }
 
+// Reads the end of a MORE or a LEAVE, which is an amount and then a total.
+pub fn read_change(text: Str, tools: [Text]) -> (Int, Int) {
+  (portion, some(total)) = text.cut_text(", total ") else panic("no total")
+  (read_portion(portion, tools), read_portion(total, tools))
+}
+
+// Also checks that no tool is named twice, but for once full and once partly filled.
+pub fn read_portion(portion: Str, tools: [Text]) -> Int {
+  var named = Set<(Text, Bool)>(), sum = 0
+  for part in portion.split_text(" + ") {
+    (count, scoop) = part.cut_text(" x ")
+    is_new = named.add(("{scoop else ""}", scoop is not none and count.has('/')))
+    expect is_new
+    sum += read_part(part, tools)
+  }
+
+  sum
+}
+
 fn read_part(part: Str, tools: [Text]) -> Int {
   match part.words().list() {
     ["nothing"] => 0

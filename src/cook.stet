@@ -18,6 +18,13 @@ fn Item.wanted(self, host_servings: Servings, servings: Servings) -> Int {
   @ingredient.scaled_total(@revision, @tally.dimension(), host_servings, servings)
 }
 
+spec fn Item.aims_at_hosts_total(self, host_servings: Int, servings: Int) -> Bool {
+  @tally.measures.first() is some(first)
+    and @ingredient.total_scales_to(
+      @revision, @tally.wanted, first.size.unit.dimension, host_servings, servings,
+    )
+}
+
 fn Item.add(edit self, used: Share) -> List<Part> {
   if cut_between(@ingredient.amount, @tally.used, used) is some(part) { @tally.cut(part) }
   @tally.catch_up(used)
@@ -37,6 +44,31 @@ fn Item.add_extra(
 fn Item.leave_out(edit self, host_servings: Servings, servings: Servings) -> List<Part> {
   @revision.kept = @tally.used
   @tally.leave_out(@wanted(host_servings, servings))
+}
+
+// What an action does to the item at `at`, apart from the amount that the cook adds.
+spec fn Item.follows_from(self, was: Item, at: Int, action: Action) -> Bool {
+  (now, before) = (@tally, was.tally)
+  match action {
+    :add(item, used) if item == at => now.used == used
+      and @revision == was.revision
+      and now.wanted == before.wanted
+      and now.extra == before.extra
+      and now.rounding == before.rounding
+    :more(item, extra) if item == at => now.used == before.used
+      and @revision.kept == was.revision.kept
+      and @revision.extra == was.revision.extra + extra
+      and now.told == before.told
+      and now.rounding == before.rounding
+    :leave(item) if item == at => now.is_rest_left_out
+      and @revision == Revision { ..was.revision, kept: before.used }
+      and now.rounding == now.rounding_now()
+    else => identical(self, was)
+  }
+}
+
+spec fn Item.is_new(self, ingredient: Ingredient) -> Bool {
+  @ingredient == ingredient and @revision == Revision {} and @tally.is_unused()
 }
 
 // A cue, as it applies to one kitchen.
@@ -60,11 +92,8 @@ spec fn Instruction.parts(self) -> [Part] {
 
 pub spec fn added(instructions: [Instruction], item: Int) -> Int {
   instructions.sum(instruction => match instruction {
-    :add(named, portion) | :more(named, portion, _) => if named == item {
-      amount(portion)
-    } else {
-      0
-    }
+    :add(named, portion) => if named == item { amount(portion) } else { 0 }
+    :more(named, extra, _) => if named == item { amount(extra) } else { 0 }
     :leave(_, _, _) | :fetch(_, _) | :time(_) | :heat(_) | :say => 0
   })
 }
@@ -104,14 +133,13 @@ pub fn Cook.new(kitchen: Kitchen, recipe: Recipe) -> Cook {
   claim result.kitchen == kitchen
     and result.host_servings == recipe.servings
     and result.heard.is_empty()
-  claim every item in result.items { item.tally.is_unused() }
 
   // No ingredient is left off the list, rounded away or blown up.
   claim result.items.size == recipe.ingredients.size
   claim every item in result.items { amount(item.tally.listed) > 0 }
   claim every at, item in result.items {
     ingredient = recipe.ingredients[at]
-    item.ingredient == ingredient and kitchen.is_fair_total(item.tally, ingredient, recipe.servings)
+    item.is_new(ingredient) and kitchen.is_fair_total(item.tally, ingredient, recipe.servings)
   }
 
   var items = List<Item>()
@@ -160,6 +188,11 @@ pub fn Cook.follow(edit self, action: Action) -> Instruction {
     result is :more(named, extra, total)
       and named == item
       and amount(total) == (old self).latest_total(item) + amount(extra)
+      and @items[item].tally.is_fair_extra((old @items)[item].tally, amount(extra))
+  }
+
+  claim if action is :more(item, _) | :leave(item) {
+    @items[item].aims_at_hosts_total(@host_servings, @kitchen.servings)
   }
 
   // **Leaving out.** The new total is just what the cook has added, and the rest is left over.
@@ -174,8 +207,7 @@ pub fn Cook.follow(edit self, action: Action) -> Instruction {
   claim if action is :fetch(at, ingredient) {
     at == old @items.size
       and result == :fetch(at, @items[at].tally.listed)
-      and @items[at].ingredient == ingredient
-      and @items[at].tally.is_unused()
+      and @items[at].is_new(ingredient)
       and @kitchen.is_fair_total(@items[at].tally, ingredient, @host_servings)
   }
 
@@ -184,7 +216,7 @@ pub fn Cook.follow(edit self, action: Action) -> Instruction {
   claim if action is :add(item, used) {
     result is :add(named, _)
       and named == item
-      and @items[item].tally.keeps_pace(added(old @heard, item), used)
+      and @items[item].tally.keeps_pace(added(old @heard, item) - @items[item].tally.extra, used)
   }
 
   // **Steps.** No cue's own amount is lost or doubled to make up for another's rounding.
@@ -192,17 +224,9 @@ pub fn Cook.follow(edit self, action: Action) -> Instruction {
     result is :add(_, portion) and (old @items)[item].tally.is_fair_cue(amount(portion), used)
   }
 
-  // A cue's own share is counted from the last one for its ingredient.
-  claim every at, was in old @items {
-    item = @items[at]
-    match action {
-      :add(named, used) if named == at => item.tally.used == used
-      :more(named, _) if named == at => item.tally.used == was.tally.used
-      :leave(named) if named == at =>
-        item.tally.used == was.tally.used and item.tally.is_rest_left_out
-      else => identical(item, was)
-    }
-  }
+  // An ADD's own share is counted from the last one for its ingredient, and the host's total from
+  // every change to it.
+  claim every at, was in old @items { @items[at].follows_from(was, at, action) }
 
   // **Tools.** Every cup, spoon and scale in a cue is one that the cook owns, full or partly
   // filled.

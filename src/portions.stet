@@ -219,7 +219,7 @@ pub data Extra {
 }
 
 // How far the cook's total is from the host's, once they've added `ticks`.
-fn Extra.miss(self, ticks: Int) -> Int { (@ahead + ticks - @own).abs() }
+fn Extra.miss(self, ticks: Int) -> Int { (ticks - @own + @ahead).abs() }
 
 pub fn scoop_extra(measures: [Measure], extra: Extra) -> List<Part> {
   proved require not measures.is_empty() and extra.own >= 0
@@ -245,6 +245,12 @@ pub fn scoop_extra(measures: [Measure], extra: Extra) -> List<Part> {
     none
   })
 
+  spec rival = near_extra(measures, extra)
+  proof is_whole_grains(measures, rival)
+  prove chart.scoops(rival) returns _
+  prove chart.scoops(rival) is not none
+  prove extra.miss(rival) returns _
+  prove stray(extra.own, rival) returns _
   chart.portion(ticks)
 }
 

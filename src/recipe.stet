@@ -113,6 +113,11 @@ pub data Revision {
   extra: Int = 0,               // every extra, in the host's ticks
 }
 
+spec fn Revision.kept_terms(self) -> (Int, Int) {
+  share = @kept else return (0, 1)
+  (share.top, share.bottom)
+}
+
 // Whether `ticks` is the least that gives each of a cook's servings as much of the host's total.
 pub spec fn Ingredient.total_scales_to(
   self,
@@ -122,12 +127,7 @@ pub spec fn Ingredient.total_scales_to(
   host_servings: Int,
   servings: Int,
 ) -> Bool {
-  (top, bottom): (Int, Int) = if revision.kept is some(share) {
-    (share.top, share.bottom)
-  } else {
-    (0, 1)
-  }
-
+  (top, bottom) = revision.kept_terms()
   needed =
     @food_in(@amount.ticks * top + revision.extra * bottom, @amount.unit.dimension) * servings
   @can_be_measured_by(dimension)
@@ -157,7 +157,36 @@ pub fn Ingredient.scaled_total(
   }
 
   divisor = original * host_servings
-  Int((kept + factor * revision.extra + divisor - 1).floor_div(divisor))
+  ticks = Int((kept + factor * revision.extra + divisor - 1).floor_div(divisor))
+
+  spec (top, bottom) = revision.kept_terms()
+  spec needed = (@amount.ticks * top + revision.extra * bottom) * servings
+  proof rounds_up_once(
+    factor * @amount.ticks * top,
+    bottom,
+    kept,
+    factor * revision.extra,
+    divisor,
+    ticks,
+  )
+  proof converts_fairly(self, dimension, (ticks - 1) * host_servings * bottom, needed)
+  proof converts_fairly(self, dimension, ticks * host_servings * bottom, needed)
+  ticks
+}
+
+// Rounding up a part of a sum makes no difference to rounding up the sum's quotient.
+proof fn rounds_up_once(top: Int, bottom: Int, part: Int, rest: Int, divisor: Int, quotient: Int) {
+  require bottom > 0, (part - 1) * bottom < top <= part * bottom
+  require (quotient - 1) * divisor < part + rest <= quotient * divisor
+  claim (quotient - 1) * divisor * bottom < top + rest * bottom <= quotient * divisor * bottom
+}
+
+proof fn converts_fairly(ingredient: Ingredient, dimension: Dimension, cooks: Int, hosts: Int) {
+  claim if ingredient.conversion(dimension) is some((converted, original)) {
+    (cooks * original < hosts * converted)
+      == (ingredient.food_in(cooks, dimension)
+        < ingredient.food_in(hosts, ingredient.amount.unit.dimension))
+  }
 }
 
 pub data Recipe { servings: Servings, ingredients: List<Ingredient> = [] }

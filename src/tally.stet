@@ -17,9 +17,8 @@ pub type Tally {
   pub readonly told: Int = 0,        // of what was listed, in ticks
   pub readonly used: Share? = none,  // by the host, as of the latest ADD
   pub readonly is_rest_left_out: Bool = false,
-  // every extra, in ticks. It's kept apart so that no ADD depends on it.
-  pub readonly extra: Int = 0,
-  pub readonly wanted: Int,  // the host's total, scaled
+  pub readonly extra: Int = 0,  // every extra, kept apart so that no ADD depends on it
+  pub readonly wanted: Int,     // the host's total, scaled
 
   // How far off the list or a LEAVE left the total, or half a step if that's more.
   pub readonly rounding: ProofOnly<Int>,
@@ -95,19 +94,19 @@ pub spec fn Tally.is_fair_cue(self, ticks: Int, used: Share) -> Bool {
   is_counted(@measures) or 10 * (ticks - own).abs() <= own + 10 * step_of(@measures)
 }
 
-// Whether `ticks` will do for an extra that takes the host's scaled total to `wanted`.
-pub spec fn Tally.is_fair_extra(self, ticks: Int, wanted: Int) -> Bool {
+// Whether `ticks` would do for the extra that has brought this tally on from `was`.
+pub spec fn Tally.is_fair_extra(self, was: Tally, ticks: Int) -> Bool {
   first = @measures.first() else return false
-  (own, miss) = (wanted - @wanted, @total() + ticks - wanted)
+  (own, miss) = (@wanted - was.wanted, was.total() + ticks - @wanted)
   if first.kind is not :scoop {
     return -first.size.ticks < 2 * miss and (2 * miss <= first.size.ticks or ticks == 0)
   }
 
   step = step_of(@measures)
   10 * (ticks - own).abs() <= own + 10 * step
-    and (50 * miss.abs() <= wanted
+    and (50 * miss.abs() <= @wanted
       or 2 * miss.abs() <= step
-      or miss.abs() <= (@total() - @wanted).abs())
+      or miss.abs() <= (was.total() - was.wanted).abs())
 }
 
 pub spec fn Tally.is_unused(self) -> Bool {
@@ -200,7 +199,7 @@ pub fn Tally.add_extra(edit self, wanted: Int) -> List<Part> {
   require wanted >= @wanted
   claim identical(self, Tally { ..old self, extra: @extra, wanted })
   claim @extra == old @extra + amount(result) and uses_only(result, @measures)
-  claim (old self).is_fair_extra(amount(result), wanted)
+  claim @is_fair_extra(old self, amount(result))
 
   total = @total_ticks()
   portion = if @measures[0].kind is :scoop {
@@ -210,7 +209,8 @@ pub fn Tally.add_extra(edit self, wanted: Int) -> List<Part> {
       ahead: total - @wanted,
     })
   } else {
-    nearest_steps(@measures[0], wanted - total)
+    [step] = @measures else panic("only scoops are used together")
+    nearest_steps(step, wanted - total)
   }
 
   @extra += measure.ticks_in(portion)
@@ -232,7 +232,8 @@ pub fn Tally.leave_out(edit self, wanted: Int) -> List<Part> {
 
   @is_rest_left_out = true
   @wanted = wanted
-  @rounding = proof_only(max((@told + @extra - wanted).abs(), step_of(@measures) / 2))
+  miss = (@told + @extra - wanted).abs()
+  @rounding = proof_only(max(miss, step_of(@measures) / 2))
   @left
 }
 

@@ -134,6 +134,20 @@ spec fn divisions_around(measures: [Measure], all: Int, ticks: Int) -> (Int, Int
   (below, below + step)
 }
 
+// An extra that can always be had, so the one that's chosen has to do about as well.
+spec fn near_extra(measures: [Measure], extra: Extra) -> Int {
+  require not measures.is_empty(), extra.own >= 0
+  claim result >= 0 and can_measure(measures, result)
+  claim (result - extra.own).abs() <= step_of(measures)
+  claim (extra.ahead + result - extra.own).abs() <= max(step_of(measures) / 2, extra.ahead.abs())
+
+  proof add_largest(measures, 0, extra.own + 1)
+
+  (below, above) = divisions_around(measures, (extra.own + 1) * measures[0].size.ticks, extra.own)
+  wanted = extra.own - extra.ahead
+  if above - wanted <= wanted - below { above } else { below }
+}
+
 // Whether the search could choose `now` when `other` is possible too.
 spec fn Aim.is_met_no_worse(self, now: Int, other: Int) -> Bool {
   (now - @wanted).abs() <= max((other - @wanted).abs(), @leeway)

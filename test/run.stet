@@ -73,6 +73,35 @@ fn play_the_largest_show(port: net.Port, amount: Str, tools: Str) -> Text {
   list
 }
 
+// The same, with all but one ingredient fetched, extras for most of the cues, and every rest left
+// out. A latecomer has to get the same lines.
+fn change_the_largest_show(
+  port: net.Port,
+  amount: Str,
+  extra: Str,
+  tools: Str,
+  extra_count: Size = 1_801,
+) {
+  host(port, ["NEW feast 1", "INGREDIENT food-0 {amount}", "OPEN"])
+  join = "JOIN feast 1000 metric {tools}"
+  cook = connect(port, [join])
+  list = read_through(cook, "LIVE")
+
+  note = "x".repeat(980)
+  fetches = List.filled_by(99, i => "FETCH food-{i + 1} {amount} | {note}")
+  shares = List.filled_by(100, i => "ADD 17/41 of food-{i} | {note}")
+  extras = List.filled_by(extra_count, i => "MORE {extra} food-{i % 100} | {note}")
+  rests = List.filled_by(100, i => "LEAVE food-{i} | {note}")
+  host(port, ["RESUME feast"] + fetches + shares + extras + rests + ["END"])
+  cues = read_through(cook, "END")
+  if cues.lines().size != 300 + extra_count { panic("the cook missed a cue") }
+  if read_through(connect(port, [join]), "END") != list.trim_suffix("LIVE\n") + cues {
+    panic("a latecomer got other lines")
+  }
+
+  host(port, ["DELETE feast"])
+}
+
 // Joins cooks until one is turned away, and returns the connections of those who got in.
 fn fill_with_cooks(port: net.Port, show: Str) -> List<net.Conn> {
   var cooks = List<net.Conn>()
@@ -159,11 +188,15 @@ fn main() {
     feed_a_crowd(port)
     spoons = List.filled_by(22, i => "{i + 1}ml").join(" ")
     _ = play_the_largest_show(port, "1000kg 1cup=125g", "1l 1/16tsp {spoons}")
+    change_the_largest_show(port, "50kg 1l=10g", "50kg", "1l 1/16tsp {spoons}")
 
     // These are as uneven as a JOIN allows, and their quarters make the largest chart.
     jugs = List.filled_by(24, i => "{16_000 - 7 * i}/16ml").join(" ")
     list = play_the_largest_show(port, "3.5ml", jugs)
     if not list.contains("1/2 x ") { panic("no jug was partly filled") }
+
+    // Each extra takes milliseconds with these, so there's one for each ingredient.
+    change_the_largest_show(port, "3.5ml", "0.7ml", jugs, extra_count: 100)
   })
 
   limit = exec.ResourceLimit { resource: :files, soft: few_files, hard: few_files }

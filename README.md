@@ -11,7 +11,7 @@ A TCP server for live cook-alongs. The host says to add half the flour, and ever
 
 Cooks don't sign in, and joins are limited only by the number of connections. So strangers can take every cook's place, and a flood of joins can keep other cooks waiting for their lists.
 
-**Don't upgrade the broker during a show.** Lists and cues are worked out again on each join, so a version that rounds differently can give a cook amounts that don't fit what's already in their bowl.
+**Don't upgrade the broker during a show.** Lists and cues are worked out again on each join, so a version that rounds differently can give a cook amounts that don't fit what's already in their bowl. A version from before `MORE`, `LEAVE` and `FETCH` can't open what this one has saved, so keep a backup if you may go back.
 
 Any line client will do, such as `nc 127.0.0.1 7070`. The host sends these, and gets an `OK` for each:
 
@@ -69,13 +69,16 @@ Lines are UTF-8. A client's can have up to 1,024 bytes, and the broker's may be 
 | `NEW show servings` | Start a recipe |
 | `RESUME show` | Go back to a show. The reply has its stage and its count of cues, as in `OK live 3` |
 | `INGREDIENT name amount [detail]` | Add an ingredient. With `1cup=125g` it can be scooped or weighed, and with `cut=1/4` a piece can be quartered |
-| `OPEN` | Fix the recipe, and send the lists |
+| `OPEN` | Fix the lists, and send them |
 | `ADD 1/2 of flour`, `ADD 100g flour`, `ADD all of flour`, `ADD rest of flour` | Cue an ingredient. An amount is what the host adds to their own bowl. Adding a half, thirds or quarters of a piece lets cooks cut theirs that way too |
+| `MORE 30g flour` | Put an extra amount in the bowl now, even if none is left. It takes an amount as `ADD` does, cuts included, but no share |
+| `LEAVE water` | Say that the rest won't be used. It then counts as used up |
+| `FETCH name amount [detail]` | Bring in a new ingredient, in the words of `INGREDIENT`. Nothing goes in the bowl until it's cued |
 | `TIME 25min`, `HEAT 180C`, `SAY words` | Cue a time (`s`, `min`, `h`), whole degrees (`C`, `F`) or a remark |
 | `END` | Finish, once every ingredient is used up |
 | `DELETE show` | Remove a show at once, and disconnect its cooks |
 
-`ADD`, `TIME` and `HEAT` may end with ` | note`. A note or a `SAY` may have the direction marks U+200E and U+200F, but any other control character, such as a tab, gets `ERR bad`. A cue's reply has its number. A client should number its own cues, as in `CUE 3 ADD 1/3 of flour`, since it can then safely send one again after a lost reply.
+`ADD`, `MORE`, `LEAVE`, `FETCH`, `TIME` and `HEAT` may end with ` | note`. A note or a `SAY` may have the direction marks U+200E and U+200F, but any other control character, such as a tab, gets `ERR bad`. A cue's reply has its number. A client should number its own cues, as in `CUE 3 ADD 1/3 of flour`, since it can then safely send one again after a lost reply.
 
 A cook sends one line, `JOIN show servings metric|us tool…`, and then listens. A tool is a cup, spoon or jug by its size, such as `1/3cup` or `250ml`, or a scale by its smallest step, such as `scale=1g` or `scale=1/8oz`. They get `OK`, their `LIST` once the show is open, and every `CUE` so far. If the show is still on, `LIVE` comes next, and then the new cues. `END` comes last.
 
@@ -83,36 +86,53 @@ If a cook's tools are too coarse for an ingredient, a scoop may be filled to a q
 
 After a lost connection, send the same `JOIN`, and skip only the `LIST` and `CUE` lines that are identical to those you had. Any difference means that the show has changed, as when it was deleted and its name used again, so don't go by a cue's number alone.
 
+## Changing the recipe
+
+A total, the host's or a cook's, is what was listed, plus every extra, less anything left out. `MORE` gives a cook their extra, and `LEAVE` what they have left over, each with their new total. Any of those may be `nothing`. `FETCH` gives what their list would have said, and that counts as listed.
+
+    CUE 2 MORE flour: 15g on the scale, total 265g on the scale
+    CUE 3 LEAVE water: 50g on the scale, total 150g on the scale
+    CUE 4 FETCH sugar: 1 x 1cup
+
+The `LIST` lines always give the recipe as it was opened. An `ADD` goes by what was listed, so an extra changes neither "half" nor "the rest".
+
+**`LEAVE` makes up for no earlier rounding.** The cook keeps just what their `ADD`s and extras gave. So on top of the list's own rounding, they may end up 5% off the host's share of their listed amount, or up to half of their largest measure if their tools allow no nearer. With one egg listed, a cook adds it all at "half", and has `nothing` left over.
+
 ## What's proved
 
 The proofs are about calls that return, so none says that a reply always comes. They assume that the store and Stet's other libraries work as documented.
 
 **What a cook is told,** for any kitchen, recipe and cues (src/cook.stet):
-- Once the host has used all of an ingredient, a cook's cues for it add up exactly to the total on their list. They never add up to more.
+- Once the host has used up an ingredient or left out the rest, a cook's `ADD`s and extras for it add up exactly to the latest total that they were given. They never add up to more. An extra raises the total by just its own amount, and a `LEAVE` lowers it by just what's left over.
 - Every cup, spoon and scale in a list or a cue is one that the cook owns. A scoop is full, or a quarter, a half or three quarters full, and an amount by eye is never in cups or spoons.
 - A time is the host's. A temperature is the host's, to the nearest degree of the cook's scale.
-- A cue that's scooped, weighed or guessed is within 10% of its own share of the cook's total, plus one of the smallest measure chosen for that ingredient, if each of those is a whole number of the smallest. **In other kitchens,** such as `1/3cup 1/4cup`, the limit is 10% plus one of the largest. Where scoops may be partly filled, each fill counts as a measure.
-- After each cue, what the cook has added and what's left are each within 5% of the host's share of their total, unless no nearer amount could be measured with a rest that can be too. For an amount of more than two of the largest scoop, that only counts ways which make the bulk of it with that scoop. Either way the cook is within half of their largest measure, or was already ahead and adds nothing. Shares are reckoned to 1/24,000 ml, g or piece.
-- Every ingredient is on the list, and no total is zero. A total that's scooped or weighed is within 20% of the recipe, as scaled by the servings and converted by the host's density. Pieces are within half a `cut`, or rounded up to no more than one, and a cook who makes the host's servings gets exactly the host's count. A guess is within 5%, or within a pinch, 0.01 g or 0.01 oz.
+- An `ADD` that's scooped, weighed or guessed is within 10% of its own share of the cook's listed amount, plus one of the smallest measure chosen for that ingredient, if each of those is a whole number of the smallest. **In other kitchens,** such as `1/3cup 1/4cup`, the limit is 10% plus one of the largest. Where scoops may be partly filled, each fill counts as a measure.
+- After each `ADD`, what the cook has added of their listed amount and what's left of it are each within 5% of the host's share, unless no nearer amount could be measured with a rest that can be too. For an amount of more than two of the largest scoop, that only counts ways which make the bulk of it with that scoop. Either way the cook is within half of their largest measure, or was already ahead and adds nothing. Shares are reckoned to 1/24,000 ml, g or piece.
+- An extra that's weighed, counted or guessed brings the total within half a step of the host's total, scaled, and a tie goes up. If the total is already higher, the extra is `nothing`. The host's total is scaled to the next 1/24,000 ml, g or piece.
+- A scooped extra is within 10% of the host's extra, scaled, plus one scoop. It leaves the total within 2% of the host's, scaled, or within half that scoop, or no further off than it was. As for an `ADD`, that's the smallest scoop, or **in other kitchens the largest.**
+- However many extras there are, a total is never further from the host's, scaled, than the greatest of 2%, half that scoop or step, and how far off the list or a `LEAVE` left it.
+- Every ingredient is on the list or in its `FETCH`, and no listed amount is zero. One that's scooped or weighed is within 20% of the recipe, as scaled by the servings and converted by the host's density. Pieces are within half a `cut`, or rounded up to no more than one, and a cook who makes the host's servings gets exactly the host's count. A guess is within 5%, or within a pinch, 0.01 g or 0.01 oz.
 
 **What the words mean** (src/meanings.stet, src/measure.stet and src/cooking.stet):
 - If a line is accepted, its command, names, amounts, shares, times, temperatures, servings and tools are read as its words say.
 - Each time, temperature and part of a portion, such as `2 x 1/4cup`, `1/2 x 250ml` or `0.25kg on the scale`, is written as exactly its value.
 
 **What's saved** (src/state.stet), through every change that the broker can make:
-- An open show's recipe never changes, nor does a published cue until its show is deleted. A show keeps its host and its name.
+- The recipe as it was opened never changes, nor does a published cue until its show is deleted. A show keeps its host and its name.
 - A change to one show leaves the other shows and their cues alone.
-- Every cue up to a show's count is there, with the ingredient, time or temperature that the host called.
-- A cook who's taken through the saved cues of a show that has ended gets exactly the totals on their list (src/proofs/state.stet).
+- Every cue up to a show's count is there, with the ingredient, extra, time or temperature that the host called.
+- A cook who's taken through the saved cues of a show that has ended is told to add exactly their latest total of each ingredient, fetched or not (src/proofs/state.stet).
 
 The last two are proved from an empty store onward, and nothing checks them of data that came from elsewhere. These are proved of today's commands:
 - Editing or deleting a show succeeds only for its own host.
 - An `ADD` is saved with the host's earlier shares plus this one, and `rest` makes that the whole.
+- Until a live show has 2,000 cues, a `MORE` is accepted exactly when the show has its ingredient, the amount is of the same kind, and the listed amount with all its extras is within the limit. `ADD rest` and `LEAVE` are accepted whenever some is left, however many cues there are.
 - A cue that's accepted is saved under its number. A numbered cue raises the show's count of cues only if it has the next number.
 - A live show can end exactly when every ingredient is used up.
 
 **On a connection:**
 - Only a host's connection changes anything, and only under the name that the token check gave.
+- A cook's list is written before any cue has changed it.
 - A cook is sent the saved cues in order, each once, and isn't sent `END` until the show has ended and they've had them all.
 
 ## What's checked as it runs
@@ -124,6 +144,7 @@ The store also tests the first two rules under "What's saved" on each change, an
 - Splitting a line into words, which lines are accepted, and a host's notes.
 - The size of each unit, and joining parts and names into whole lines. Tests read those lines back with a reader of their own (src/reading.tests).
 - Which of a cook's tools are chosen, that they're used when they could be, that a fine tool is brought in to divide a total, when scoops are partly filled, that a total takes few scoops and is within 2% where it can be, that cues save scoops, and that the search for scoops always ends with an answer.
+- That a scooped extra keeps to its own amount before it saves scoops, that a new total can always be written and names each tool or fill once, that an extra changes no `ADD` but by a cut, and that a `FETCH` gives just what the list would have.
 - Which cues cut a piece, and how finely. Drawn counts and shares are compared with a plain model.
 - That a connection works on the show that it named, and that a host's replies are right. Drawn runs of two hosts and three shows are compared with plain lists.
 - Checking tokens, and that a stranger's replies don't depend on them.

@@ -43,7 +43,7 @@ pub State is saved_state.Stored {
     })
 
     kept_recipes =
-      tx.keeps_rule("a recipe never changes once cooks have their lists", recipes_are_fixed)
+      tx.keeps_rule("what's listed never changes once cooks have their lists", recipes_are_fixed)
     proved require kept_recipes
 
     cues_are_fixed = after.cues.all_changes(

@@ -6,7 +6,7 @@ import ./cooking { Temperature, Time }
 import ./cue { Action }
 import ./fraction { Share }
 import ./kitchen { Kitchen }
-import ./measure { Part, amount, portion_text }
+import ./measure { Part, amount, portion_text, uses_only }
 import ./quantity { Ticks }
 import ./recipe { Ingredient, Recipe, Revision, Servings, cut_between, cut_for }
 import ./tally { Tally, is_cut_from }
@@ -260,6 +260,12 @@ pub fn Cook.follow(edit self, action: Action) -> Instruction {
     :time(time) => :time(time)
     :heat(temperature) => :heat(temperature.in_system(@kitchen.system))
     :say => :say
+  }
+
+  // Stating this first makes the claim on tools much quicker to prove.
+  prove if instruction is :more(item, _, _) | :leave(item, _, _) {
+    uses_only(instruction.parts(), @items[item].tally.measures)
+      and @kitchen.has_tools_for(@items[item].tally.measures)
   }
 
   @heard = proof_only(@heard + [instruction])

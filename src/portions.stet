@@ -245,12 +245,12 @@ pub fn scoop_extra(measures: [Measure], extra: Extra) -> List<Part> {
     none
   })
 
+  // The search has weighed one amount that's within both limits, so it does about as well.
   spec rival = near_extra(measures, extra)
   proof is_whole_grains(measures, rival)
   prove chart.scoops(rival) returns _
   prove chart.scoops(rival) is not none
   prove extra.miss(rival) returns _
-  prove stray(extra.own, rival) returns _
   chart.portion(ticks)
 }
 

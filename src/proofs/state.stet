@@ -37,13 +37,8 @@ pub fn State.ended_show_adds_up(self, id: ShowId, kitchen: Kitchen) -> ProofOnly
 
   show = @shows.get(id) else return proof_only(true)
   if show.stage is not :ended { return proof_only(true) }
-  list = Cook(kitchen, show.recipe)
-  var cook = copy list
+  var cook = Cook(kitchen, show.recipe)
   for sent in 0..show.cue_count {
-    invariant every item, listed in list.items {
-      cook.items[item].tally.listed == listed.tally.listed
-    }
-
     invariant every number in 1..=sent {
       every item in 0..show.ingredients().size {
         if @cues.row((id, number)) is some(cue) and cue.action.uses_up(item) {

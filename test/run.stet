@@ -188,7 +188,7 @@ fn main() {
     feed_a_crowd(port)
     spoons = List.filled_by(22, i => "{i + 1}ml").join(" ")
     _ = play_the_largest_show(port, "1000kg 1cup=125g", "1l 1/16tsp {spoons}")
-    change_the_largest_show(port, "50kg 1l=10g", "50kg", "1l 1/16tsp {spoons}")
+    change_the_largest_show(port, "50kg 1l=10g", "50kg", "1l 500ml {spoons}")
 
     // These are as uneven as a JOIN allows, and their quarters make the largest chart.
     jugs = List.filled_by(24, i => "{16_000 - 7 * i}/16ml").join(" ")

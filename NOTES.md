@@ -1,7 +1,7 @@
 # Notes
 
 ## Open questions about the spec
-- **Which scoop is "half that scoop" in a `MORE`, if they aren't all whole numbers of the smallest?** Taken as the largest, as in a cue's limit. An extra keeps to its own amount within that, so a cook with `1cup 1/3cup 1tbsp` and a list of 2 tbsp gets `nothing` for 24 extra teaspoons in a row. A tighter limit would give them a tablespoon for every third.
+- **Which scoop is "half that scoop" in a `MORE`, if they aren't all whole numbers of the smallest?** Taken as the largest, as in a cue's limit. But only an extra that's within 10% of its own amount may use all of that. Otherwise a cook with `1cup 1/3cup 1tbsp` and a list of 4 tbsp would get `nothing` for 24 extra teaspoons in a row, against rule 9. They get a tablespoon for every third.
 - **May an extra use the whole 2% just to save scoops?** Taken as no: it stops at a quarter of the largest scoop, as an `ADD` does. Otherwise 20 more cups on top of 100 would be 18.
 
 ## Rules that must always hold
@@ -30,7 +30,7 @@ A total, the host's or a cook's, is what was listed or fetched, plus every extra
 - To save scoops, a total may be 2% off the scaled recipe, and a cue 10% off its own share, within rule 4. Neither leaves the cook off by over a quarter of the largest scoop, so a scale, a guess and pieces keep to the nearest step of the host's share so far.
 - A cue may save scoops right up to rule 4's limit. So the next one, if it's only about one of the smallest scoop, can be `nothing` or two of them.
 - A cue that can't be within 10% of its own share is as near to that as the other two limits allow, however many scoops it takes.
-- A scooped extra is within 10% of its own amount if rule 9 allows, or else as near to that as it allows. It only saves scoops while the total stays within 2% and a quarter of the largest scoop, or gets no further off.
+- A scooped extra is within 10% of its own amount if rule 9 allows. If not, it's as near to that as leaves the total within 2%, no further off, or as near as the scoops allow. It only saves scoops while the total stays within 2% and a quarter of the largest scoop, or gets no further off.
 - An extra uses the tools, fills or step of a guess that were chosen for the list, however large or small it is.
 - A new total is written afresh in few scoops, so four extra quarter cups show as one more cup.
 - A metric cook weighs what the host weighs. Anything else is scooped if it can be. One ingredient is measured one way throughout.

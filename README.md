@@ -96,7 +96,7 @@ A total, the host's or a cook's, is what was listed, plus every extra, less anyt
 
 The `LIST` lines always give the recipe as it was opened. An `ADD` goes by what was listed, so an extra changes neither "half" nor "the rest".
 
-**`LEAVE` makes up for no earlier rounding.** The cook keeps just what their `ADD`s and extras gave. So on top of the list's own rounding, they may end up 5% off the host's share of their listed amount, or up to half of their largest measure if their tools allow no nearer. With one egg listed, a cook adds it all at "half", and has `nothing` left over.
+**`LEAVE` makes up for no earlier rounding.** The cook keeps just what their `ADD`s and extras gave. So on top of the list's own rounding, they may end up 5% off the host's share of their listed amount, or up to half of their largest measure if their tools allow no nearer. A cook who has one egg for the host's two adds it all at "half", and has `nothing` left over.
 
 ## What's proved
 

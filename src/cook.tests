@@ -419,3 +419,10 @@ test "a total names each tool once, however many extras used it" {
   expect play_cues("2l", cups, "4 metric 250ml 237ml")[30]
     == "1 x 237ml, total 8 x 250ml + 30 x 237ml"
 }
+
+test "a cup that's no whole number of spoons doesn't let extra spoonfuls go missing" {
+  spoonfuls: List<Text> = List.filled(24, "MORE 1tsp food")
+  portions = play_cues("4tbsp", spoonfuls, "4 us 1cup 1/3cup 1tbsp")
+  expect portions[1..3] == ["nothing, total 4 x 1tbsp", "1 x 1tbsp, total 5 x 1tbsp"]
+  expect portions[24] == "nothing, total 12 x 1tbsp"
+}

@@ -232,22 +232,29 @@ pub fn scoop_extra(measures: [Measure], extra: Extra) -> List<Part> {
   limit = max(max(extra.total / total_leeway, step / 2), extra.ahead.abs())
   leeway = max(capped_leeway(measures, extra.total / total_leeway), extra.ahead.abs())
 
-  // The limit grows with the total, so the search keeps to less than a scoop from the extra's own
-  // amount. The nearest that's possible on one side or the other is always within the limit.
   chart = Chart(measures, extra.own + max(largest, step))
-  ticks = chart.easiest_near(extra.own, largest - 1, ticks => if extra.miss(ticks) <= limit {
-    Effort {
-      stray: stray(extra.own, ticks),
-      drift: max(extra.miss(ticks) - leeway, 0),
-      scoops: try chart.scoops(ticks),
-    }
-  } else {
-    none
+
+  // With uneven scoops, half a step can be far more than the whole total. So an amount that isn't
+  // about the extra's own has to leave the total as near as the scoops allow, if not within 2% or
+  // no further off.
+  nearest = chart.easiest_near(max(extra.own - extra.ahead, 0), 0, ticks => Effort {
+    scoops: try chart.scoops(ticks),
   })
 
-  // The search has weighed one amount that's within both limits, so it does about as well.
+  stray_limit = max(max(extra.total / total_leeway, extra.miss(nearest)), extra.ahead.abs())
+
+  // The limits grow with the total, so the search keeps to less than a scoop from the extra's own
+  // amount.
+  ticks = chart.easiest_near(extra.own, largest - 1, ticks => {
+    (off, miss) = (stray(extra.own, ticks), extra.miss(ticks))
+    if miss > limit or (off > 0 and miss > stray_limit) { return none }
+    Effort { stray: off, drift: max(miss - leeway, 0), scoops: try chart.scoops(ticks) }
+  })
+
+  // Each search has weighed one amount that's near enough, so it does about as well.
   spec rival = near_extra(measures, extra)
   proof is_whole_grains(measures, rival)
+  proof is_whole_grains(measures, nearest)
   prove chart.scoops(rival) returns _
   prove chart.scoops(rival) is not none
   prove extra.miss(rival) returns _

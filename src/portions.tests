@@ -162,9 +162,12 @@ test "no other extra within the limits is nearer its own amount, or as good in f
 
   var rivals = reachable(measures, own + 2 * largest)
   rivals[0] = 0
+  least_miss = rivals.keys().map(rival => (ahead + rival - own).abs()).min() else panic("no amount")
+  near_enough = max(max(total / 50, least_miss), ahead.abs())
+  expect error.abs() <= own / 10 or (ahead + error).abs() <= near_enough
   for rival, scoops in rivals {
     (rival_error, rival_miss) = ((rival - own).abs(), (ahead + rival - own).abs())
-    if rival_miss > allowed { continue }
+    if rival_miss > allowed or (rival_error > own / 10 and rival_miss > near_enough) { continue }
     expect error.abs() <= max(rival_error, own / 10)
     if rival_error <= min(own / 10, largest - 1)
         and rival_miss <= max(min(total / 50, largest / 4), ahead.abs()) {

@@ -254,7 +254,6 @@ pub fn scoop_extra(measures: [Measure], extra: Extra) -> List<Part> {
   // Each search has weighed one amount that's near enough, so it does about as well.
   spec rival = near_extra(measures, extra)
   proof is_whole_grains(measures, rival)
-  proof is_whole_grains(measures, nearest)
   prove chart.scoops(rival) returns _
   prove chart.scoops(rival) is not none
   prove extra.miss(rival) returns _

@@ -1,8 +1,7 @@
 # Notes
 
 ## Open questions about the spec
-- **Which scoop is "half that scoop" in a `MORE`, if they aren't all whole numbers of the smallest?** Taken as the largest, as in a cue's limit. But only an extra that's within 10% of its own amount may use all of that. Otherwise a cook with `1cup 1/3cup 1tbsp` and a list of 4 tbsp would get `nothing` for 24 extra teaspoons in a row, against rule 9. They get a tablespoon for every third.
-- **May an extra use the whole 2% just to save scoops?** Taken as no: it stops at a quarter of the largest scoop, as an `ADD` does. Otherwise 20 more cups on top of 100 would be 18.
+- **Is a time or a temperature in braces scaled?** Taken as no. Commands accept `25min` and `180C`, so `{25min}` and `{180C}` are figures, but scaling them would break rule 3. Their braces are dropped, and every cook gets them as the host wrote them. The broker doesn't read the words around a figure, so the number in `{25} minutes` or `{180}C` is scaled like any other, and README.md warns hosts of that.
 
 ## Rules that must always hold
 A total, the host's or a cook's, is what was listed or fetched, plus every extra, less anything left out.
@@ -16,13 +15,18 @@ A total, the host's or a cook's, is what was listed or fetched, plus every extra
 7. Only a show's host can change it, and a numbered cue that the host sends again isn't published twice.
 8. A step's amount isn't lost or doubled to save me scoops in another step. An `ADD` is within 10% of its own share of my listed amount, and a scooped extra within 10% of the host's, scaled, plus one of the smallest scoop in use, wherever each is a whole number of the smallest.
 9. However many extras the host adds, their rounding doesn't pile up in my bowl. Each leaves my total within 2%, or half a scoop or step, of the host's, scaled, or else no further off than it was.
+10. The words around a figure reach me just as the host wrote them.
+11. A figure never changes my list or my totals.
 
 ## Other rules that a user would notice
 - A teaspoon is 5 ml, a cup is 240 ml, a pinch is 1/16 tsp and an ounce is 28.35 g. A cook with a metric cup calls it `250ml`.
 - An amount or a tool is refused unless it's a whole number of 1/24,000 ml, g or piece. So `1/16oz` and `scale=0.005oz` work, but `1.234lb`, `1/7cup` and `scale=0.001oz` don't. A fill has to be one too, so a `1/32tsp` is only ever full or half full, and a `1/64tsp` only full.
 - "Half the flour" is half of what was listed, whatever extras there have been. The host says `rest` for what's left.
 - A show can't end until each ingredient is used up or left out. It can be deleted, and its cooks are told so.
-- Notes and names are passed on as written, even if they name a tool, so a host should keep amounts out of them.
+- Notes and names are passed on as written, even if they name a tool, but for a note's figures. A run of spaces becomes one.
+- A figure is scaled by the servings alone. It stays in the host's unit, and isn't fitted to the cook's tools or list, so a host should cue what goes in the bowl.
+- An amount that a command would refuse isn't a figure, so `{1/7cup}` and `{1001kg}` keep their braces. A whole number may be written in any form, so `{12.0}` and `{24/2}` are figures. A scaled figure has no upper limit.
+- A cue that was saved before there were figures keeps its braces, even if the host sends it again. Later cues of the same show are scaled.
 - A cook whose tools can't measure an ingredient isn't turned away. They're told an amount to judge by eye, which names no tool.
 - A listed amount is chosen to be easy to measure, rather than easy to divide. So a cook with `100ml 1tbsp` gets `1/4 x 100ml` for 25 ml, and adds it all at "half".
 - A tedious measure beats a guess, so a cook with only a teaspoon gets `400 x 1tsp` for 2 l. A guess under 10 ml (15 ml in US units) is in pinches, even for a liquid.
@@ -30,6 +34,7 @@ A total, the host's or a cook's, is what was listed or fetched, plus every extra
 - To save scoops, a total may be 2% off the scaled recipe, and a cue 10% off its own share, within rule 4. Neither leaves the cook off by over a quarter of the largest scoop, so a scale, a guess and pieces keep to the nearest step of the host's share so far.
 - A cue may save scoops right up to rule 4's limit. So the next one, if it's only about one of the smallest scoop, can be `nothing` or two of them.
 - A cue that can't be within 10% of its own share is as near to that as the other two limits allow, however many scoops it takes.
+- If a cook's scoops aren't all whole numbers of the smallest, rule 9's "half a scoop" is half the largest.
 - A scooped extra is within 10% of its own amount if rule 9 allows. If not, it's as near to that as leaves the total within 2%, no further off, or as near as the scoops allow. It only saves scoops while the total stays within 2% and a quarter of the largest scoop, or gets no further off.
 - An extra uses the tools, fills or step of a guess that were chosen for the list, however large or small it is.
 - A new total is written afresh in few scoops, so four extra quarter cups show as one more cup.

@@ -1,0 +1,84 @@
+import ./quantity { Unit }
+
+// What cooks with each number of servings read for a figure in a show for four.
+fn readings(figure: Str, servings: [Servings]) -> List<Text> {
+  servings.map(count => scale(figure, 4, count) else panic("not a figure"))
+}
+
+expect readings("12", [1, 2, 4, 1_000]) == ["3", "6", "12", "3000"]
+expect readings("1.5l", [1, 4, 8, 30]) == ["0.38l", "1.5l", "3l", "11l"]
+expect readings("1-1/2kg", [1, 4, 8, 30]) == ["0.38kg", "1-1/2kg", "3kg", "11kg"]
+
+test "a tie goes up, and nothing is rounded away" {
+  expect readings("5", [1, 2, 6]) == ["1", "3", "8"]
+  expect readings("850g", [3]) == ["638g"]
+  expect readings("1", [1]) == ["1"]
+  expect readings("0.01g", [1]) == ["0.01g"]
+  expect readings("0.001g", [4, 5]) == ["0.001g", "0.01g"]
+}
+
+test "hundredths stop at 10, and have no trailing zeros" {
+  for (figure, half) in [
+    ("0.1cup", "0.05cup"),
+    ("1cup", "0.5cup"),
+    ("19.98g", "9.99g"),
+    ("19.99g", "10g"),
+    ("20.02g", "10g"),
+    ("21g", "11g"),
+  ] {
+    expect scale(figure, 4, 2) == half
+  }
+}
+
+test "a whole number is a figure in any form" {
+  figure = each("012", "12.0", "24/2", "11-2/2")
+  expect readings(figure, [2, 4]) == ["6", figure]
+}
+
+test "a figure can be scaled past the limits on an amount" {
+  expect scale("1000000", 1, 1_000) == "1000000000"
+  expect scale("1000kg", 1, 1_000) == "1000000kg"
+  expect scale("1/24000g", 1_000, 1) == "0.01g"
+}
+
+test "a time or a temperature is the host's for any servings" (host: Servings, cook: Servings) {
+  for figure in ["90s", "25min", "1-1/2h", "1.5min", "180C", "350F", "0C", "-18C"] {
+    expect scale(figure, host, cook) == figure
+  }
+}
+
+test "what a command would refuse isn't a figure, and nor is a part of a piece" {
+  words = ["", "rolls", "g", "3xyz", "12G", "12 rolls", " 12", "12 g", "1,000", "١٢", "12\u{200F}"]
+  numbers = ["0", "0g", "-1", "+1", "1/2", "1.5", "1.5C", "1/7cup", "1001kg", "1000001", "12345678"]
+  expect scale(each(each(words), each(numbers)), 4, each(2, 4)) is none
+}
+
+type Number = Int where 1 <= it <= 1_000
+
+// README.md's rule for writing top / bottom, done the slow way.
+fn plainly_scaled(top: Int, bottom: Int, symbol: Str) -> Text {
+  if symbol.is_empty() or top >= 10 * bottom {
+    return "{max(top / bottom + if 2 * (top % bottom) >= bottom { 1 } else { 0 }, 1)}{symbol}"
+  }
+
+  var hundredths = 1
+  while (2 * hundredths + 1) * bottom <= 200 * top { hundredths += 1 }
+
+  decimals = "{(hundredths % 100).zero_pad(2)}".trim_suffix("0").trim_suffix("0")
+  "{hundredths / 100}{if decimals.is_empty() { "" } else { "." }}{decimals}{symbol}"
+}
+
+test "a figure in any unit agrees with a plain model" (
+  number: Number,
+  host: Servings,
+  cook: Servings,
+) {
+  for unit in Unit.all {
+    for bottom in 1..=4 {
+      if unit is :piece and number % bottom != 0 { continue }
+      figure = "{number}/{bottom}{unit.symbol}"
+      scaled = plainly_scaled(number * cook, bottom * host, unit.symbol)
+      expect scale(figure, host, cook) == if cook == host { figure } else { scaled }
+    }
+  }
+}

@@ -4,6 +4,25 @@ import ./fraction { Fraction, Positive }
 import ./quantity { Quantity }
 import ./recipe { Servings }
 
+// Returns a note as a cook reads it, with each figure scaled and its braces dropped.
+pub fn scale_note(note: Str, host_servings: Servings, servings: Servings) -> Text {
+  var told = "", unread = note
+  while unread.cut('{') is (words, some(after)) {
+    told.add(words)
+    if after.cut('}') is (inside, some(rest))
+        and scale(inside, host_servings, servings) is some(figure) {
+      told.add(figure)
+      unread = rest
+    } else {
+      // A figure may still begin before the next closing brace, as in {{12}}.
+      told.add("\{")
+      unread = after
+    }
+  }
+
+  told + unread
+}
+
 // Returns what a cook reads for the text between two braces, or none if that isn't a figure.
 fn scale(text: Str, host_servings: Servings, servings: Servings) -> Text? {
   if Quantity.parse(text) is some(amount) {

@@ -82,3 +82,49 @@ test "a figure in any unit agrees with a plain model" (
     }
   }
 }
+
+expect scale_note(`trays {2}, cases {5}, tins {1}`, 4, 1) == "trays 1, cases 1, tins 1"
+expect scale_note(`trays {2}, cases {5}, tins {1}`, 4, 6) == "trays 3, cases 8, tins 2"
+expect scale_note(`{6}-{8} crêpes {{12}}`, 4, 2) == `3-4 crêpes {6}`
+expect scale_note(`{12 or {6}, 2{4}{8}}`, 4, 2) == `{12 or 3, 224}`
+expect scale_note(`bake {12} for {25min} at {180C}`, 4, 2) == "bake 6 for 25min at 180C"
+
+test "anything else in braces, and a brace with no partner, is passed on" {
+  note = each(`{rolls} {} {0} {1/2} {12 rolls} {3xyz} 12} {12`, "", `{`, `}{`, `{ 12 }`, "12 rolls")
+  expect scale_note(note, 4, each(2, 4)) == note
+}
+
+// Few enough that drawn notes often have figures, and braces that nest or have no partner.
+table Token | text: Str {
+  open      | `{`
+  close     | `}`
+  two       | "2"
+  grams     | "g"
+  space     | " "
+  word      | "crêpes"
+  figure    | `{8}`
+}
+
+// Looks for a figure between every two places in a note.
+fn plainly_scaled_note(note: Str, host: Servings, cook: Servings) -> Text {
+  for start in 0..note.size {
+    for end in start..note.size {
+      if note[start] == '{'
+          and note[end] == '}'
+          and scale(note[start + 1..end], host, cook) is some(figure) {
+        return "{note[..start]}{figure}{plainly_scaled_note(note[end + 1..], host, cook)}"
+      }
+    }
+  }
+
+  note
+}
+
+test "a note agrees with a plain model, however its braces fall" (
+  tokens: List<Token>,
+  host: Servings,
+  cook: Servings,
+) {
+  note = tokens.map(token => token.text).join("")
+  expect scale_note(note, host, cook) == plainly_scaled_note(note, host, cook)
+}

@@ -1,8 +1,9 @@
 // A cue on its way: as the host calls it, and then as it's published to every kitchen.
 import ./cooking { Temperature, Time }
+import ./figure
 import ./fraction { Share }
 import ./quantity { Quantity, Ticks }
-import ./recipe { Ingredient, Name }
+import ./recipe { Ingredient, Name, Servings }
 
 // How much of an ingredient the host adds. A share is of the recipe's whole amount.
 pub type Dose = share(Share) | amount(Quantity) | rest
@@ -38,8 +39,16 @@ pub spec fn Action.uses_up(self, item: Int) -> Bool {
   }
 }
 
-// The call is kept so that it can be recognized if the host sends it again.
-pub data Cue { call: Call, action: Action }
+pub data Cue {
+  call: Call,  // This is kept so that it can be recognized if the host sends it again.
+  action: Action,
+  // This is false if the cue was saved before there were figures. Cooks have read its braces.
+  scales_figures: Bool = false,
+}
+
+pub fn Cue.note_for(self, host_servings: Servings, servings: Servings) -> Text {
+  if @scales_figures { figure.scale_note(@call.note, host_servings, servings) } else { @call.note }
+}
 
 // Whether what's published is what the host called. Show.publish claims how much an ADD uses.
 pub spec fn Cue.is_right_for(self, ingredients: [Ingredient]) -> Bool {

@@ -83,7 +83,8 @@ fn send_cue(edit connection: listener.Connection, edit cook: Cook, id: ShowId, n
 
   cue = database.state().cue(id, number) else panic("a show's cues are saved along with its count")
   instruction = cook.follow(cue.action)
-  connection.send(cook.cue_line(number, instruction, cue.call.note))
+  note = cue.note_for(cook.host_servings, cook.kitchen.servings)
+  connection.send(cook.cue_line(number, instruction, note))
   connection.mark_idle()
 
   // Sending needn't wait, so a latecomer with a long way to catch up could hold up the live cooks.

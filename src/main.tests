@@ -403,6 +403,102 @@ test "a change to the recipe needs a live show, can be sent again, and does noth
   })
 }
 
+fn open_rolls() {
+  sign_in("ann", "ann")
+  send_all("ann", ["NEW rolls 4", "INGREDIENT flour 500g", "OPEN"])
+}
+
+// The cues so far, for a cook who joins now.
+fn cues_for(servings: Int, tools: Str = "metric scale=1g") -> List<Text> {
+  heard = send("cook", "JOIN rolls {servings} {tools}")
+  close("cook")
+  heard.lines().filter(line => line.starts_with("CUE")).map(line => "{line}")
+}
+
+// Each remark, with what cooks with some numbers of servings read.
+const remarks: [(Str, [(Int, Str)])] = [
+  (
+    `shape into {12} rolls`,
+    [
+      (1, "shape into 3 rolls"),
+      (2, "shape into 6 rolls"),
+      (4, "shape into 12 rolls"),
+      (1_000, "shape into 3000 rolls"),
+    ],
+  ),
+  (
+    `trays {2}, cases {5}, tins {1}`,
+    [(1, "trays 1, cases 1, tins 1"), (6, "trays 3, cases 8, tins 2")],
+  ),
+  (
+    `it makes {1.5l}, or {1-1/2kg}`,
+    [
+      (1, "it makes 0.38l, or 0.38kg"),
+      (4, "it makes 1.5l, or 1-1/2kg"),
+      (8, "it makes 3l, or 3kg"),
+      (30, "it makes 11l, or 11kg"),
+    ],
+  ),
+  (`{0.01g}`, [(1, "0.01g")]),
+  (
+    `{rolls} {} {0} {1/2} {12 rolls} {3xyz} 12} {12`,
+    [(2, `{rolls} {} {0} {1/2} {12 rolls} {3xyz} 12} {12`)],
+  ),
+  (`{6}-{8} crêpes {{12}}`, [(2, `3-4 crêpes {6}`)]),
+  (`{25min} at {180C}`, [(1, "25min at 180C"), (4, "25min at 180C"), (1_000, "25min at 180C")]),
+]
+
+test "each cook reads a remark's figures for their own servings" {
+  (remark, readings) = each(remarks)
+  with_broker(() => {
+    open_rolls()
+    expect send("ann", "SAY {remark}") == "OK 1"
+    for (servings, words) in readings { expect cues_for(servings) == ["CUE 1 SAY | {words}"] }
+  })
+}
+
+test "a figure stays in the host's unit, and changes neither the list nor the cue" {
+  with_broker(() => {
+    open_rolls()
+    expect send("di", "JOIN rolls 3 metric scale=1g") == "OK\nLIST flour: 375g on the scale\nLIVE"
+    send_all("ann", [`ADD all of flour | that makes {850g} of dough`])
+    expect receive("di") == "CUE 1 ADD flour: 375g on the scale | that makes 638g of dough"
+    expect cues_for(3, "us scale=1/8oz")
+      == ["CUE 1 ADD flour: 13-1/4oz on the scale | that makes 638g of dough"]
+  })
+}
+
+test "any cue's note may have a figure" {
+  with_broker(() => {
+    open_rolls()
+    for cue in ["MORE 20g flour", "LEAVE flour", "FETCH eggs 2", "TIME 25min", "HEAT 180C"] {
+      send_all("ann", ["{cue} | for \{100g}"])
+    }
+
+    expect cues_for(2) == [
+      "CUE 1 MORE flour: 10g on the scale, total 260g on the scale | for 50g",
+      "CUE 2 LEAVE flour: 250g on the scale, total 10g on the scale | for 50g",
+      "CUE 3 FETCH eggs: 1 | for 50g",
+      "CUE 4 TIME 25min | for 50g",
+      "CUE 5 HEAT 180C | for 50g",
+    ]
+  })
+}
+
+test "a cue with a figure can only be sent again with its braces, and survives a restart" {
+  with_broker(() => {
+    open_rolls()
+    send_all("di", ["JOIN rolls 2 metric scale=1g"])
+    for _ in 0..2 { expect send("ann", `CUE 1 SAY cut {8} slices`) == "OK 1" }
+
+    expect send("ann", "CUE 1 SAY cut 8 slices").starts_with("ERR number ")
+    expect receive("di") == "CUE 1 SAY | cut 4 slices"
+    power_loss()
+    start([])
+    expect cues_for(2) == ["CUE 1 SAY | cut 4 slices"]
+  })
+}
+
 test "a deleted show's cooks are told, and don't get the cues of a new one with its name" {
   with_broker(() => {
     open_pancakes()

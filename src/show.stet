@@ -199,7 +199,7 @@ pub fn Show.publish(edit self, call: Call) -> Cue {
   }
 
   @cue_count += 1
-  Cue { call, action }
+  Cue { call, action, scales_figures: true }
 }
 
 // With an ingredient left over, no cook's cues would add up to their total.

@@ -190,6 +190,16 @@ test "the store refuses a change that reaches into another show" {
   })
 }
 
+test "a cue from before there were figures keeps its braces, even if it's sent again" {
+  var state = show_after(["INGREDIENT flour 500g", "OPEN", "SAY hello"])
+  note = `cut {8} slices`
+  state.cues.put(("id", 1), Cue { call: Call { direction: :say, note }, action: :say })
+  for number in 1..=2 { state.run("CUE {number} SAY {note}") }
+
+  expect state.cue("id", 1)?.note_for(4, each(2, 4)) == note
+  expect state.cue("id", 2)?.note_for(4, 2) == "cut 4 slices"
+}
+
 test "a numbered cue can be repeated, but not replaced or sent early" {
   var state = open_show()
   for line in ["CUE 1 ADD 1/3 of flour", "CUE 2 TIME 5min", "CUE 1 ADD 1/3 of flour"] {

@@ -102,6 +102,22 @@ fn change_the_largest_show(
   host(port, ["DELETE feast"])
 }
 
+// The most cues, each with as many figures as fit in a line, or as many braces to search from.
+fn scale_the_most_figures(port: net.Port) {
+  (figures, braces) = (`{9}`.repeat(340), `{`.repeat(1_017))
+  remarks =
+    List.filled_by(2_000, i => if i % 2 == 0 { "SAY {figures}" } else { "SAY {braces}\{9}" })
+  host(port, ["NEW buns 1", "INGREDIENT flour 1kg", "OPEN"] + remarks)
+
+  heard = read_through(connect(port, ["JOIN buns 1000 metric"]), "LIVE").lines()
+  for i in 0..2_000 {
+    words = if i % 2 == 0 { "9000".repeat(340) } else { "{braces}9000" }
+    if heard[i + 2] != "CUE {i + 1} SAY | {words}" { panic("a cook got the wrong figures") }
+  }
+
+  host(port, ["DELETE buns"])
+}
+
 // Joins cooks until one is turned away, and returns the connections of those who got in.
 fn fill_with_cooks(port: net.Port, show: Str) -> List<net.Conn> {
   var cooks = List<net.Conn>()
@@ -186,6 +202,7 @@ fn with_broker<E>(limits: List<exec.ResourceLimit>, work: fn(net.Port) fails E) 
 fn main() {
   with_broker([], port => {
     feed_a_crowd(port)
+    scale_the_most_figures(port)
     spoons = List.filled_by(22, i => "{i + 1}ml").join(" ")
     _ = play_the_largest_show(port, "1000kg 1cup=125g", "1l 1/16tsp {spoons}")
     change_the_largest_show(port, "50kg 1l=10g", "50kg", "1l 500ml {spoons}")

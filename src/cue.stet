@@ -47,6 +47,12 @@ pub data Cue {
 }
 
 pub fn Cue.note_for(self, host_servings: Servings, servings: Servings) -> Text {
+  claim if @scales_figures {
+    result.bytes == figure.as_read(@call.note, host_servings, servings)
+  }
+
+  claim @scales_figures or result == @call.note
+
   if @scales_figures { figure.scale_note(@call.note, host_servings, servings) } else { @call.note }
 }
 

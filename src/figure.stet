@@ -1,4 +1,6 @@
 // The figures that a host puts in braces, as in `shape into {12} rolls`.
+part proofs/figure
+
 import ./cooking { Temperature, Time }
 import ./fraction { Fraction, Positive }
 import ./quantity { Quantity }
@@ -6,25 +8,58 @@ import ./recipe { Servings }
 
 // Returns a note as a cook reads it, with each figure scaled and its braces dropped.
 pub fn scale_note(note: Str, host_servings: Servings, servings: Servings) -> Text {
+  claim result.bytes == as_read(note, host_servings, servings)
+
   var told = "", unread = note
   while unread.cut('{') is (words, some(after)) {
+    invariant told.bytes + as_read(unread, host_servings, servings)
+      == as_read(note, host_servings, servings)
+
+    spec braced = unread.bytes[words.size..]
+    prove unread.bytes == words.bytes + braced and braced[0] == '{' and braced[1..] == after.bytes
+    proof words_are_kept(words, braced, host_servings, servings)
     told.add(words)
     if after.cut('}') is (inside, some(rest))
         and scale(inside, host_servings, servings) is some(figure) {
+      prove as_read(braced, host_servings, servings)
+        == figure.bytes + as_read(rest, host_servings, servings)
       told.add(figure)
       unread = rest
     } else {
       // A figure may still begin before the next closing brace, as in {{12}}.
+      prove as_read(braced, host_servings, servings)
+        == ['{'] + as_read(after, host_servings, servings)
       told.add("\{")
       unread = after
     }
   }
 
+  proof words_are_kept(unread, [], host_servings, servings)
   told + unread
+}
+
+spec fn is_amount(text: Str) -> Bool {
+  Quantity.parse(text) is some(amount)
+    and (amount.unit is not :piece or amount.ticks % quantity.tick_rate == 0)
+}
+
+spec fn is_time_or_temperature(text: Str) -> Bool {
+  Time.parse(text) is not none or Temperature.parse(text) is not none
 }
 
 // Returns what a cook reads for the text between two braces, or none if that isn't a figure.
 fn scale(text: Str, host_servings: Servings, servings: Servings) -> Text? {
+  claim (result is not none) == (is_amount(text) or is_time_or_temperature(text))
+  claim if result is some(told) and servings == host_servings { told == text }
+  claim if is_time_or_temperature(text) { result is some(told) and told == text }
+  claim if result is some(told)
+      and servings != host_servings
+      and Quantity.parse(text) is some(hosts) {
+    number = scaled_number(hosts, host_servings, servings)
+    told.strip_suffix(hosts.unit.symbol) is some(digits)
+      and fraction.spells(digits, number.top, number.bottom)
+  }
+
   if Quantity.parse(text) is some(amount) {
     if amount.unit is :piece and amount.ticks % amount.unit.ticks != 0 { return none }
     if servings == host_servings { return text }
@@ -35,8 +70,25 @@ fn scale(text: Str, host_servings: Servings, servings: Servings) -> Text? {
   if Time.parse(text) is not none or Temperature.parse(text) is not none { text } else { none }
 }
 
+// Whether a number is the nearest step to top / bottom, where a tie goes up and the least is one.
+spec fn is_rounded(number: Fraction, top: Int, bottom: Int, steps_in_one: Int) -> Bool {
+  steps = number.top * steps_in_one / number.bottom
+  number.top * steps_in_one == steps * number.bottom
+    and 2 * top * steps_in_one < (2 * steps + 1) * bottom
+    and (steps == 1 or (2 * steps - 1) * bottom <= 2 * top * steps_in_one)
+}
+
 // Returns how many of the host's unit a cook has, to the nearest whole number or hundredth.
 fn scaled_number(amount: Quantity, host_servings: Servings, servings: Servings) -> Fraction {
+  spec exact = amount.ticks * servings
+  spec one = amount.unit.ticks * host_servings
+  claim is_rounded(
+    result,
+    exact,
+    one,
+    if amount.unit is :piece or exact >= 10 * one { 1 } else { 100 },
+  )
+
   (top, bottom) = (amount.ticks * servings, amount.unit.ticks * host_servings)
   steps_in_one: Positive = if amount.unit is :piece or top >= 10 * bottom { 1 } else { 100 }
   nearest = (2 * top * steps_in_one + bottom) / (2 * bottom)

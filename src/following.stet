@@ -74,6 +74,12 @@ fn send_cue(edit connection: listener.Connection, edit cook: Cook, id: ShowId, n
     shown == number and last Cook.follow(_, _) returned adapted and adapted == instruction
   }
 
+  // Its note is the saved one, as it reads for this cook's servings.
+  claim before Cook.cue_line(_, _, _, words) {
+    last State.cue(_, id, number) returned some(saved)
+      and words == saved.note_for(old cook.host_servings, old cook.kitchen.servings)
+  }
+
   claim if succeeds {
     Cook.follow.calls.size == 1
       and any Cook.cue_line(_, _, _, _) returned line {

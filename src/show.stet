@@ -131,6 +131,7 @@ pub fn Show.publish(edit self, call: Call) -> Cue {
 
   claim if succeeds and call.direction is :leave(name) { @is_used_up(name) }
   claim if succeeds { result.is_right_for(@ingredients()) }
+  claim if succeeds { result.scales_figures }
   claim if fails { identical(self, old self) }
 
   claim if succeeds and call.direction is :fetch(ingredient) {

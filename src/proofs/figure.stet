@@ -19,8 +19,5 @@ proof fn words_are_kept(words: [u8], rest: [u8], host_servings: Servings, servin
   claim as_read(words + rest, host_servings, servings)
     == words + as_read(rest, host_servings, servings)
 
-  if words.size > 0 {
-    words_are_kept(words[1..], rest, host_servings, servings)
-    prove (words + rest)[1..] == words[1..] + rest
-  }
+  if words.size > 0 { words_are_kept(words[1..], rest, host_servings, servings) }
 }

@@ -11,7 +11,7 @@ A TCP server for live cook-alongs. The host says to add half the flour, and ever
 
 Cooks don't sign in, and joins are limited only by the number of connections. So strangers can take every cook's place, and a flood of joins can keep other cooks waiting for their lists.
 
-**Don't upgrade the broker during a show.** Lists and cues are worked out again on each join, so a version that rounds differently can give a cook amounts that don't fit what's already in their bowl. A version from before `MORE`, `LEAVE` and `FETCH` can't open what this one has saved, so keep a backup if you may go back.
+**Don't upgrade the broker during a show.** Lists and cues are worked out again on each join, so a version that rounds differently can give a cook amounts that don't fit what's already in their bowl. A version from before figures in braces can't open the data once this one has saved a cue, so keep a backup if you may go back.
 
 Any line client will do, such as `nc 127.0.0.1 7070`. The host sends these, and gets an `OK` for each:
 
@@ -86,6 +86,24 @@ If a cook's tools are too coarse for an ingredient, a scoop may be filled to a q
 
 After a lost connection, send the same `JOIN`, and skip only the `LIST` and `CUE` lines that are identical to those you had. Any difference means that the show has changed, as when it was deleted and its name used again, so don't go by a cue's number alone.
 
+## Figures in a note
+
+Put a figure in braces, in a `SAY` or any cue's note, and it's scaled for each cook. In a show for four, the host sends:
+
+    SAY shape into {12} rolls
+    ADD all of flour | that makes {850g} of dough
+
+With 500g of flour in the recipe, a cook who's making two servings reads:
+
+    CUE 1 SAY | shape into 6 rolls
+    CUE 2 ADD flour: 250g on the scale | that makes 425g of dough
+
+A figure is a whole number or an amount with its unit, such as `{12}`, `{1.5l}` or `{1-1/2kg}`, with no spaces. A note may have several, as in `{6}-{8} crêpes`. Anything else, such as `{1/2}`, `{12 rolls}` or a brace with no partner, is passed on as written.
+
+A cook who makes the host's servings gets the figure as it was written. Any other gets it in the host's unit, to the nearest whole number if it has no unit or comes to 10 or more, and otherwise to the nearest hundredth. A tie goes up, and it's never less than that one step. It changes no list or total.
+
+**Keep times and temperatures out of braces.** `{25min}` and `{180C}` are safe, since they only lose their braces. But the broker doesn't read the words around a figure, so `{25} minutes` or `{180}C` would be scaled.
+
 ## Changing the recipe
 
 A total, the host's or a cook's, is what was listed, plus every extra, less anything left out. `MORE` gives a cook their extra, and `LEAVE` what they have left over, each with their new total. Any of those may be `nothing`. `FETCH` gives what their list would have said, and that counts as listed.
@@ -112,6 +130,11 @@ The proofs are about calls that return, so none says that a reply always comes. 
 - A scooped extra is within 10% of the host's extra, scaled, plus one scoop. It leaves the total within 2% of the host's, scaled, or within half that scoop, or no further off than it was. As for an `ADD`, that's the smallest scoop, or **in other kitchens the largest.**
 - However many extras there are, a total is never further from the host's, scaled, than the greatest of 2%, half that scoop or step, and how far off the list or a `LEAVE` left it.
 - Every ingredient is on the list or in its `FETCH`, and no listed amount is zero. One that's scooped or weighed is within 20% of the recipe, as scaled by the servings and converted by the host's density. Pieces are within half a `cut`, or rounded up to no more than one, and a cook who makes the host's servings gets exactly the host's count. A guess is within 5%, or within a pinch, 0.01 g or 0.01 oz.
+
+**Figures in a note** (src/figure.stet and src/cue.stet):
+- A cook is sent the saved note with each figure replaced and its braces dropped, and every other byte as it was. A cue that was saved before there were figures keeps its whole note, and every new cue has its figures scaled.
+- What's in braces is a figure exactly when it's read as a whole number, an amount with a unit, a time or a temperature, as in a command.
+- A time or a temperature in braces stays as the host wrote it, and so does any figure for the host's servings. Any other is written in the host's unit, as exactly the value that the rounding above gives.
 
 **What the words mean** (src/meanings.stet, src/measure.stet and src/cooking.stet):
 - If a line is accepted, its command, names, amounts, shares, times, temperatures, servings and tools are read as its words say.
@@ -141,7 +164,8 @@ The store also tests the first two rules under "What's saved" on each change, an
 
 ## What's only tested
 
-- Splitting a line into words, which lines are accepted, and a host's notes.
+- Splitting a line into words, which lines are accepted, and how a host's note is taken from their line.
+- That a scaled figure is a decimal with no trailing zeros, and that figures change no list or total. Drawn figures and notes are compared with plain models.
 - The size of each unit, and joining parts and names into whole lines. Tests read those lines back with a reader of their own (src/reading.tests).
 - Which of a cook's tools are chosen, that they're used when they could be, that a fine tool is brought in to divide a total, when scoops are partly filled, that a total takes few scoops and is within 2% where it can be, that cues save scoops, and that the search for scoops always ends with an answer.
 - That a scooped extra keeps to its own amount before it saves scoops, that a new total can always be written and names each tool or fill once, that an extra changes no `ADD` but by a cut, and that a `FETCH` gives just what the list would have.

@@ -120,21 +120,34 @@ The `LIST` lines always give the recipe as it was opened. An `ADD` goes by what 
 
 The proofs are about calls that return, so none says that a reply always comes. They assume that the store and Stet's other libraries work as documented.
 
-**What a cook is told,** for any kitchen, recipe and cues (src/cook.stet):
+**What a cook is told,** for any kitchen, recipe and cues (src/cook.stet). These rules don't cover a note or a `SAY`, where `{1/3cup}` may name a cup that the cook doesn't own, and `{25} minutes` is scaled.
 - Once the host has used up an ingredient or left out the rest, a cook's `ADD`s and extras for it add up exactly to the latest total that they were given. They never add up to more. An extra raises the total by just its own amount, and a `LEAVE` lowers it by just what's left over.
 - Every cup, spoon and scale in a list or a cue is one that the cook owns. A scoop is full, or a quarter, a half or three quarters full, and an amount by eye is never in cups or spoons.
-- A time is the host's. A temperature is the host's, to the nearest degree of the cook's scale.
-- An `ADD` that's scooped, weighed or guessed is within 10% of its own share of the cook's listed amount, plus one of the smallest measure chosen for that ingredient, if each of those is a whole number of the smallest. **In other kitchens,** such as `1/3cup 1/4cup`, the limit is 10% plus one of the largest. Where scoops may be partly filled, each fill counts as a measure.
-- After each `ADD`, what the cook has added of their listed amount and what's left of it are each within 5% of the host's share, unless no nearer amount could be measured with a rest that can be too. For an amount of more than two of the largest scoop, that only counts ways which make the bulk of it with that scoop. Either way the cook is within half of their largest measure, or was already ahead and adds nothing. Shares are reckoned to 1/24,000 ml, g or piece.
-- An extra that's weighed, counted or guessed brings the total within half a step of the host's total, scaled, and a tie goes up. If the total is already higher, the extra is `nothing`. The host's total is scaled to the next 1/24,000 ml, g or piece.
-- A scooped extra is within 10% of the host's extra, scaled, plus one scoop. It leaves the total within 2% of the host's, scaled, or within half that scoop, or no further off than it was. As for an `ADD`, that's the smallest scoop, or **in other kitchens the largest.**
-- However many extras there are, a total is never further from the host's, scaled, than the greatest of 2%, half that scoop or step, and how far off the list or a `LEAVE` left it.
-- Every ingredient is on the list or in its `FETCH`, and no listed amount is zero. One that's scooped or weighed is within 20% of the recipe, as scaled by the servings and converted by the host's density. Pieces are within half a `cut`, or rounded up to no more than one, and a cook who makes the host's servings gets exactly the host's count. A guess is within 5%, or within a pinch, 0.01 g or 0.01 oz.
+- A `TIME` is the host's. A `HEAT` is the host's, to the nearest degree in the cook's units.
+- Every ingredient is on the list or in its `FETCH`, and no listed amount is zero.
+
+**How near a listed amount is** to the recipe, as scaled by the servings and converted by the host's density:
+- One that's scooped or weighed is within 20%.
+- A guess is within 5%, or within a pinch, 0.01 g or 0.01 oz.
+- Pieces are within half a `cut`, or rounded up to no more than one. A cook who makes the host's servings gets exactly the host's count.
+
+**How near a cue is** to the host's, scaled for the cook and reckoned to 1/24,000 ml, g or piece.
+
+The broker chooses each ingredient's *measures* when it's listed: some of the cook's scoops, perhaps partly filled too, or else one step of a scale, a guess or a piece. **These limits count only the chosen measures, and it isn't proved that they're the best that the cook has.** A cue can say `nothing` though another of the cook's tools could measure it, as REVIEWS.md shows.
+
+Below, a *step* is the smallest of those measures, if each of the others is a whole number of it. **Otherwise, as with `1/3cup 1/4cup`, it's the largest.**
+- An `ADD` is within 10% of its own share of the cook's listed amount, plus one step. This rule leaves out pieces.
+- After each `ADD`, what the cook has added of their listed amount and what's left of it are each within 5% of the host's share, unless no nearer cue could be measured with a rest that can be too. For an amount of more than two of the largest scoop, that only counts ways which make the bulk of it with that scoop.
+- After each `ADD`, the cook is also within half of the largest measure of the host's share, or was already ahead and adds nothing.
+- An extra that's weighed, counted or guessed brings the total within half a step of the host's, and a tie goes up. If the total is already higher, the extra is `nothing`.
+- A scooped extra is within 10% of the host's extra, plus one step. It leaves the total within 2% of the host's, or within half a step, or no further off than it was.
+- However many extras there are, a total is never further from the host's than the greatest of 2%, half a step, and how far off the list or a `LEAVE` left it.
 
 **Figures in a note** (src/figure.stet and src/cue.stet):
-- A cook is sent the saved note with each figure replaced and its braces dropped, and every other byte as it was. A cue that was saved before there were figures keeps its whole note, and every new cue has its figures scaled.
-- What's in braces is a figure exactly when it's read as a whole number, an amount with a unit, a time or a temperature, as in a command.
-- A time or a temperature in braces stays as the host wrote it, and so does any figure for the host's servings. Any other is written in the host's unit, as exactly the value that the rounding above gives.
+- A cook's note is the saved one, with each figure replaced and its braces dropped, and every other byte as it was.
+- What's in braces is a figure exactly when a command would read it as a whole number, an amount with a unit, a time or a temperature. Which forms a command reads is only tested.
+- A figure such as `{25min}` or `{180C}` stays as the host wrote it, and so does any figure for the host's servings. Any other is written in the host's unit, as exactly the value that the rounding above gives.
+- Every new cue is marked as one whose figures are scaled, and a cue without that mark keeps its whole note. That cues saved before there were figures have no mark is only tested.
 
 **What the words mean** (src/meanings.stet, src/measure.stet and src/cooking.stet):
 - If a line is accepted, its command, names, amounts, shares, times, temperatures, servings and tools are read as its words say.
@@ -155,7 +168,7 @@ The last two are proved from an empty store onward, and nothing checks them of d
 
 **On a connection:**
 - Only a host's connection changes anything, and only under the name that the token check gave.
-- A cook's list is written before any cue has changed it.
+- A cook's list is worked out before they're taken through any cue, so no cue can change it.
 - A cook is sent the saved cues in order, each once, and isn't sent `END` until the show has ended and they've had them all.
 
 ## What's checked as it runs
@@ -166,11 +179,11 @@ The store also tests the first two rules under "What's saved" on each change, an
 
 - Splitting a line into words, which lines are accepted, and how a host's note is taken from their line.
 - That a scaled figure is a decimal with no trailing zeros, and that figures change no list or total. Drawn figures and notes are compared with plain models.
-- The size of each unit, and joining parts and names into whole lines. Tests read those lines back with a reader of their own (src/reading.tests).
-- Which of a cook's tools are chosen, that they're used when they could be, that a fine tool is brought in to divide a total, when scoops are partly filled, that a total takes few scoops and is within 2% where it can be, that cues save scoops, and that the search for scoops always ends with an answer.
+- The size of each unit, and joining parts, names and notes into whole lines. Tests read those lines back with a reader of their own (src/reading.tests).
+- Which of a cook's tools are chosen, that a cook isn't left to guess a listed amount that they could measure, how fine a guess is, that a fine tool is brought in to divide a total into quarters, when scoops are partly filled, that a total takes few scoops and is within 2% where it can be, that cues save scoops, and that the search for scoops always ends with an answer.
 - That a scooped extra keeps to its own amount before it saves scoops, that a new total can always be written and names each tool or fill once, that an extra changes no `ADD` but by a cut, and that a `FETCH` gives just what the list would have.
 - Which cues cut a piece, and how finely. Drawn counts and shares are compared with a plain model.
 - That a connection works on the show that it named, and that a host's replies are right. Drawn runs of two hosts and three shows are compared with plain lists.
 - Checking tokens, and that a stranger's replies don't depend on them.
-- That cues arrive, and are the same, through races, reconnects and crashes.
+- That lists and cues arrive, and are the same, through races, reconnects and crashes.
 - The quotas. On real sockets, the largest show, and that a host gets in when the broker is full of cooks.

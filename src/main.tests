@@ -499,6 +499,29 @@ test "a cue with a figure can only be sent again with its braces, and survives a
   })
 }
 
+test "a cue that would scale a time or a temperature is refused, and no cook hears it" {
+  with_broker(() => {
+    open_rolls()
+    send_all("di", ["JOIN rolls 2 metric scale=1g"])
+    for line in [
+      `SAY bake {25} minutes at {180}C`,
+      `SAY {20}-{25} Mins.`,
+      `SAY {350}°F`,
+      `SAY {90}s each side`,
+      `ADD all of flour | {12} rolls, then a {10}-minute rest`,
+    ] {
+      expect send("ann", line)
+        == "ERR bad a time or a temperature mustn't be scaled, so take the braces off"
+    }
+
+    expect receive("di") == ""
+    expect send("ann", `ADD all of flour | {12} cookies, {25min} at {180C}`) == "OK 1"
+    expect receive("di") == "CUE 1 ADD flour: 250g on the scale | 6 cookies, 25min at 180C"
+    expect send("ann", `SAY {12} s'mores, {6} fèves, {4} mint leaves, {1/2} hour`) == "OK 2"
+    expect receive("di") == `CUE 2 SAY | 6 s'mores, 3 fèves, 2 mint leaves, {1/2} hour`
+  })
+}
+
 test "a deleted show's cooks are told, and don't get the cues of a new one with its name" {
   with_broker(() => {
     open_pancakes()

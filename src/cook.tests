@@ -3,6 +3,7 @@
 import ./quantity { System }
 import ./reading { read_change, read_line, read_portion, seconds_in, size_of }
 import ./recipe { Servings }
+import ./refusal { Refusal }
 import ./requests
 import ./samples { Scoop, cups_and_spoons, ingredient_of, kitchen_of }
 import ./show { Show }
@@ -94,6 +95,62 @@ fn relay(edit show: Show, edit cook: Cook, command: Str, word: Str) -> Text {
   instruction = cook.follow(show.publish(call).action)
   line = cook.cue_line(show.cue_count, instruction, "")
   line.strip_prefix("CUE {show.cue_count} {command} ")?.trim_end() else panic("not the same cue")
+}
+
+// A number in a note, and whether cooks get different ones with no unit.
+table Numeral | text: Str | is_scaled_bare: Bool {
+  figure      | `{25}`    | true
+  fraction    | `{50/2}`  | true
+  range       | `20-{25}` | true
+  stray_brace | `{{25}`   | true
+  unbraced    | "25"      | false
+  half        | `{1/2}`   | false
+  unclosed    | `{25`     | false
+  minutes     | `{25min}` | false
+  degrees     | `{180C}`  | false
+}
+
+// All that makes the number before it a time or a temperature, and some words that nearly do.
+const clock_and_oven_words = """
+  ° º ℃ ℉ °C ºF °ish sec secs second seconds min mins minute minutes h hr hrs hour hours h30
+  c f deg degree degrees celsius fahrenheit Min. hour's
+  """
+
+const other_words = "rolls mint cups fèves hâchés degustations secret c中 hя minß (min) sprigs"
+
+test "a cue is refused just when cooks would read different times or temperatures in it" {
+  numeral = each(Numeral.all)
+  gap = each("", " ", "-", " - ", "\u{A0}", "\u{202F}\u{2010}\u{2011}")
+  for word in clock_and_oven_words.words().list() + other_words.words().list() + ["s"] {
+    is_time_or_heat = clock_and_oven_words.words().has(word) or (word == "s" and gap.is_empty())
+    for ending in ["{word}", "{word.upper_ascii()}, \{6} more"] {
+      for command in [
+        "ADD rest of eggs |",
+        "MORE 1 eggs |",
+        "LEAVE eggs |",
+        "FETCH nuts 9 |",
+        "TIME 1h |",
+        "HEAT 90C |",
+        "SAY",
+      ] {
+        cue = first_cue("{command} \{12} rolls, \{5g} C, {numeral.text}{gap}{ending}")
+        expect (cue is none) == (is_time_or_heat and numeral.is_scaled_bare)
+        if is_time_or_heat and cue is some(published) {
+          expect published.note_for(4, 8).split(',').get(2)
+            == published.note_for(4, 4).split(',').get(2)
+        }
+      }
+    }
+  }
+}
+
+// Publishes a line in a new show. Returns none if it gets ERR bad.
+fn first_cue(line: Str) -> cue.Cue? {
+  var show = Show("dinner", "ann", 4)
+  show.add_ingredient(ingredient_of("eggs 2"))
+  show.open()
+  :change(:publish(call, _)) = requests.parse_host_command(line) else panic("not a cue")
+  show.publish(call) catch Refusal { code: :bad, .. } { return none }
 }
 
 // Plays only ADDs. Each dose is what comes between that word and the name.

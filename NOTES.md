@@ -1,14 +1,14 @@
 # Notes
 
 ## Open questions about the spec
-- **Is a time or a temperature in braces scaled?** Taken as no. Commands accept `25min` and `180C`, so `{25min}` and `{180C}` are figures, but scaling them would break rule 3. Their braces are dropped, and every cook gets them as the host wrote them. The broker doesn't read the words around a figure, so the number in `{25} minutes` or `{180}C` is scaled like any other, and README.md warns hosts of that.
+None.
 
 ## Rules that must always hold
 A total, the host's or a cook's, is what was listed or fetched, plus every extra, less anything left out.
 
 1. However the host changes the recipe, what I'm told to add never exceeds my latest total, and ends exactly at it.
 2. I'm only told to use tools that I own, full or partly filled.
-3. My cooking times and temperatures are the host's, however many servings I make.
+3. My cooking times and temperatures are the host's, however many servings I make. README.md says which wordings of a note count as one.
 4. Rounding doesn't pile up: after each `ADD`, what I've added of my listed amount and what's left of it are each within 5% of the host's share, or as near as my tools allow.
 5. Nothing on my list is rounded away, or blown up to fit a tool that's too big.
 6. If I join late, lose my connection or the broker restarts, I get the same list and the same cues, in order. A change to the recipe never rewrites what I've been told.
@@ -26,6 +26,8 @@ A total, the host's or a cook's, is what was listed or fetched, plus every extra
 - Notes and names are passed on as written, even if they name a tool, but for a note's figures. A run of spaces becomes one.
 - A figure is scaled by the servings alone. It stays in the host's unit, and isn't fitted to the cook's tools or list, so a host should cue what goes in the bowl.
 - An amount that a command would refuse isn't a figure, so `{1/7cup}` and `{1001kg}` keep their braces. A whole number may be written in any form, so `{12.0}` and `{24/2}` are figures. A scaled figure has no upper limit.
+- Only a new cue is refused for a time or a temperature in braces. One that's already saved still scales it, and gets its `OK` if it's sent again under its number. A show that isn't live or is full, or a wrong cue number, gets its own `ERR` first.
+- The spaces between a figure and a word such as `minutes` may be any of Unicode's, such as a no-break space, and the hyphens may be U+2010 or U+2011.
 - A cue that was saved before there were figures keeps its braces, even if the host sends it again. Later cues of the same show are scaled.
 - A cook whose tools can't measure an ingredient isn't turned away. They're told an amount to judge by eye, which names no tool.
 - A listed amount is chosen to be easy to measure, rather than easy to divide. So a cook with `100ml 1tbsp` gets `1/4 x 100ml` for 25 ml, and adds it all at "half".

@@ -102,7 +102,11 @@ A figure is a whole number or an amount with its unit, such as `{12}`, `{1.5l}` 
 
 A cook who makes the host's servings gets the figure as it was written. Any other gets it in the host's unit, to the nearest whole number if it has no unit or comes to 10 or more, and otherwise to the nearest hundredth. A tie goes up, and it's never less than that one step. It changes no list or total.
 
-**Keep times and temperatures out of braces.** `{25min}` and `{180C}` are safe, since they only lose their braces. But the broker doesn't read the words around a figure, so `{25} minutes` or `{180}C` would be scaled.
+**Keep times and temperatures out of braces.** `{25min}` and `{180C}` are safe, since they only lose their braces. A cue such as `SAY bake {25} minutes at {180}C` gets `ERR bad`. That's any new cue in which a figure with no unit is followed:
+- after any spaces and hyphens, by `°`, `º`, `℃` or `℉`, or by one of the words `sec secs second seconds min mins minute minutes h hr hrs hour hours c f deg degree degrees celsius fahrenheit`
+- or directly by the word `s`.
+
+A word may be in any case, and has no letter of any alphabet directly after it. **Other wordings are scaled,** such as `gas {4}`, `{25} Minuten` or `{20} to 25 minutes`.
 
 ## Changing the recipe
 
@@ -120,7 +124,7 @@ The `LIST` lines always give the recipe as it was opened. An `ADD` goes by what 
 
 The proofs are about calls that return, so none says that a reply always comes. They assume that the store and Stet's other libraries work as documented.
 
-**What a cook is told,** for any kitchen, recipe and cues (src/cook.stet). These rules don't cover a note or a `SAY`, where `{1/3cup}` may name a cup that the cook doesn't own, and `{25} minutes` is scaled.
+**What a cook is told,** for any kitchen, recipe and cues (src/cook.stet). These rules don't cover a note or a `SAY`, where `{1/3cup}` may name a cup that the cook doesn't own, and `gas {4}` is scaled.
 - Once the host has used up an ingredient or left out the rest, a cook's `ADD`s and extras for it add up exactly to the latest total that they were given. They never add up to more. An extra raises the total by just its own amount, and a `LEAVE` lowers it by just what's left over.
 - Every cup, spoon and scale in a list or a cue is one that the cook owns. A scoop is full, or a quarter, a half or three quarters full, and an amount by eye is never in cups or spoons.
 - A `TIME` is the host's. A `HEAT` is the host's, to the nearest degree in the cook's units.
@@ -162,7 +166,8 @@ Below, a *step* is the smallest of those measures, if each of the others is a wh
 The last two are proved from an empty store onward, and nothing checks them of data that came from elsewhere. These are proved of today's commands:
 - Editing or deleting a show succeeds only for its own host.
 - An `ADD` is saved with the host's earlier shares plus this one, and `rest` makes that the whole.
-- Until a live show has 2,000 cues, a `MORE` is accepted exactly when the show has its ingredient, the amount is of the same kind, and the listed amount with all its extras is within the limit. `ADD rest` and `LEAVE` are accepted whenever some is left, however many cues there are.
+- Until a live show has 2,000 cues, a `MORE` is accepted exactly when the show has its ingredient, the amount is of the same kind, and the listed amount with all its extras is within the limit. `ADD rest` and `LEAVE` are accepted whenever some is left, however many cues there are. Each also has to pass the check for a time or a temperature in braces.
+- No new cue is published unless it passes that check. Which notes pass is only tested.
 - A cue that's accepted is saved under its number. A numbered cue raises the show's count of cues only if it has the next number.
 - A live show can end exactly when every ingredient is used up.
 

@@ -1,6 +1,7 @@
 // The figures that a host puts in braces, as in `shape into {12} rolls`.
 part proofs/figure
 
+import unicode
 import ./cooking { Temperature, Time }
 import ./fraction { Fraction, Positive }
 import ./quantity { Quantity }
@@ -69,6 +70,43 @@ fn scale(text: Str, host_servings: Servings, servings: Servings) -> Text? {
   // These are figures too, but half as many rolls need the same oven for just as long.
   if Time.parse(text) is not none or Temperature.parse(text) is not none { text } else { none }
 }
+
+// Whether a figure with no unit has one for time or temperature after it, as in `{25} minutes`.
+pub fn would_scale_time_or_heat(note: Str) -> Bool {
+  var unread = note
+  while unread.cut('{') is (_, some(after)) {
+    if after.cut('}') is (inside, some(rest))
+        and is_whole_number(inside)
+        and starts_with_time_or_heat(rest) {
+      return true
+    }
+
+    unread = after
+  }
+
+  false
+}
+
+fn is_whole_number(text: Str) -> Bool {
+  Quantity.parse(text) is some(Quantity { unit: :piece, ticks }) and ticks % quantity.tick_rate == 0
+}
+
+const degree_signs: [Str] = ["°", "º", "℃", "℉"]
+
+const time_and_heat_words = """
+  sec secs second seconds min mins minute minutes h hr hrs hour hours
+  c f deg degree degrees celsius fahrenheit
+  """
+
+fn starts_with_time_or_heat(text: Str) -> Bool {
+  (gap, rest) = unicode.split_prefix_where(text, c => c.is_space() or is_hyphen(c))
+  word = unicode.split_prefix_where(rest, c => unicode.is_letter(c)).0.lower_ascii()
+  degree_signs.any(sign => rest.starts_with(sign))
+    or time_and_heat_words.words().has(word)
+    or (word == "s" and gap.is_empty())  // `{90}s` is a time, but `{12} s'mores` isn't.
+}
+
+fn is_hyphen(c: Char) -> Bool { c is '-' | '\u{2010}' | '\u{2011}' }
 
 // Whether a number is the nearest step to top / bottom, where a tie goes up and the least is one.
 spec fn is_rounded(number: Fraction, top: Int, bottom: Int, steps_in_one: Int) -> Bool {

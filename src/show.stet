@@ -1,6 +1,7 @@
 // One cook-along, and the rules for changing it.
 import server/store
 import ./cue { Action, Call, Cue, Dose }
+import ./figure { would_scale_time_or_heat }
 import ./fraction { Fraction, Share, grows_by }
 import ./quantity { Quantity, Ticks }
 import ./recipe { Ingredient, Name, Recipe, Servings }
@@ -131,7 +132,10 @@ pub fn Show.publish(edit self, call: Call) -> Cue {
 
   claim if succeeds and call.direction is :leave(name) { @is_used_up(name) }
   claim if succeeds { result.is_right_for(@ingredients()) }
-  claim if succeeds { result.scales_figures }
+  claim if succeeds {
+    result.scales_figures and not would_scale_time_or_heat(call.note)
+  }
+
   claim if fails { identical(self, old self) }
 
   claim if succeeds and call.direction is :fetch(ingredient) {
@@ -172,14 +176,16 @@ pub fn Show.publish(edit self, call: Call) -> Cue {
     succeeds
       == ((old self).find(name) is some((_, found))
         and found.amount.unit.dimension == amount.unit.dimension
-        and found.amount.ticks + (old self).extra_of(name) + amount.ticks <= quantity.max_ticks)
+        and found.amount.ticks + (old self).extra_of(name) + amount.ticks <= quantity.max_ticks
+        and not would_scale_time_or_heat(call.note))
   }
 
   // Whatever has been cued, the host can always finish an ingredient.
   claim if old @stage is :live and call.direction is :add(name, :rest) | :leave(name) {
     succeeds
       == (@ingredients().any(ingredient => ingredient.name == name)
-        and not (old self).is_used_up(name))
+        and not (old self).is_used_up(name)
+        and not would_scale_time_or_heat(call.note))
   }
 
   @check_stage(:live)
@@ -187,6 +193,11 @@ pub fn Show.publish(edit self, call: Call) -> Cue {
   // Each ingredient has only one rest, and the show couldn't end without it.
   if @cue_count >= max_cues and call.direction is not :add(_, :rest) | :leave(_) {
     fail Refusal(:full, "a show can have {max_cues} cues")
+  }
+
+  // The parser can't refuse these, since one that's already saved may be sent again.
+  if would_scale_time_or_heat(call.note) {
+    fail Refusal(:bad, "a time or a temperature mustn't be scaled, so take the braces off")
   }
 
   action: Action = match call.direction {

@@ -200,6 +200,17 @@ test "a cue from before there were figures keeps its braces, even if it's sent a
   expect state.cue("id", 2)?.note_for(4, 2) == "cut 4 slices"
 }
 
+test "a saved cue that scales a time reads as it did and can be sent again, but not as a new one" {
+  var state = show_after(["INGREDIENT flour 500g", "OPEN", "SAY hello"])
+  (note, scales_figures) = (`bake {25} minutes`, each(false, true))
+  call = Call { direction: :say, note }
+  state.cues.put(("id", 1), Cue { call, action: :say, scales_figures })
+  state.run("CUE 1 SAY {note}")
+  expect state.run("{each("", "CUE 2 ")}SAY {note}") fails Refusal { code: :bad, .. }
+  expect state.progress("id").cue_count == 1
+  expect state.cue("id", 1)?.note_for(4, 8) == if scales_figures { "bake 50 minutes" } else { note }
+}
+
 test "a numbered cue can be repeated, but not replaced or sent early" {
   var state = open_show()
   for line in ["CUE 1 ADD 1/3 of flour", "CUE 2 TIME 5min", "CUE 1 ADD 1/3 of flour"] {

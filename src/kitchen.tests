@@ -119,6 +119,19 @@ test "the order of a cook's tools makes no difference" {
     == total(Kitchen { ..kitchen, tools: kitchen.tools.reversed() }, host_amount)
 }
 
+test "each of a cook's scales is tried, whichever they name first" {
+  (host_amount, system, scales, listed): (Str, System, Str, Str) = each(
+    ("7g", :us, "1/4oz 0.1oz", "1/4oz"),
+    ("5g", :metric, "5g 2g", "5g"),
+    ("5g", :us, "5g 1/8oz", "5g"),
+    ("3g", :metric, "2g 0.1oz", "0.1oz"),
+    ("103g", :metric, "5g 1g", "103g"),
+  )
+  for order in [scales, scales.words().list().reversed().join(" ")] {
+    expect total(kitchen_of(4, system, "", order), host_amount) == "{listed} on the scale"
+  }
+}
+
 type Decigrams = Int where 1 <= it <= 100_000
 
 test "a total is within 20% of the scaled recipe, or else within a pinch" (

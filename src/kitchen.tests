@@ -234,3 +234,43 @@ test "a cook isn't left to guess what some quarters of a scoop come within 20% o
     expect not is_a_guess or 5 * miss > wanted
   }
 }
+
+table Scale | step: Str {
+  grams     | "1g"
+  twos      | "2g"
+  fives     | "5g"
+  tens      | "10g"
+  tenths    | "0.1oz"
+  eighths   | "1/8oz"
+  quarters  | "1/4oz"
+}
+
+fn shelf(scales: [Scale]) -> List<Measure> {
+  scales.flat_map(scale => measures_of(:scale, scale.step))
+}
+
+type Grams = Int where 1 <= it <= 120
+
+// How far a list is from the recipe, in whole percent from 5 up. A guess counts as the worst.
+fn shortcoming(kitchen: Kitchen, ingredient: Ingredient) -> Int {
+  tally = kitchen.start_tally(ingredient, 4)
+  if tally.measures[0].kind is :eye { return 100 }
+  max((100 * (measure.ticks_in(tally.listed) - tally.wanted).abs()).ceil_div(tally.wanted), 5)
+}
+
+test "a list is never worse for a tool that the cook names" (
+  system: System,
+  scales: [Scale; 3],
+  scoops: [Scoop?; 2],
+  grams: Grams,
+) {
+  tools = shelf(scales) + drawer(scoops.filter_map(scoop => scoop))
+  kitchen = Kitchen { servings: 4, system, tools }
+  for density in ["", "1cup=150g"] {
+    yeast = ingredient_of("yeast {grams}g {density}")
+    for tool in tools {
+      without = Kitchen { ..kitchen, tools: tools.filter(other => other != tool) }
+      expect shortcoming(kitchen, yeast) <= shortcoming(without, yeast)
+    }
+  }
+}

@@ -1,7 +1,7 @@
 # Notes
 
 ## Open questions about the spec
-None.
+- **Does a scale in other units come before the scoops in a cook's own?** Taken as no. The rule is that "wherever a scale is tried, each of the cook's is", but all of their preferred tools still come before their others. So at `metric 15ml 5ml scale=0.05oz`, 30 g of milk is scooped.
 
 ## Rules that must always hold
 A total, the host's or a cook's, is what was listed or fetched, plus every extra, less anything left out.
@@ -42,6 +42,7 @@ A total, the host's or a cook's, is what was listed or fetched, plus every extra
 - A new total is written afresh in few scoops, so four extra quarter cups show as one more cup.
 - A metric cook weighs what the host weighs. Anything else is scooped if it can be. One ingredient is measured one way throughout.
 - Preferred tools give way to the cook's others if they'd miss by over 5%, take over 12 scoops, or be unable to divide the total in steps of at most a quarter of it (or 1/4 tsp). If no tools pass all three, the nearest total wins, then the finest steps, then the fewest scoops. If every way misses by over 20%, even with partly filled scoops, the amount is judged by eye.
+- Each of a cook's scales is tested and ranked as a way of its own, those in their preferred units first and then the finest first. The earlier wins a tie.
 - Without a density from the host, a weight can't be scooped and a volume can't be weighed.
 - A listed amount is at least one piece (or one `cut`), one pinch, 0.01 g or 0.01 oz. After a `LEAVE`, a total may be `nothing`, even with an extra. Pieces go to the nearest, however far that is from the scaled recipe.
 - A fraction in a recipe's count is a `cut` too, so `INGREDIENT onion 1/2` goes in halves, and `1/2 cut=1/3` in sixths.

@@ -111,17 +111,20 @@ fn Kitchen.best_tools(self, need: Need) -> Method? {
   for choice in @choices(need.ingredient) {
     invariant best_rank.0 <= worst_miss or best_rank == (worst_miss + 1, -enough_steps, 0)
 
-    method = @method(choice, need) else continue
-    trial = method.try_out()
-    if trial.is_accurate() {
-      if trial.scoops <= most_handy_scoops { return method }
-      needs_fills = false
-    }
+    for method in @methods(choice, need) {
+      invariant best_rank.0 <= worst_miss or best_rank == (worst_miss + 1, -enough_steps, 0)
 
-    if trial.rank() < best_rank { (best, best_rank) = (method, trial.rank()) }
+      trial = method.try_out()
+      if trial.is_accurate() {
+        if trial.scoops <= most_handy_scoops { return method }
+        needs_fills = false
+      }
+
+      if trial.rank() < best_rank { (best, best_rank) = (method, trial.rank()) }
+    }
   }
 
-  if needs_fills and @method(:any_scoops, need) is some(full) {
+  if needs_fills and @methods(:any_scoops, need) is [full] {
     method = Method { ..full, measures: measure.with_fills(full.measures) }
     if method.try_out().rank() < best_rank { return method }
   }
@@ -145,22 +148,25 @@ fn Kitchen.choices(self, ingredient: Ingredient) -> [Choice; 4] {
   }
 }
 
-fn Kitchen.method(self, choice: Choice, need: Need) -> Method? {
-  claim if result is some(method) {
-    every tool in method.measures { @tools.has(tool) }
+// Scoops are used together, but each scale is a method of its own.
+fn Kitchen.methods(self, choice: Choice, need: Need) -> List<Method> {
+  claim every method in result {
+    method.is_for(need, choice.kind) and every tool in method.measures { @tools.has(tool) }
   }
 
-  claim if result is some(method) { method.is_for(need, choice.kind) }
-
-  wanted = try need.ticks_of(choice.dimension)
+  wanted = need.ticks_of(choice.dimension) else return []
   var measures = @tools.filter(
     tool => tool.kind == choice.kind and (@likes(tool) or not choice.keeps_to_preferred_units)
   )
 
   // Ties are settled too, so the order in which a cook names their tools makes no difference.
+  if choice.kind is :scale {
+    measures.sort_by(tool => (not @likes(tool), tool.size.ticks, -Int(tool.size.unit)))
+    return measures.map(scale => Method { measures: [scale], wanted })
+  }
+
   measures.sort_by(tool => (-tool.size.ticks, not @likes(tool), Int(tool.size.unit)))
-  finest = try measures.last()
-  Method { measures: if choice.kind is :scale { [finest] } else { measures }, wanted }
+  if measures.is_empty() { [] } else { [Method { measures, wanted }] }
 }
 
 // Spoons suit everyone. So do any scoops if the cook has none in their own units, or else they'd be

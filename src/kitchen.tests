@@ -132,6 +132,19 @@ test "each of a cook's scales is tried, whichever they name first" {
   }
 }
 
+test "of scales that do as well, one in the cook's units wins, and then the finest" {
+  expect total(kitchen_of(4, :us, "", "1g 1/4oz 1/8oz"), "103g") == "3-5/8oz on the scale"
+
+  // None of these can divide the total, so they're ranked.
+  expect total(kitchen_of(4, :us, "", "7g 1/4oz"), "7g") == "1/4oz on the scale"
+  expect total(kitchen_of(4, :us, "", "7g 6.9g"), "7g") == "6.9g on the scale"
+}
+
+test "a scale in other units is tried after the scoops in the cook's own" {
+  kitchen = kitchen_of(4, :metric, "15ml 5ml", each("0.05oz", "100g 0.05oz"))
+  expect total(kitchen, "30g 1ml=1g") == "2 x 15ml"
+}
+
 type Decigrams = Int where 1 <= it <= 100_000
 
 test "a total is within 20% of the scaled recipe, or else within a pinch" (

@@ -483,3 +483,34 @@ test "a cup that's no whole number of spoons doesn't let extra spoonfuls go miss
   expect portions[1..3] == ["nothing, total 4 x 1tbsp", "1 x 1tbsp, total 5 x 1tbsp"]
   expect portions[24] == "nothing, total 12 x 1tbsp"
 }
+
+test "spoons in other units measure the milk for the yeast" {
+  expect play("4cup", ["6tbsp", "rest of"], "4 us 1cup 15ml 5ml")
+    == ["4 x 1cup", "6 x 15ml", "3 x 1cup + 10 x 15ml"]
+  expect play("1cup", ["1tbsp"], "4 us 1cup 1/2cup 1/3cup 1/4cup 15ml 5ml")[1] == "1 x 15ml"
+}
+
+test "a cook with one cup and a scale weighs all of an ingredient" {
+  lines: List<Text> = ["ADD 450g food", "ADD rest of food", "MORE 60g food"]
+  expect play_cues("500g 1cup=125g", lines, "4 us 1cup scale=1/8oz") == [
+    "17-5/8oz on the scale",
+    "15-7/8oz on the scale",
+    "1-3/4oz on the scale",
+    "2-1/8oz on the scale, total 19-3/4oz on the scale",
+  ]
+  expect play("1l 1l=1kg", ["100ml"], "4 metric 250ml scale=1g")
+    == ["1000g on the scale", "100g on the scale"]
+}
+
+test "a quarter isn't counted out in teaspoons by a cook with cups or a scale" {
+  expect play("3l 1l=1kg", ["1/4 of"], "4 metric 1l 1cup 1/4cup 1tsp")
+    == ["3 x 1l", "3 x 1cup + 6 x 1tsp"]
+  expect play("3l 1l=1kg", ["1/4 of"], "4 metric 1l 1tsp scale=1g")[1] == "750g on the scale"
+  expect play("375g 1cup=125g", ["1/4 of"], "4 us 1cup 1tsp scale=1g")[1] == "94g on the scale"
+}
+
+test "scoops stay if they're handy, or the scale is too coarse for the ingredient" {
+  expect play("375g 1cup=125g", ["1/4 of"], "4 us 1cup 1/4cup 1tbsp 1tsp scale=1g")[1]
+    == "3 x 1/4cup"
+  expect play("1cup 1cup=25g", ["1tbsp"], "4 us 1cup 1tbsp 1tsp scale=5g")[1] == "1 x 1tbsp"
+}

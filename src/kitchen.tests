@@ -1,4 +1,6 @@
-import ./samples { Scoop, cups_and_spoons, drawer, ingredient_of, kitchen_of, measures_of }
+import ./samples {
+  Scoop, cups_and_spoons, drawer, ingredient_of, kitchen_of, measures_of, reachable,
+}
 
 // The total for a kitchen, of an amount that serves four.
 fn total(kitchen: Kitchen, host_amount: Str) -> Text {
@@ -285,5 +287,78 @@ test "a list is never worse for a tool that the cook names" (
       without = Kitchen { ..kitchen, tools: tools.filter(other => other != tool) }
       expect shortcoming(kitchen, yeast) <= shortcoming(without, yeast)
     }
+  }
+}
+
+// Jugs, and spoons that only a metric cook prefers.
+table Oddment | size: Str {
+  liter       | "1l"
+  pint        | "2cup"
+  true_cup    | "237ml"
+  large_spoon | "15ml"
+  small_spoon | "5ml"
+}
+
+data Cupboard { system: System, scoops: [Scoop?; 6], oddments: [Oddment?; 3], scales: [Scale?; 2] }
+
+fn Cupboard.kitchen(self) -> Kitchen {
+  oddments = measures_of(:scoop, @oddments.filter_map(oddment => oddment?.size).join(" "))
+  scoops = drawer(@scoops.filter_map(scoop => scoop)) + oddments
+  Kitchen {
+    servings: 4,
+    system: @system,
+    tools: scoops + shelf(@scales.filter_map(scale => scale)),
+  }
+}
+
+const sample_ml = [4, 20, 60, 100, 240, 250, 450, 960, 3_000]
+
+// The scoops in use, and what they'd list if none could be partly filled.
+fn level_scoops(tally: Tally) -> (List<Measure>, Int)? {
+  scoops = tally.measures.filter(tool => tool.kind is :scoop)
+  if scoops.is_empty() { return none }
+  (scoops, measure.ticks_in(portions.near(scoops, Positive(tally.wanted))))
+}
+
+test "a cook is only left with awkward scoops if they have no others, and no scale would do" (
+  cupboard: Cupboard,
+) {
+  kitchen = cupboard.kitchen()
+  for ml in sample_ml {
+    for grams_in_10ml in [1, 5, 10] {
+      tally = kitchen.start_tally(ingredient_of("food {ml}ml 10ml={grams_in_10ml}g"), 4)
+      (scoops, whole) = level_scoops(tally) else continue
+      easy = reachable(scoops, whole)
+        .count((ticks, count) => ticks % (5 * tick_rate) == 0 and count <= 12)
+      if easy == whole / (5 * tick_rate) { continue }
+
+      for tool in kitchen.tools {
+        if tool.kind is :scoop {
+          expect scoops.has(tool)
+        } else if tool.size.ticks <= grams_in_10ml * tick_rate {
+          expect not weighs_well(tool.size.ticks, ml * grams_in_10ml * tick_rate / 10)
+        }
+      }
+    }
+  }
+}
+
+// Whether a scale comes within 5%, in steps of at most a quarter of the total or of 5 g.
+fn weighs_well(step: Int, wanted: Int) -> Bool {
+  shown = max((2 * wanted + step) / (2 * step), 1) * step
+  20 * (shown - wanted).abs() <= wanted and 4 * step <= max(shown, 5 * tick_rate)
+}
+
+test "a cook with a gram scale gets any share to within 5% or half a teaspoon, whatever their scoops" (
+  system: System,
+  scoops: List<Scoop>,
+  percent: Percent,
+) {
+  kitchen = Kitchen { servings: 4, system, tools: drawer(scoops) + shelf([:grams]) }
+  for ml in sample_ml {
+    var tally = kitchen.start_tally(ingredient_of("milk {ml}ml 1ml=1g"), 4)
+    share = measure.ticks_in(tally.listed) * percent / 100
+    added = measure.ticks_in(tally.catch_up(Fraction(percent, 100)))
+    expect (added - share).abs() <= max(share / 20, 5 * tick_rate / 2)
   }
 }

@@ -1,5 +1,5 @@
 import ./quantity { tick_rate }
-import ./samples { Scoop, cups_and_spoons, drawer, measures_of, quantity_of }
+import ./samples { Scoop, cups_and_spoons, drawer, measures_of, quantity_of, reachable }
 
 fn scooped(scoops: Str, wanted: Str) -> Text {
   measure.portion_text(near(measures_of(:scoop, scoops), quantity_of(wanted).ticks))
@@ -22,23 +22,6 @@ test "the smallest and the largest amounts are measured" {
 test "a scale shows the nearest step" {
   portion = near(measures_of(:scale, "5g"), quantity_of("998g").ticks)
   expect measure.portion_text(portion) == "1000g on the scale"
-}
-
-// Every amount up to `most` that the measures make, with its fewest scoops, by a breadth-first
-// search.
-fn reachable(measures: [Measure], most: Int) -> Map<Int, Int> {
-  var found = Map<Int, Int>(), queue = Deque<(Int, Int)>()
-  queue.push_back((0, 0))
-  while queue.pop_front() is some((ticks, scoops)) {
-    for tool in measures {
-      next = ticks + tool.size.ticks
-      if next > most or found.has(next) { continue }
-      found[next] = scoops + 1
-      queue.push_back((next, scoops + 1))
-    }
-  }
-
-  found
 }
 
 type Milliliters = Int where 1 <= it <= 1_200

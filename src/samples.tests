@@ -41,3 +41,20 @@ pub table Scoop    | size: Str {
 pub fn drawer(scoops: [Scoop]) -> List<Measure> {
   Scoop.all.filter(scoop => scoops.has(scoop)).flat_map(scoop => measures_of(:scoop, scoop.size))
 }
+
+// Every amount up to `most` that the measures make, with its fewest scoops, by a breadth-first
+// search.
+pub fn reachable(measures: [Measure], most: Int) -> Map<Int, Int> {
+  var found = Map<Int, Int>(), queue = Deque<(Int, Int)>()
+  queue.push_back((0, 0))
+  while queue.pop_front() is some((ticks, scoops)) {
+    for tool in measures {
+      next = ticks + tool.size.ticks
+      if next > most or found.has(next) { continue }
+      found[next] = scoops + 1
+      queue.push_back((next, scoops + 1))
+    }
+  }
+
+  found
+}

@@ -42,6 +42,7 @@ A total, the host's or a cook's, is what was listed or fetched, plus every extra
 - A new total is written afresh in few scoops, so four extra quarter cups show as one more cup.
 - A metric cook weighs what the host weighs. Anything else is scooped if it can be. One ingredient is measured one way throughout.
 - Preferred tools give way to the cook's others if they'd miss by over 5%, take over 12 scoops, or be unable to divide the total in steps of at most a quarter of it (or 1/4 tsp). If no tools pass all three, the nearest total wins, then the finest steps, then the fewest scoops. If every way misses by over 20%, even with partly filled scoops, the amount is judged by eye.
+- Scoops are *handy* if, filled level, they can make every whole number of teaspoons up to their total, each in 12 scoops or fewer. If the chosen scoops aren't, the ingredient is weighed on a scale that passes those three tests, and whose step weighs no more than two teaspoons of it. With no such scale, all the cook's other scoops are brought in, whatever their units.
 - Each of a cook's scales is tested and ranked as a way of its own, those in their preferred units first and then the finest first. The earlier wins a tie.
 - Without a density from the host, a weight can't be scooped and a volume can't be weighed.
 - A listed amount is at least one piece (or one `cut`), one pinch, 0.01 g or 0.01 oz. After a `LEAVE`, a total may be `nothing`, even with an extra. Pieces go to the nearest, however far that is from the scaled recipe.

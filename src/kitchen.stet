@@ -62,6 +62,7 @@ const worst_miss = 20
 
 const most_handy_scoops = 12
 const enough_steps = 4
+const teaspoon = quantity.Unit.tsp.ticks
 
 // Works out this cook's total for an ingredient, and how they'll measure it.
 pub fn Kitchen.start_tally(self, ingredient: Ingredient, host_servings: Servings) -> Tally {
@@ -115,11 +116,8 @@ fn Kitchen.best_tools(self, need: Need) -> Method? {
       invariant best_rank.0 <= worst_miss or best_rank == (worst_miss + 1, -enough_steps, 0)
 
       trial = method.try_out()
-      if trial.is_accurate() {
-        if trial.scoops <= most_handy_scoops { return method }
-        needs_fills = false
-      }
-
+      if trial.passes() { return @for_any_cue(method, need) }
+      if trial.is_accurate() { needs_fills = false }
       if trial.rank() < best_rank { (best, best_rank) = (method, trial.rank()) }
     }
   }
@@ -129,7 +127,28 @@ fn Kitchen.best_tools(self, need: Need) -> Method? {
     if method.try_out().rank() < best_rank { return method }
   }
 
-  best
+  @for_any_cue(try best, need)
+}
+
+// Scoops that suit a total may not suit the parts that the host will cue. Then a fine scale takes
+// their place, or else the cook's other scoops join them.
+fn Kitchen.for_any_cue(self, chosen: Method, need: Need) -> Method {
+  if chosen.measures[0].kind is :scale or chosen.is_handy() { return chosen }
+  for scale in @methods(:any_scale, need) {
+    if need.ingredient.weighs_at_least(2 * teaspoon, scale.measures[0].size.ticks)
+        and scale.try_out().passes() {
+      return scale
+    }
+  }
+
+  [all_scoops] = @methods(:any_scoops, need) else panic("the chosen scoops are the cook's")
+  all_scoops
+}
+
+fn Method.total(self) -> Int { measure.ticks_in(Tally(@measures, @wanted).listed) }
+
+fn Method.is_handy(self) -> Bool {
+  portions.can_make_each(@measures, teaspoon, @total(), most_handy_scoops)
 }
 
 table Choice       | kind: Kind | dimension: Dimension | keeps_to_preferred_units: Bool {
@@ -185,6 +204,8 @@ data Trial {
 
 fn Trial.is_accurate(self) -> Bool { @miss <= good_miss and @steps == enough_steps }
 
+fn Trial.passes(self) -> Bool { @is_accurate() and @scoops <= most_handy_scoops }
+
 // The lower the better. One good miss is as good as another.
 fn Trial.rank(self) -> (Int, Int, Int) { (max(@miss, good_miss), -@steps, @scoops) }
 
@@ -212,7 +233,7 @@ fn scoops_in(portion: [Part]) -> Int {
 // 250 ml isn't a whole number of tablespoons, so it's one step. A quarter teaspoon is always small
 // enough.
 fn Method.steps_in(self, total: Int) -> Int {
-  span = max(total, quantity.Unit.tsp.ticks)
+  span = max(total, teaspoon)
 
   // No step is wider than the largest measure, so a large total needs no search.
   if span >= enough_steps * @measures[0].size.ticks { return enough_steps }

@@ -21,9 +21,10 @@ test "a density turns a volume into a weight, and a weight into a volume" {
   expect total(kitchen_of(8, :us, cups_and_spoons), "340g 1cup=340g") == "2 x 1cup"
 }
 
-test "scoops in the preferred units come first" {
+test "scoops in the preferred units come first, and stand alone if they're handy" {
   scoops = "1cup 1/4cup 100ml 20ml"
-  expect total(kitchen_of(4, :metric, scoops), "1cup") == "2 x 100ml + 2 x 20ml"
+  expect total(kitchen_of(4, :metric, "{scoops} 5ml"), "1cup") == "2 x 100ml + 2 x 20ml"
+  expect total(kitchen_of(4, :metric, scoops), "1cup") == "1 x 1cup"
   expect total(kitchen_of(4, :us, scoops), "300ml") == "1 x 1cup + 1 x 1/4cup"
   expect total(kitchen_of(4, :metric, cups_and_spoons), "120ml") == "1 x 1/2cup"
 }
@@ -145,6 +146,30 @@ test "of scales that do as well, one in the cook's units wins, and then the fine
 test "a scale in other units is tried after the scoops in the cook's own" {
   kitchen = kitchen_of(4, :metric, "15ml 5ml", each("0.05oz", "100g 0.05oz"))
   expect total(kitchen, "30g 1ml=1g") == "2 x 15ml"
+}
+
+test "handy scoops take up to 12 for each teaspoon of the cook's own total" {
+  kitchen = kitchen_of(4, :us, "1tbsp 1tsp", "1g")
+  expect total(kitchen, "34tsp 1ml=1g") == "11 x 1tbsp + 1 x 1tsp"
+
+  // 35 teaspoons would take 13.
+  expect total(kitchen, "36tsp 1ml=1g") == "180g on the scale"
+
+  // Under a teaspoon, there's nothing that they have to make.
+  expect total(kitchen_of(4, :metric, "1.2ml", "0.1g"), "5ml 1ml=1g") == "4 x 1.2ml"
+}
+
+test "a scale replaces awkward scoops if it passes the tests, in steps of at most two teaspoons" {
+  expect total(kitchen_of(4, :us, "1cup", "5g"), "4cup 1cup=120g") == "480g on the scale"
+  expect total(kitchen_of(4, :us, "1cup", "5g"), "4cup 1cup=119g") == "4 x 1cup"
+  expect total(kitchen_of(4, :us, "1cup", "5g"), "4cup") == "4 x 1cup"
+  expect total(kitchen_of(4, :metric, "4ml", "5g"), "16ml 1ml=1g") == "4 x 4ml"
+  expect total(kitchen_of(4, :us, "1cup", "1000kg"), "4cup 1000l=1000kg") == "4 x 1cup"
+}
+
+test "each scale is tried in place of awkward scoops, the cook's own units first" {
+  expect total(kitchen_of(4, :us, "1cup", "1g 1/8oz"), "4cup 1cup=125g") == "17-5/8oz on the scale"
+  expect total(kitchen_of(4, :us, "1cup", "1g 1/4oz"), "4cup 1cup=125g") == "500g on the scale"
 }
 
 type Decigrams = Int where 1 <= it <= 100_000

@@ -283,6 +283,35 @@ pub fn widest_step(measures: [Measure], all: Int) -> Int {
   max(widest, all - 2 * latest)
 }
 
+// Whether the measures make every multiple of `step` up to `all`, each in at most `limit` scoops. A
+// chart won't do for this, since it can miss the shortest way to an amount beyond its reach.
+pub fn can_make_each(measures: [Measure], step: Positive, all: Int, limit: u8) -> Bool {
+  last = all - all % step
+  if last == 0 { return true }
+  if measures.all(measure => limit * measure.size.ticks < last) { return false }
+  grain = grain_of(measures)
+  if step % grain != 0 { return false }
+
+  // The fewest scoops for each number of grains so far, or else one over the limit.
+  var fewest: List<u8> = [0]
+  sizes = measures.map(measure => measure.size.ticks / grain)
+  for multiple in 1..=last / step {
+    grains = multiple * step / grain
+    while fewest.size <= grains {
+      var before = limit
+      for size in sizes {
+        if size <= fewest.size { before = min(before, fewest[fewest.size - size]) }
+      }
+
+      fewest.push(before + 1)
+    }
+
+    if fewest[grains] > limit { return false }
+  }
+
+  true
+}
+
 // The fewest scoops that make each amount. Taking the largest scoop first won't do, since that
 // can't make 3/4 cup from thirds and quarters.
 type Chart {

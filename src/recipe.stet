@@ -107,6 +107,11 @@ fn Ingredient.conversion(self, dimension: Dimension) -> (Ticks, Ticks)? {
   }
 }
 
+// Whether a volume of this food is known to weigh that much, or more.
+pub fn Ingredient.weighs_at_least(self, volume: Ticks, weight: Ticks) -> Bool {
+  @density is some(density) and i128(volume) * density.weight >= i128(weight) * density.volume
+}
+
 // How the host's total of an ingredient has changed since it was listed.
 pub data Revision {
   kept: Share? = fraction.all,  // the part of what was listed that isn't left out

@@ -514,3 +514,34 @@ test "scoops stay if they're handy, or the scale is too coarse for the ingredien
     == "3 x 1/4cup"
   expect play("1cup 1cup=25g", ["1tbsp"], "4 us 1cup 1tbsp 1tsp scale=5g")[1] == "1 x 1tbsp"
 }
+
+test "a cup that the spoons can't make doesn't lose or double a quarter" {
+  sizes = play("450ml", ["1/4 of"; 4], "4 metric 250ml 1tbsp")
+    .map(portion => read_portion(portion, ["250ml", "1tbsp"]))
+  expect size_of("441ml") <= sizes[0] <= size_of("459ml") and sizes[1..].sum() == sizes[0]
+  for size in sizes[1..] { expect size_of("100ml") <= size <= size_of("125ml") }
+}
+
+test "a cup that the spoons can't make doesn't lose a step of less than half of it" {
+  portions = play("4cup", ["100ml", "rest of"], "4 metric 237ml 15ml 5ml")
+  sizes = portions.map(portion => read_portion(portion, ["237ml", "15ml", "5ml"]))
+  expect portions[0] == "4 x 237ml" and sizes[1] + sizes[2] == size_of("948ml")
+  expect size_of("95ml") <= sizes[1] <= size_of("105ml")
+}
+
+test "a jug is partly filled to save 150 teaspoons" {
+  expect play("3l 1l=1kg", ["1/4 of"], "4 metric 1l 1tsp") == ["3 x 1l", "3/4 x 1l"]
+}
+
+test "a lone cup is partly filled, but not one that the smaller scoops make" {
+  lines: List<Text> = ["ADD 100ml food", "LEAVE food"]
+  expect play_cues("1l", lines, "4 metric 250ml 15ml 5ml")
+    == ["4 x 250ml", "6 x 15ml + 2 x 5ml", "3 x 250ml + 10 x 15ml, total 6 x 15ml + 2 x 5ml"]
+  expect play_cues("1l", lines, "4 us 1cup 1/2cup 1/3cup 1/4cup") == [
+    "4 x 1cup + 1 x 1/4cup",
+    "1 x 1/2cup",
+    "3 x 1cup + 1 x 1/2cup + 1 x 1/4cup, total 1 x 1/2cup",
+  ]
+  expect play_cues("1l", lines, "4 metric 250ml")
+    == ["4 x 250ml", "1/2 x 250ml", "3 x 250ml + 1/2 x 250ml, total 1/2 x 250ml"]
+}

@@ -387,3 +387,19 @@ test "a cook with a gram scale gets any share to within 5% or half a teaspoon, w
     expect (added - share).abs() <= max(share / 20, 5 * tick_rate / 2)
   }
 }
+
+test "a scooped step is off by at most 10%, plus 80 ml or a quarter of the largest scoop" (
+  cupboard: Cupboard,
+  shares: [Percent; 4],
+) {
+  for ml in sample_ml {
+    var tally = cupboard.kitchen().start_tally(ingredient_of("milk {ml}ml"), 4), before = 0
+    (whole, largest) = (measure.ticks_in(tally.listed), tally.measures[0].size.ticks)
+    for used in shares.sorted().map(percent => Int(percent)) + [100] {
+      own = whole * (used - before) / 100
+      added = measure.ticks_in(tally.catch_up(Fraction(used, 100)))
+      expect (added - own).abs() <= own / 10 + max(80 * tick_rate, largest / 4)
+      before = used
+    }
+  }
+}

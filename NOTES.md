@@ -32,7 +32,7 @@ A total, the host's or a cook's, is what was listed or fetched, plus every extra
 - A cook whose tools can't measure an ingredient isn't turned away. They're told an amount to judge by eye, which names no tool.
 - A listed amount is chosen to be easy to measure, rather than easy to divide. So a cook with `100ml 1tbsp` gets `1/4 x 100ml` for 25 ml, and adds it all at "half".
 - A tedious measure beats a guess, so a cook with only a teaspoon gets `400 x 1tsp` for 2 l. A guess under 10 ml (15 ml in US units) is in pinches, even for a liquid.
-- Scoops are filled level. But if none of a cook's tools both comes within 5% of a total and divides it finely enough (below), any of their scoops may also be filled to a quarter, a half or three quarters. That way is ranked with the others, and loses a tie. Each fill counts as one scoop, in rule 8 too.
+- Scoops are usually filled level. But if none of a cook's tools both comes within 5% of a total and divides it finely enough (below), any of their scoops may also be filled to a quarter, a half or three quarters. That way is ranked with the others, and loses a tie. Each fill counts as one scoop, in rule 8 too.
 - To save scoops, a total may be 2% off the scaled recipe, and a cue 10% off its own share, within rule 4. Neither leaves the cook off by over a quarter of the largest scoop, so a scale, a guess and pieces keep to the nearest step of the host's share so far.
 - A cue may save scoops right up to rule 4's limit. So the next one, if it's only about one of the smallest scoop, can be `nothing` or two of them.
 - A cue that can't be within 10% of its own share is as near to that as the other two limits allow, however many scoops it takes.
@@ -43,6 +43,7 @@ A total, the host's or a cook's, is what was listed or fetched, plus every extra
 - A metric cook weighs what the host weighs. Anything else is scooped if it can be. One ingredient is measured one way throughout.
 - Preferred tools give way to the cook's others if they'd miss by over 5%, take over 12 scoops, or be unable to divide the total in steps of at most a quarter of it (or 1/4 tsp). If no tools pass all three, the nearest total wins, then the finest steps, then the fewest scoops. If every way misses by over 20%, even with partly filled scoops, the amount is judged by eye.
 - Scoops are *handy* if, filled level, they can make every whole number of teaspoons up to their total, each in 12 scoops or fewer. If the chosen scoops aren't, the ingredient is weighed on a scale that passes those three tests, and whose step weighs no more than two teaspoons of it. With no such scale, all the cook's other scoops are brought in, whatever their units.
+- After that, any scoop in use may be partly filled, in the list too, if one of them is over 80 ml and no larger than the total, and the smaller ones in use can't make it exactly in 20 level scoops or fewer. In both rules, the total is what the cook's list would give with those scoops filled level.
 - Each of a cook's scales is tested and ranked as a way of its own, those in their preferred units first and then the finest first. The earlier wins a tie.
 - Without a density from the host, a weight can't be scooped and a volume can't be weighed.
 - A listed amount is at least one piece (or one `cut`), one pinch, 0.01 g or 0.01 oz. After a `LEAVE`, a total may be `nothing`, even with an extra. Pieces go to the nearest, however far that is from the scaled recipe.

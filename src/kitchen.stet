@@ -64,6 +64,10 @@ const most_handy_scoops = 12
 const enough_steps = 4
 const teaspoon = quantity.Unit.tsp.ticks
 
+// A scoop that's over a third of a cup has to be one that this many smaller ones can make.
+const largest_lump = 80 * tick_rate
+const most_scoops_in_a_scoop = 20
+
 // Works out this cook's total for an ingredient, and how they'll measure it.
 pub fn Kitchen.start_tally(self, ingredient: Ingredient, host_servings: Servings) -> Tally {
   claim @has_tools_for(result.measures)
@@ -123,16 +127,21 @@ fn Kitchen.best_tools(self, need: Need) -> Method? {
   }
 
   if needs_fills and @methods(:any_scoops, need) is [full] {
-    method = Method { ..full, measures: measure.with_fills(full.measures) }
+    method = full.with_fills()
     if method.try_out().rank() < best_rank { return method }
   }
 
   @for_any_cue(try best, need)
 }
 
-// Scoops that suit a total may not suit the parts that the host will cue. Then a fine scale takes
-// their place, or else the cook's other scoops join them.
+// Scoops that suit a total may not suit the parts of it that the host will cue.
 fn Kitchen.for_any_cue(self, chosen: Method, need: Need) -> Method {
+  method = @handiest(chosen, need)
+  if method.has_a_lumpy_scoop() { method.with_fills() } else { method }
+}
+
+// If scoops aren't handy, a fine scale takes their place, or else the cook's others join them.
+fn Kitchen.handiest(self, chosen: Method, need: Need) -> Method {
   if chosen.measures[0].kind is :scale or chosen.is_handy() { return chosen }
   for scale in @methods(:any_scale, need) {
     if need.ingredient.weighs_at_least(2 * teaspoon, scale.measures[0].size.ticks)
@@ -150,6 +159,21 @@ fn Method.total(self) -> Int { measure.ticks_in(Tally(@measures, @wanted).listed
 fn Method.is_handy(self) -> Bool {
   portions.can_make_each(@measures, teaspoon, @total(), most_handy_scoops)
 }
+
+fn Method.has_a_lumpy_scoop(self) -> Bool {
+  @measures.last_where(tool => @is_lumpy(tool)) is some(smallest)
+    and smallest.size.ticks <= @total()
+}
+
+// Whether a large scoop tends to go in all at once, since the smaller ones can't easily make it.
+fn Method.is_lumpy(self, tool: Measure) -> Bool {
+  size = tool.size.ticks
+  if tool.kind is not :scoop or size <= largest_lump { return false }
+  smaller = @measures.filter(other => other.size.ticks < size)
+  not portions.can_make_each(smaller, size, size, most_scoops_in_a_scoop)
+}
+
+fn Method.with_fills(self) -> Method { Method { ..self, measures: measure.with_fills(@measures) } }
 
 table Choice       | kind: Kind | dimension: Dimension | keeps_to_preferred_units: Bool {
   preferred_scale  | :scale     | :weight              | true

@@ -50,7 +50,8 @@ fn half_of(kitchen: Kitchen, host_amount: Str) -> Text {
 test "scoops that can't halve a total give way to tools that can" {
   expect half_of(kitchen_of(4, :metric, "250ml 1tbsp", "1g"), "250ml 1ml=1g") == "125g on the scale"
   expect half_of(kitchen_of(4, :us, "1/3cup 1tbsp", "1g"), "1/3cup 1ml=1g") == "40g on the scale"
-  expect half_of(kitchen_of(4, :us, "1cup 5ml"), "1cup") == "24 x 5ml"
+  expect half_of(kitchen_of(4, :us, "1cup 5ml"), "1cup") == "1/2 x 1cup"
+  expect half_of(kitchen_of(4, :us, "1cup 15ml"), "1cup") == "8 x 15ml"
   expect half_of(kitchen_of(4, :us, "1cup 120ml"), "1cup") == "1 x 120ml"
 }
 
@@ -170,6 +171,27 @@ test "a scale replaces awkward scoops if it passes the tests, in steps of at mos
 test "each scale is tried in place of awkward scoops, the cook's own units first" {
   expect total(kitchen_of(4, :us, "1cup", "1g 1/8oz"), "4cup 1cup=125g") == "17-5/8oz on the scale"
   expect total(kitchen_of(4, :us, "1cup", "1g 1/4oz"), "4cup 1cup=125g") == "500g on the scale"
+}
+
+fn has_fills(scoops: Str, host_amount: Str) -> Bool {
+  tally = kitchen_of(4, :metric, scoops).start_tally(ingredient_of("food {host_amount}"), 4)
+  tally.measures.any(tool => tool.kind is :fill(_))
+}
+
+test has_fills {
+  "80ml", "960ml"           => false
+  "81ml", "972ml"           => true
+  "100ml 5ml", "500ml"      => false
+  "105ml 5ml", "525ml"      => true
+  "240ml 1cup", "960ml"     => true   // One of the same size isn't smaller.
+  "250ml 1/4cup 1tsp", "1l" => false  // Those that were brought in count.
+  "250ml 5ml", "245ml"      => false
+  "250ml 5ml", "246ml"      => true  // The cook's own total is a full cup.
+  "1l 250ml 15ml", "2l"     => true
+}
+
+test "a list may have a partly filled scoop, though level ones would come within 5%" {
+  expect total(kitchen_of(4, :metric, "250ml"), "3125ml") == "12 x 250ml + 1/2 x 250ml"
 }
 
 type Decigrams = Int where 1 <= it <= 100_000

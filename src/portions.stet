@@ -292,21 +292,18 @@ pub fn can_make_each(measures: [Measure], step: Positive, all: Int, limit: u8) -
   grain = grain_of(measures)
   if step % grain != 0 { return false }
 
-  // The fewest scoops for each number of grains so far, or else one over the limit.
-  var fewest: List<u8> = [0]
-  sizes = measures.map(measure => measure.size.ticks / grain)
-  for multiple in 1..=last / step {
-    grains = multiple * step / grain
-    while fewest.size <= grains {
-      var before = limit
-      for size in sizes {
-        if size <= fewest.size { before = min(before, fewest[fewest.size - size]) }
-      }
-
-      fewest.push(before + 1)
+  // The fewest scoops for each number of grains, or else one over the limit.
+  var fewest = List.filled(last / grain + 1, limit + 1)
+  fewest[0] = 0
+  for measure in measures {
+    size = measure.size.ticks / grain
+    for grains in size..fewest.size {
+      fewest[grains] = min(fewest[grains], fewest[grains - size] + 1)
     }
+  }
 
-    if fewest[grains] > limit { return false }
+  for multiple in 1..=last / step {
+    if fewest[multiple * step / grain] > limit { return false }
   }
 
   true

@@ -96,13 +96,15 @@ spec fn Method.is_for(self, need: Need, kind: Kind) -> Bool {
     and every measure in @measures { measure.size.unit.dimension == first.size.unit.dimension }
 }
 
-spec fn Method.comes_close(self) -> Bool {
-  Tally(@measures, @wanted) returns _
-    and 100 * (amount(Tally(@measures, @wanted).listed) - @wanted).abs() <= worst_miss * @wanted
-}
+spec fn Method.comes_close(self) -> Bool { portions.can_come_close(@measures, @wanted) }
 
 spec fn Method.is_usable_for(self, need: Need) -> Bool {
   (@is_for(need, :scoop) or @is_for(need, :scale)) and @comes_close()
+}
+
+// Whether its measures are the cook's own tools, with none partly filled, and all of one kind.
+spec fn Kitchen.owns(self, method: Method) -> Bool {
+  every tool in method.measures { @tools.has(tool) and tool.kind == method.measures[0].kind }
 }
 
 fn Kitchen.best_tools(self, need: Need) -> Method? {
@@ -136,12 +138,20 @@ fn Kitchen.best_tools(self, need: Need) -> Method? {
 
 // Scoops that suit a total may not suit the parts of it that the host will cue.
 fn Kitchen.for_any_cue(self, chosen: Method, need: Need) -> Method {
+  proved require chosen.is_usable_for(need) and @owns(chosen)
+  claim result.is_usable_for(need)
+  claim every measure in result.measures { measure.is_among(@tools) }
+
   method = @handiest(chosen, need)
   if method.has_a_lumpy_scoop() { method.with_fills() } else { method }
 }
 
 // If scoops aren't handy, a fine scale takes their place, or else the cook's others join them.
 fn Kitchen.handiest(self, chosen: Method, need: Need) -> Method {
+  proved require chosen.is_usable_for(need) and @owns(chosen)
+  claim result.is_usable_for(need)
+  claim @owns(result)
+
   if chosen.measures[0].kind is :scale or chosen.is_handy() { return chosen }
   for scale in @methods(:any_scale, need) {
     if need.ingredient.weighs_at_least(2 * teaspoon, scale.measures[0].size.ticks)
@@ -151,6 +161,7 @@ fn Kitchen.handiest(self, chosen: Method, need: Need) -> Method {
   }
 
   [all_scoops] = @methods(:any_scoops, need) else panic("the chosen scoops are the cook's")
+  proof portions.more_come_as_close(chosen.measures, all_scoops.measures, chosen.wanted)
   all_scoops
 }
 
@@ -173,7 +184,14 @@ fn Method.is_lumpy(self, tool: Measure) -> Bool {
   not portions.can_make_each(smaller, size, size, most_scoops_in_a_scoop)
 }
 
-fn Method.with_fills(self) -> Method { Method { ..self, measures: measure.with_fills(@measures) } }
+fn Method.with_fills(self) -> Method {
+  proved require not @measures.is_empty() and every scoop in @measures { scoop.kind is :scoop }
+  claim if @comes_close() { result.comes_close() } by {
+    portions.more_come_as_close(@measures, result.measures, @wanted)
+  }
+
+  Method { ..self, measures: measure.with_fills(@measures) }
+}
 
 table Choice       | kind: Kind | dimension: Dimension | keeps_to_preferred_units: Bool {
   preferred_scale  | :scale     | :weight              | true
@@ -193,8 +211,9 @@ fn Kitchen.choices(self, ingredient: Ingredient) -> [Choice; 4] {
 
 // Scoops are used together, but each scale is a method of its own.
 fn Kitchen.methods(self, choice: Choice, need: Need) -> List<Method> {
-  claim every method in result {
-    method.is_for(need, choice.kind) and every tool in method.measures { @tools.has(tool) }
+  claim every method in result { method.is_for(need, choice.kind) and @owns(method) }
+  claim if choice is :any_scoops and result is [method] {
+    every tool in @tools { tool.kind is not :scoop or method.measures.has(tool) }
   }
 
   wanted = need.ticks_of(choice.dimension) else return []

@@ -27,6 +27,12 @@ pub spec fn is_within_half_a_measure(measures: [Measure], miss: Int) -> Bool {
   any measure in measures { 2 * miss.abs() <= measure.size.ticks }
 }
 
+pub spec fn is_close(ticks: Int, wanted: Int) -> Bool { 5 * (ticks - wanted).abs() <= wanted }
+
+pub spec fn can_come_close(measures: [Measure], wanted: Int) -> Bool {
+  any ticks: Int { can_measure(measures, ticks) and is_close(ticks, wanted) }
+}
+
 // Whether `ticks` can be measured out of `all`, and leaves a rest that can be too.
 spec fn can_take(measures: [Measure], all: Int, ticks: Int) -> Bool {
   can_measure(measures, ticks) and can_measure(measures, all - ticks)
@@ -79,6 +85,7 @@ pub fn near(measures: [Measure], wanted: Positive) -> List<Part> {
   claim is_within_half_a_measure(measures, amount(result) - wanted)
     or wanted < amount(result) <= measures[0].size.ticks
   claim if measures is [only] and wanted % only.size.ticks == 0 { amount(result) == wanted }
+  claim if can_come_close(measures, wanted) { is_close(amount(result), wanted) }
 
   chart = Chart(measures, wanted + measures[0].size.ticks)
   leeway = capped_leeway(measures, wanted / total_leeway)
@@ -93,6 +100,18 @@ pub fn near(measures: [Measure], wanted: Positive) -> List<Part> {
   proof is_whole_grains(measures, rival)
   prove chart.scoops(rival) returns _
   proof near_multiple_is_exact(measures, wanted, ticks)
+
+  // It has weighed every other amount that's nearer, too.
+  prove every other in 1..=wanted + measures[0].size.ticks {
+    if can_measure(measures, other) {
+      (ticks - wanted).abs() <= max((other - wanted).abs(), leeway)
+    }
+  } by {
+    is_whole_grains(measures, other)
+    prove chart.scoops(other) returns _
+    prove chart.scoops(other) is not none
+  }
+
   chart.portion(Positive(ticks))
 }
 

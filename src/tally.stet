@@ -124,6 +124,8 @@ pub fn Tally.new(measures: [Measure], wanted: fraction.Positive) -> Tally {
   claim is_within_half_a_measure(measures, amount(result.listed) - wanted)
     or wanted < amount(result.listed) <= measures[0].size.ticks
   claim if measures is [only] and wanted % only.size.ticks == 0 { amount(result.listed) == wanted }
+  claim portions.is_close(amount(result.listed), wanted)
+    == portions.can_come_close(measures, wanted)
 
   total = portions.near(measures, wanted)
   spec rounding = max((amount(total) - wanted).abs(), step_of(measures) / 2)

@@ -67,6 +67,33 @@ spec fn nearest_multiple(measures: [Measure], wanted: Int) -> Int {
   count * largest
 }
 
+proof fn more_make_as_much(few: [Measure], more: [Measure], ticks: Int) {
+  require every measure in few { more.has(measure) }
+  require can_measure(few, ticks), ticks <= reach(more)
+  claim can_measure(more, ticks)
+  decreases max(ticks, 0)
+
+  if ticks > 0 { more_make_as_much(few, more, ticks - last_step(few, ticks)) }
+}
+
+// More measures can make the same total, unless it's beyond their reach. Then it's so large that a
+// whole number of the largest will do.
+pub proof fn more_come_as_close(few: [Measure], more: [Measure], wanted: Int) {
+  require not more.is_empty(), every measure in few { more.has(measure) }
+  require wanted > 0, can_come_close(few, wanted)
+  claim can_come_close(more, wanted)
+
+  prove every total: Int {
+    if can_measure(few, total) and is_close(total, wanted) { can_come_close(more, wanted) }
+  } by {
+    if total <= reach(more) {
+      more_make_as_much(few, more, total)
+    } else {
+      prove is_close(nearest_multiple(more, wanted), wanted)
+    }
+  }
+}
+
 pub proof fn step_is_a_measure(measures: [Measure]) {
   require not measures.is_empty()
   claim any measure in measures { measure.size.ticks == step_of(measures) }

@@ -119,8 +119,6 @@ fn Kitchen.best_tools(self, need: Need) -> Method? {
     invariant best_rank.0 <= worst_miss or best_rank == (worst_miss + 1, -enough_steps, 0)
 
     for method in @methods(choice, need) {
-      invariant best_rank.0 <= worst_miss or best_rank == (worst_miss + 1, -enough_steps, 0)
-
       trial = method.try_out()
       if trial.passes() { return @for_any_cue(method, need) }
       if trial.is_accurate() { needs_fills = false }

@@ -98,7 +98,6 @@ pub fn near(measures: [Measure], wanted: Positive) -> List<Part> {
   // The search could have chosen a whole number of the largest measure, so it does about as well.
   spec rival = nearest_multiple(measures, wanted)
   proof is_whole_grains(measures, rival)
-  prove chart.scoops(rival) returns _
   proof near_multiple_is_exact(measures, wanted, ticks)
 
   // It has weighed every other amount that's nearer, too.
@@ -107,9 +106,7 @@ pub fn near(measures: [Measure], wanted: Positive) -> List<Part> {
       (ticks - wanted).abs() <= max((other - wanted).abs(), leeway)
     }
   } by {
-    is_whole_grains(measures, other)
     prove chart.scoops(other) returns _
-    prove chart.scoops(other) is not none
   }
 
   chart.portion(Positive(ticks))

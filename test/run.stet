@@ -214,6 +214,14 @@ fn main() {
 
     // Each extra takes milliseconds with these, so there's one for each ingredient.
     change_the_largest_show(port, "3.5ml", "0.7ml", jugs, extra_count: 100)
+
+    // These are as fine as a JOIN allows, and handy for every teaspoon of 9 l, so no scale is used.
+    handy = List.filled_by(10, i => "{100 * (i + 1)}ml").join(" ")
+      + " 50ml 25ml 20ml 10ml 5ml 1ml 1/16tsp"
+    scales = List.filled_by(7, i => "scale={i + 1}g").join(" ")
+    if play_the_largest_show(port, "9ml 1l=1kg", "{handy} {scales}").count("9 x 1000ml\n") != 100 {
+      panic("handy scoops gave way")
+    }
   })
 
   limit = exec.ResourceLimit { resource: :files, soft: few_files, hard: few_files }

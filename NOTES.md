@@ -2,6 +2,8 @@
 
 ## Open questions about the spec
 - **Does a scale in other units come before the scoops in a cook's own?** Taken as no. The rule is that "wherever a scale is tried, each of the cook's is", but all of their preferred tools still come before their others. So at `metric 15ml 5ml scale=0.05oz`, 30 g of milk is scooped.
+- **Should other scoops be brought in even if they divide the total worse?** Taken as yes, since the rule on handy scoops has no exception. So 78 ml at `metric 15ml 1/3cup` is `1 x 1/3cup`, which goes in all at once, though `5 x 15ml` would divide. A third of a cup isn't over 80 ml, so it isn't partly filled.
+- **Which tools does rule 4 count?** Taken as those in use for the ingredient. A step within README.md's limit can be `nothing`, though another of the cook's tools could measure it.
 
 ## Rules that must always hold
 A total, the host's or a cook's, is what was listed or fetched, plus every extra, less anything left out.
@@ -17,6 +19,7 @@ A total, the host's or a cook's, is what was listed or fetched, plus every extra
 9. However many extras the host adds, their rounding doesn't pile up in my bowl. Each leaves my total within 2%, or half a scoop or step, of the host's, scaled, or else no further off than it was.
 10. The words around a figure reach me just as the host wrote them.
 11. A figure never changes my list or my totals.
+12. I'm not left with awkward scoops when my scale or my other scoops would do, by the rule on handy scoops below.
 
 ## Other rules that a user would notice
 - A teaspoon is 5 ml, a cup is 240 ml, a pinch is 1/16 tsp and an ounce is 28.35 g. A cook with a metric cup calls it `250ml`.

@@ -82,9 +82,17 @@ Lines are UTF-8. A client's can have up to 1,024 bytes, and the broker's may be 
 
 A cook sends one line, `JOIN show servings metric|us tool…`, and then listens. A tool is a cup, spoon or jug by its size, such as `1/3cup` or `250ml`, or a scale by its smallest step, such as `scale=1g` or `scale=1/8oz`. They get `OK`, their `LIST` once the show is open, and every `CUE` so far. If the show is still on, `LIVE` comes next, and then the new cues. `END` comes last.
 
-If a cook's tools are too coarse for an ingredient, a scoop may be filled to a quarter, a half or three quarters, as in `1 x 1tsp + 1/2 x 1tsp`.
-
 After a lost connection, send the same `JOIN`, and skip only the `LIST` and `CUE` lines that are identical to those you had. Any difference means that the show has changed, as when it was deleted and its name used again, so don't go by a cue's number alone.
+
+## Which tools are used
+
+Each ingredient is measured one way throughout, which is chosen when it's listed or fetched. Tools in the cook's preferred units come first, and each scale is tried by itself. NOTES.md has the whole rules.
+
+Scoops are *handy* if, filled level, they can make every whole number of teaspoons up to their total, each in 12 scoops or fewer. If they aren't, the ingredient is weighed on a scale that's fine enough, or else all the cook's other scoops are brought in.
+
+A scoop may be filled to a quarter, a half or three quarters, as in `1 x 1tsp + 1/2 x 1tsp`. That happens if a cook's tools are too coarse for an ingredient. It also happens if a scoop in use is over 80 ml and no larger than the total, and the smaller ones in use can't make it exactly in 20 level scoops or fewer.
+
+**A small step can still be lost or doubled.** A scooped `ADD` may be off by 10% of its share, plus 80 ml or a quarter of the largest scoop in use, whichever is more. So of 4 l, a cook with only a `1l` jug gets `nothing` for 100 ml, and another cue makes up for it. Smaller scoops don't always help: at `1/3cup 15ml`, a third of a cup goes in all at once. A scale, a guess or a piece can lose a cue of up to one of its steps, and "What's proved" has the limit for an extra.
 
 ## Figures in a note
 
@@ -137,7 +145,7 @@ The proofs are about calls that return, so none says that a reply always comes. 
 
 **How near a cue is** to the host's, scaled for the cook and reckoned to 1/24,000 ml, g or piece.
 
-The broker chooses each ingredient's *measures* when it's listed: some of the cook's scoops, perhaps partly filled too, or else one step of a scale, a guess or a piece. **These limits count only the chosen measures, and it isn't proved that they're the best that the cook has.** A cue can say `nothing` though another of the cook's tools could measure it, as REVIEWS.md shows.
+The broker chooses each ingredient's *measures* when it's listed: some of the cook's scoops, perhaps partly filled too, or else one step of a scale, a guess or a piece. **These limits count only the chosen measures, and it isn't proved that they're the best that the cook has.** A cue can say `nothing` though another of the cook's tools could measure it, if it's a small step.
 
 Below, a *step* is the smallest of those measures, if each of the others is a whole number of it. **Otherwise, as with `1/3cup 1/4cup`, it's the largest.**
 - An `ADD` is within 10% of its own share of the cook's listed amount, plus one step. This rule leaves out pieces.
@@ -186,6 +194,7 @@ The store also tests the first two rules under "What's saved" on each change, an
 - That a scaled figure is a decimal with no trailing zeros, and that figures change no list or total. Drawn figures and notes are compared with plain models.
 - The size of each unit, and joining parts, names and notes into whole lines. Tests read those lines back with a reader of their own (src/reading.tests).
 - Which of a cook's tools are chosen, that a cook isn't left to guess a listed amount that they could measure, how fine a guess is, that a fine tool is brought in to divide a total into quarters, when scoops are partly filled, that a total takes few scoops and is within 2% where it can be, that cues save scoops, and that the search for scoops always ends with an answer.
+- That a cook is only left with scoops that aren't handy if they have no others and no scale would do, that naming another tool never makes a list miss by more whole percent beyond 5%, and the limit of 80 ml or a quarter of a scoop on a lost step. Each is tried on drawn kitchens.
 - That a scooped extra keeps to its own amount before it saves scoops, that a new total can always be written and names each tool or fill once, that an extra changes no `ADD` but by a cut, and that a `FETCH` gives just what the list would have.
 - Which cues cut a piece, and how finely. Drawn counts and shares are compared with a plain model.
 - That a connection works on the show that it named, and that a host's replies are right. Drawn runs of two hosts and three shows are compared with plain lists.

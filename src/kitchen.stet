@@ -77,6 +77,9 @@ pub fn Kitchen.start_tally(self, ingredient: Ingredient, host_servings: Servings
   need = Need { ingredient, host_servings, servings: @servings }
   if @best_tools(need) is some(method) { return Tally(method.measures, method.wanted) }
   method = without_tools(need, @system)
+
+  // Stating this first makes the claim on the total quicker to prove.
+  prove method.measures.size == 1 and (method.is_for(need, :piece) or method.is_for(need, :eye))
   Tally(method.measures, method.wanted)
 }
 

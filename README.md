@@ -92,7 +92,7 @@ Scoops are *handy* if, filled level, they can make every whole number of teaspoo
 
 A scoop may be filled to a quarter, a half or three quarters, as in `1 x 1tsp + 1/2 x 1tsp`. That happens if a cook's tools are too coarse for an ingredient. It also happens if a scoop in use is over 80 ml and no larger than the total, and the smaller ones in use can't make it exactly in 20 level scoops or fewer.
 
-**A small step can still be lost or doubled.** A scooped `ADD` may be off by 10% of its share, plus 80 ml or a quarter of the largest scoop in use, whichever is more. So of 4 l, a cook with only a `1l` jug gets `nothing` for 100 ml, and another cue makes up for it. Smaller scoops don't always help: at `1/3cup 15ml`, a third of a cup goes in all at once. A scale, a guess or a piece can lose a cue of up to one of its steps, and "What's proved" has the limit for an extra.
+**A small step can still be lost or doubled.** A scooped `ADD` may be off by 10% of its share, plus 80 ml or a quarter of the largest scoop in use, whichever is more. So of 4 l, a cook with only a `1l` jug gets `nothing` for 100 ml, and another cue makes up for it. Smaller scoops don't always help: at `metric 1/3cup 15ml`, 78 ml is listed as `1 x 1/3cup`, and goes in all at once. A scale, a guess or a piece can lose a cue of up to one of its steps, and "What's proved" has the limit for an extra.
 
 ## Figures in a note
 
@@ -194,7 +194,7 @@ The store also tests the first two rules under "What's saved" on each change, an
 - That a scaled figure is a decimal with no trailing zeros, and that figures change no list or total. Drawn figures and notes are compared with plain models.
 - The size of each unit, and joining parts, names and notes into whole lines. Tests read those lines back with a reader of their own (src/reading.tests).
 - Which of a cook's tools are chosen, that a cook isn't left to guess a listed amount that they could measure, how fine a guess is, that a fine tool is brought in to divide a total into quarters, when scoops are partly filled, that a total takes few scoops and is within 2% where it can be, that cues save scoops, and that the search for scoops always ends with an answer.
-- That a cook is only left with scoops that aren't handy if they have no others and no scale would do, that naming another tool never makes a list miss by more whole percent beyond 5%, and the limit of 80 ml or a quarter of a scoop on a lost step. Each is tried on drawn kitchens.
+- That a cook is only left with scoops that aren't handy if they have no others and no scale would do, that naming another tool never makes a list worse (counting whole percent, beyond 5%), and the limit of 80 ml or a quarter of a scoop on a lost step. Each is tried on drawn kitchens.
 - That a scooped extra keeps to its own amount before it saves scoops, that a new total can always be written and names each tool or fill once, that an extra changes no `ADD` but by a cut, and that a `FETCH` gives just what the list would have.
 - Which cues cut a piece, and how finely. Drawn counts and shares are compared with a plain model.
 - That a connection works on the show that it named, and that a host's replies are right. Drawn runs of two hosts and three shows are compared with plain lists.

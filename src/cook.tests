@@ -545,3 +545,19 @@ test "a lone cup is partly filled, but not one that the smaller scoops make" {
   expect play_cues("1l", lines, "4 metric 250ml")
     == ["4 x 250ml", "1/2 x 250ml", "3 x 250ml + 1/2 x 250ml, total 1/2 x 250ml"]
 }
+
+test "preferred scoops give way if a third of the total would take over 12" {
+  // The whole is one scoop, but a third of it is 16 teaspoons.
+  expect play("1cup 1cup=25g", ["1/5 of"], "4 us 1cup 1tsp scale=5g")
+    == ["25g on the scale", "5g on the scale"]
+  expect play("1cup 1cup=25g", ["1/5 of"], "4 us 1cup 1tsp") == ["1 x 1cup", "10 x 1tsp"]
+}
+
+test "other scoops are brought in even if they divide the total worse" {
+  expect play("78ml", ["1/2 of", "rest of"], "4 metric 15ml 1/3cup")
+    == ["1 x 1/3cup", "1 x 1/3cup", "nothing"]
+}
+
+test "a cue of far less than a quarter of the only jug is lost" {
+  expect play("4l", ["100ml", "rest of"], "4 metric 1l") == ["4 x 1l", "nothing", "4 x 1l"]
+}

@@ -403,9 +403,10 @@ test "a change to the recipe needs a live show, can be sent again, and does noth
   })
 }
 
-fn open_rolls() {
+// Ann opens a show for four, with one ingredient.
+fn open_rolls(ingredient: Str = "flour 500g") {
   sign_in("ann", "ann")
-  send_all("ann", ["NEW rolls 4", "INGREDIENT flour 500g", "OPEN"])
+  send_all("ann", ["NEW rolls 4", "INGREDIENT {ingredient}", "OPEN"])
 }
 
 // The cues so far, for a cook who joins now.
@@ -413,6 +414,43 @@ fn cues_for(servings: Int, tools: Str = "metric scale=1g") -> List<Text> {
   heard = send("cook", "JOIN rolls {servings} {tools}")
   close("cook")
   heard.lines().filter(line => line.starts_with("CUE")).map(line => "{line}")
+}
+
+test "a fetched ingredient keeps its fills through an extra and a LEAVE" {
+  with_broker(() => {
+    open_rolls("eggs 2")
+    send_all("ann", ["FETCH stock 3l", "ADD 1/4 of stock", "MORE 250ml stock", "LEAVE stock"])
+    expect cues_for(4, "metric 1l 1tsp") == [
+      "CUE 1 FETCH stock: 3 x 1l",
+      "CUE 2 ADD stock: 3/4 x 1l",
+      "CUE 3 MORE stock: 1/4 x 1l, total 3 x 1l + 1/4 x 1l",
+      "CUE 4 LEAVE stock: 2 x 1l + 1/4 x 1l, total 1 x 1l",
+    ]
+  })
+}
+
+test "once all of an ingredient is left out, its total is just the extras" {
+  with_broker(() => {
+    open_rolls("flour 500g 1cup=125g")
+    send_all("ann", ["LEAVE flour", "MORE 125g flour"])
+    expect cues_for(8, "us 1cup 1/4cup") == [
+      "CUE 1 LEAVE flour: 8 x 1cup, total nothing",
+      "CUE 2 MORE flour: 2 x 1cup, total 2 x 1cup",
+    ]
+    expect cues_for(1) == [
+      "CUE 1 LEAVE flour: 125g on the scale, total nothing",
+      "CUE 2 MORE flour: 31g on the scale, total 31g on the scale",
+    ]
+  })
+}
+
+test "fetched ingredients come after the listed ones, in the order that they were fetched" {
+  with_broker(() => {
+    open_rolls("eggs 2")
+    send_all("ann", ["FETCH salt 1tsp", "FETCH lemon 1", "MORE 1/2 lemon"])
+    expect cues_for(4, "us 1tsp")[2] == "CUE 3 MORE lemon: 1/2, total 1-1/2"
+    expect send("ann", "END") == "ERR unused first add the rest of eggs, salt, lemon"
+  })
 }
 
 // Each remark, with what cooks with some numbers of servings read.
@@ -519,6 +557,24 @@ test "a cue that would scale a time or a temperature is refused, and no cook hea
     expect receive("di") == "CUE 1 ADD flour: 250g on the scale | 6 cookies, 25min at 180C"
     expect send("ann", `SAY {12} s'mores, {6} fèves, {4} mint leaves, {1/2} hour`) == "OK 2"
     expect receive("di") == `CUE 2 SAY | 6 s'mores, 3 fèves, 2 mint leaves, {1/2} hour`
+  })
+}
+
+test "a time in braces is refused after the number and the stage, but before the ingredient" {
+  with_broker(() => {
+    open_rolls("eggs 2")
+    expect send("ann", `CUE 2 SAY {5} min`) == "ERR number the next cue is number 1"
+    for line in [`LEAVE rice | {5} min`, `FETCH rice 1cup | {5} min`] {
+      expect send("ann", line)
+        == "ERR bad a time or a temperature mustn't be scaled, so take the braces off"
+    }
+
+    expect send("ann", "FETCH rice 1cup\nLEAVE rice") == "OK 1\nOK 2"
+    expect send("ann", `LEAVE eggs | gas {4}, {20} to 25 minutes`) == "OK 3"
+    expect cues_for(8, "us 1cup 1/4cup")[2]
+      == "CUE 3 LEAVE eggs: 4, total nothing | gas 8, 40 to 25 minutes"
+    send_all("ann", ["END"])
+    expect send("ann", `SAY {5} min`) == "ERR stage the show has ended"
   })
 }
 

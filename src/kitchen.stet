@@ -55,19 +55,6 @@ spec fn is_nearest(total: Int, wanted: Int, step: Int) -> Bool {
   2 * (total - wanted).abs() <= step or wanted < total <= step
 }
 
-// How far a total may be from the scaled recipe, in percent. Tools that do worse than a good miss
-// give way to ones that the cook likes less, and those that do worse than the worst aren't used.
-const good_miss = 5
-const worst_miss = 20
-
-const most_handy_scoops = 12
-const enough_steps = 4
-const teaspoon = quantity.Unit.tsp.ticks
-
-// A scoop that's over a third of a cup has to be one that this many smaller ones can make.
-const largest_lump = 80 * tick_rate
-const most_scoops_in_a_scoop = 20
-
 // Works out this cook's total for an ingredient, and how they'll measure it.
 pub fn Kitchen.start_tally(self, ingredient: Ingredient, host_servings: Servings) -> Tally {
   claim @has_tools_for(result.measures)
@@ -75,12 +62,13 @@ pub fn Kitchen.start_tally(self, ingredient: Ingredient, host_servings: Servings
   claim @is_fair_total(result, ingredient, host_servings)
 
   need = Need { ingredient, host_servings, servings: @servings }
-  if @best_tools(need) is some(method) { return Tally(method.measures, method.wanted) }
-  method = without_tools(need, @system)
+  if @best_tools(need) is some(tally) { return tally }
+  Method { measures, wanted } = without_tools(need, @system)
 
   // Stating this first makes the claim on the total quicker to prove.
-  prove method.measures.size == 1 and (method.is_for(need, :piece) or method.is_for(need, :eye))
-  Tally(method.measures, method.wanted)
+  prove measures.size == 1
+    and (need.comes_to(wanted, measures, :piece) or need.comes_to(wanted, measures, :eye))
+  Tally(measures, wanted)
 }
 
 data Need { ingredient: Ingredient, host_servings: Servings, servings: Servings }
@@ -89,109 +77,67 @@ fn Need.ticks_of(self, dimension: Dimension) -> Positive? {
   @ingredient.scaled(dimension, @host_servings, @servings)
 }
 
+// Whether the need is `wanted` ticks of these measures, the first of which is of this kind.
+spec fn Need.comes_to(self, wanted: Int, measures: [Measure], kind: Kind) -> Bool {
+  measures.first() is some(first)
+    and @ticks_of(first.size.unit.dimension) == wanted
+    and first.kind == kind
+    and every measure in measures { measure.size.unit.dimension == first.size.unit.dimension }
+}
+
+// Whether a new tally scoops or weighs what's needed, and comes close to it.
+spec fn Need.is_met_by(self, tally: Tally) -> Bool {
+  (measures, wanted) = (tally.measures, tally.wanted)
+  tally.is_unused()
+    and (@comes_to(wanted, measures, :scoop) or @comes_to(wanted, measures, :scale))
+    and portions.can_come_close(measures, wanted)
+    and portions.is_close(amount(tally.listed), wanted)
+}
+
+// Whether these are the cook's own tools, with none partly filled, and all of one kind.
+spec fn Kitchen.owns(self, measures: [Measure]) -> Bool {
+  every tool in measures { @tools.has(tool) and tool.kind == measures[0].kind }
+}
+
+// Applies NOTES.md's rules on choosing tools in their order, as the rest of this file gives them.
+// Returns none if no tools come close.
+fn Kitchen.best_tools(self, need: Need) -> Tally? {
+  claim if result is some(tally) {
+    need.is_met_by(tally) and every measure in tally.measures { measure.is_among(@tools) }
+  }
+
+  trials = @try_level_tools(need)
+  level = best_of(trials).map(best => @handiest(best.tally, need))
+  @partly_filled(level, trials, need) else level
+}
+
+// **The first way to pass, or else the best.**
+
 // Some measures that are used together, and how many of their ticks the recipe asks for.
 data Method { measures: List<Measure>, wanted: Positive }
 
-spec fn Method.is_for(self, need: Need, kind: Kind) -> Bool {
-  @measures.first() is some(first)
-    and need.ticks_of(first.size.unit.dimension) == @wanted
-    and first.kind == kind
-    and every measure in @measures { measure.size.unit.dimension == first.size.unit.dimension }
-}
-
-spec fn Method.comes_close(self) -> Bool { portions.can_come_close(@measures, @wanted) }
-
-spec fn Method.is_usable_for(self, need: Need) -> Bool {
-  (@is_for(need, :scoop) or @is_for(need, :scale)) and @comes_close()
-}
-
-// Whether its measures are the cook's own tools, with none partly filled, and all of one kind.
-spec fn Kitchen.owns(self, method: Method) -> Bool {
-  every tool in method.measures { @tools.has(tool) and tool.kind == method.measures[0].kind }
-}
-
-fn Kitchen.best_tools(self, need: Need) -> Method? {
-  claim if result is some(method) {
-    every measure in method.measures { measure.is_among(@tools) }
+// Tries the methods in the cook's order of preference. Returns the first that passes, or else all.
+fn Kitchen.try_level_tools(self, need: Need) -> List<Trial> {
+  claim every trial in result {
+    @owns(trial.tally.measures) and if trial.is_usable() { need.is_met_by(trial.tally) }
   }
 
-  claim if result is some(method) { method.is_usable_for(need) }
-
-  var best: Method? = none, best_rank = (worst_miss + 1, -enough_steps, 0), needs_fills = true
+  var trials = List<Trial>()
   for choice in @choices(need.ingredient) {
-    invariant best_rank.0 <= worst_miss or best_rank == (worst_miss + 1, -enough_steps, 0)
-
     for method in @methods(choice, need) {
       trial = method.try_out()
-      if trial.passes() { return @for_any_cue(method, need) }
-      if trial.is_accurate() { needs_fills = false }
-      if trial.rank() < best_rank { (best, best_rank) = (method, trial.rank()) }
+      if trial.passes() { return [trial] }
+      trials.push(trial)
     }
   }
 
-  if needs_fills and @methods(:any_scoops, need) is [full] {
-    method = full.with_fills()
-    if method.try_out().rank() < best_rank { return method }
-  }
-
-  @for_any_cue(try best, need)
+  trials
 }
 
-// Scoops that suit a total may not suit the parts of it that the host will cue.
-fn Kitchen.for_any_cue(self, chosen: Method, need: Need) -> Method {
-  proved require chosen.is_usable_for(need) and @owns(chosen)
-  claim result.is_usable_for(need)
-  claim every measure in result.measures { measure.is_among(@tools) }
-
-  method = @handiest(chosen, need)
-  if method.has_a_lumpy_scoop() { method.with_fills() } else { method }
-}
-
-// If scoops aren't handy, a fine scale takes their place, or else the cook's others join them.
-fn Kitchen.handiest(self, chosen: Method, need: Need) -> Method {
-  proved require chosen.is_usable_for(need) and @owns(chosen)
-  claim result.is_usable_for(need)
-  claim @owns(result)
-
-  if chosen.measures[0].kind is :scale or chosen.is_handy() { return chosen }
-  for scale in @methods(:any_scale, need) {
-    if need.ingredient.weighs_at_least(2 * teaspoon, scale.measures[0].size.ticks)
-        and scale.try_out().passes() {
-      return scale
-    }
-  }
-
-  [all_scoops] = @methods(:any_scoops, need) else panic("the chosen scoops are the cook's")
-  proof portions.more_come_as_close(chosen.measures, all_scoops.measures, chosen.wanted)
-  all_scoops
-}
-
-fn Method.total(self) -> Int { measure.ticks_in(Tally(@measures, @wanted).listed) }
-
-fn Method.is_handy(self) -> Bool {
-  portions.can_make_each(@measures, teaspoon, @total(), most_handy_scoops)
-}
-
-fn Method.has_a_lumpy_scoop(self) -> Bool {
-  @measures.last_where(tool => @is_lumpy(tool)) is some(smallest)
-    and smallest.size.ticks <= @total()
-}
-
-// Whether a large scoop tends to go in all at once, since the smaller ones can't easily make it.
-fn Method.is_lumpy(self, tool: Measure) -> Bool {
-  size = tool.size.ticks
-  if tool.kind is not :scoop or size <= largest_lump { return false }
-  smaller = @measures.filter(other => other.size.ticks < size)
-  not portions.can_make_each(smaller, size, size, most_scoops_in_a_scoop)
-}
-
-fn Method.with_fills(self) -> Method {
-  proved require not @measures.is_empty() and every scoop in @measures { scoop.kind is :scoop }
-  claim if @comes_close() { result.comes_close() } by {
-    portions.more_come_as_close(@measures, result.measures, @wanted)
-  }
-
-  Method { ..self, measures: measure.with_fills(@measures) }
+// The earlier wins a tie.
+fn best_of(trials: [Trial]) -> read Trial? {
+  best = try trials.min_by(trial => trial.rank())
+  if best.is_usable() { best } else { none }
 }
 
 table Choice       | kind: Kind | dimension: Dimension | keeps_to_preferred_units: Bool {
@@ -212,7 +158,10 @@ fn Kitchen.choices(self, ingredient: Ingredient) -> [Choice; 4] {
 
 // Scoops are used together, but each scale is a method of its own.
 fn Kitchen.methods(self, choice: Choice, need: Need) -> List<Method> {
-  claim every method in result { method.is_for(need, choice.kind) and @owns(method) }
+  claim every method in result {
+    need.comes_to(method.wanted, method.measures, choice.kind) and @owns(method.measures)
+  }
+
   claim if choice is :any_scoops and result is [method] {
     every tool in @tools { tool.kind is not :scoop or method.measures.has(tool) }
   }
@@ -240,32 +189,50 @@ fn Kitchen.likes(self, tool: Measure) -> Bool {
     and not @tools.any(other => other.kind is :scoop and other.size.unit.system == @system)
 }
 
+// How far a total may be from the scaled recipe, in percent. Tools that do worse than a good miss
+// give way to ones that the cook likes less, and those that do worse than the worst aren't used.
+const good_miss = 5
+const worst_miss = 20
+
+const enough_divisions = 4
+const most_scoops_to_pass = 12
+const teaspoon = quantity.Unit.tsp.ticks
+
 data Trial {
-  miss: Int,    // how far the total is from the recipe, in percent
-  steps: Int,   // how finely cues can divide the total
-  scoops: Int,  // how many a cue might take
+  tally: Tally,    // as the method would start it
+  miss: Int,       // how far the total is from the recipe, in percent
+  divisions: Int,  // how finely cues can divide the total
+  scoops: Int,     // for the total or a third of it, whichever takes more
 }
 
-fn Trial.is_accurate(self) -> Bool { @miss <= good_miss and @steps == enough_steps }
+fn Trial.is_usable(self) -> Bool { @miss <= worst_miss }
 
-fn Trial.passes(self) -> Bool { @is_accurate() and @scoops <= most_handy_scoops }
+fn Trial.is_accurate(self) -> Bool { @miss <= good_miss and @divisions == enough_divisions }
+
+fn Trial.passes(self) -> Bool { @is_accurate() and @scoops <= most_scoops_to_pass }
 
 // The lower the better. One good miss is as good as another.
-fn Trial.rank(self) -> (Int, Int, Int) { (max(@miss, good_miss), -@steps, @scoops) }
+fn Trial.rank(self) -> (Int, Int, Int) { (max(@miss, good_miss), -@divisions, @scoops) }
 
 fn Method.try_out(self) -> Trial {
-  claim result.miss > worst_miss or @comes_close()
-  claim result.steps <= enough_steps and result.scoops >= 0
+  claim result.tally.measures == @measures and result.tally.wanted == @wanted
+  claim result.tally.is_unused()
+  claim if result.is_usable() {
+    portions.can_come_close(@measures, @wanted)
+      and portions.is_close(amount(result.tally.listed), @wanted)
+  }
 
-  var tally = Tally(@measures, @wanted)
+  tally = Tally(@measures, @wanted)
   total = measure.ticks_in(tally.listed)
 
   // A part can take far more scoops than the whole.
-  third = tally.catch_up(Fraction(1, 3))
+  var rehearsal = copy tally
+  third = rehearsal.catch_up(Fraction(1, 3))
   Trial {
     miss: (100 * (total - @wanted).abs()).ceil_div(@wanted),
-    steps: @steps_in(total),
+    divisions: divisions_of(total, @measures),
     scoops: max(scoops_in(tally.listed), scoops_in(third)),
+    tally,
   }
 }
 
@@ -273,16 +240,93 @@ fn scoops_in(portion: [Part]) -> Int {
   portion.sum(part => if part.measure.kind is :scoop | :fill(_) { part.count } else { 0 })
 }
 
-// Counts the steps in which cues can divide a total, up to enough. A small scoop may be no help:
-// 250 ml isn't a whole number of tablespoons, so it's one step. A quarter teaspoon is always small
+// Counts how finely cues can divide a total, up to enough. A small scoop may be no help: 250 ml
+// isn't a whole number of tablespoons, so it stays in one piece. A quarter teaspoon is always fine
 // enough.
-fn Method.steps_in(self, total: Int) -> Int {
+fn divisions_of(total: Int, measures: [Measure]) -> Int {
   span = max(total, teaspoon)
 
-  // No step is wider than the largest measure, so a large total needs no search.
-  if span >= enough_steps * @measures[0].size.ticks { return enough_steps }
-  min(span / portions.widest_step(@measures, total), enough_steps)
+  // No gap is wider than the largest measure, so a large total needs no search.
+  if span >= enough_divisions * measures[0].size.ticks { return enough_divisions }
+  min(span / portions.widest_step(measures, total), enough_divisions)
 }
+
+// **Handy scoops.** Those that suit a total may not suit the parts of it that the host will cue.
+
+const most_handy_scoops = 12
+
+// If scoops aren't handy, a fine scale takes their place, or else the cook's others join them.
+fn Kitchen.handiest(self, chosen: Tally, need: Need) -> Tally {
+  proved require need.is_met_by(chosen) and @owns(chosen.measures)
+  claim need.is_met_by(result) and @owns(result.measures)
+
+  if chosen.measures[0].kind is :scale or has_handy_scoops(chosen) { return chosen }
+  for scale in @methods(:any_scale, need) {
+    if not need.ingredient.weighs_at_least(2 * teaspoon, scale.measures[0].size.ticks) { continue }
+    trial = scale.try_out()
+    if trial.passes() { return trial.tally }
+  }
+
+  [all_scoops] = @methods(:any_scoops, need) else panic("the chosen scoops are the cook's")
+  proof portions.more_come_as_close(chosen.measures, all_scoops.measures, chosen.wanted)
+  Tally(all_scoops.measures, all_scoops.wanted)
+}
+
+fn has_handy_scoops(tally: Tally) -> Bool {
+  total = measure.ticks_in(tally.listed)
+  portions.can_make_each(tally.measures, teaspoon, total, most_handy_scoops)
+}
+
+// **Fills.**
+
+// A scoop that's over a third of a cup has to be one that this many smaller ones can make.
+const largest_lump = 80 * tick_rate
+const most_scoops_in_a_scoop = 20
+
+// Returns a tally whose scoops may be partly filled, in the two cases that call for one. `level` is
+// what the earlier rules chose, from these trials.
+fn Kitchen.partly_filled(self, level: Tally?, trials: [Trial], need: Need) -> Tally? {
+  proved require if level is some(chosen) { need.is_met_by(chosen) and @owns(chosen.measures) }
+  claim if result is some(tally) {
+    need.is_met_by(tally) and every measure in tally.measures { measure.is_among(@tools) }
+  }
+
+  // Every level tool is too coarse, and fills do better.
+  if not trials.any(trial => trial.is_accurate()) and @methods(:any_scoops, need) is [all_scoops] {
+    filled = Method { ..all_scoops, measures: measure.with_fills(all_scoops.measures) }.try_out()
+    if filled.is_usable() and trials.all(trial => filled.rank() < trial.rank()) {
+      return filled.tally
+    }
+  }
+
+  // Or one of the chosen scoops would tend to go in all at once.
+  chosen = try level
+  if not has_a_lumpy_scoop(chosen) { return none }
+  measures = measure.with_fills(chosen.measures)
+  proof portions.more_come_as_close(chosen.measures, measures, chosen.wanted)
+  Tally(measures, Positive(chosen.wanted))
+}
+
+fn has_a_lumpy_scoop(tally: Tally) -> Bool {
+  total = measure.ticks_in(tally.listed)
+
+  // The smallest come last, and are the quickest to ask about.
+  for tool in reverse tally.measures {
+    if tool.size.ticks <= total and is_lumpy(tool, tally.measures) { return true }
+  }
+
+  false
+}
+
+// Whether a scoop is large, and the smaller ones can't easily make it.
+fn is_lumpy(tool: Measure, measures: [Measure]) -> Bool {
+  size = tool.size.ticks
+  if tool.kind is not :scoop or size <= largest_lump { return false }
+  smaller = measures.filter(other => other.size.ticks < size)
+  not portions.can_make_each(smaller, size, size, most_scoops_in_a_scoop)
+}
+
+// **No tools.** Pieces are counted, and anything else is judged by eye.
 
 fn without_tools(need: Need, system: System) -> Method {
   claim every measure in result.measures { needs_no_tool(measure) }

@@ -42,41 +42,6 @@ test "a total is the easiest within 2%, or else the nearest" (
   }
 }
 
-test "the widest step is the widest gap between the ways to divide a total" (
-  first: Scoop,
-  others: List<Scoop>,
-  ml: Milliliters,
-) {
-  measures = drawer(others + [first])
-  all = measure.ticks_in(near(measures, ml * tick_rate))
-  found = reachable(measures, all)
-  ways = ([0, all] + found.keys().filter(ticks => found.has(all - ticks))).sorted()
-  gaps = List.filled_by(ways.size - 1, at => ways[at + 1] - ways[at])
-  expect widest_step(measures, all) == gaps.max()
-}
-
-type Limit = u8 where 1 <= it <= 20
-
-test "scoops make each step of a total just when a plain search finds few enough" (
-  scoops: List<Scoop>,
-  step: Scoop,
-  limit: Limit,
-) {
-  (measures, size) = (drawer(scoops), quantity_of(step.size).ticks)
-  found = reachable(measures, 2_000 * tick_rate)
-  var has_each = true
-  for count in 1..=min(2_000 * tick_rate / size, 200) {
-    expect can_make_each(measures, size, count * size - 1, limit) == has_each
-    has_each = has_each and found.get(count * size) is some(fewest) and fewest <= limit
-    expect can_make_each(measures, size, count * size, limit) == has_each
-  }
-}
-
-test "the shortest way to an amount may have none of the largest scoop" {
-  twelve = quantity_of("2844ml").ticks
-  expect can_make_each(measures_of(:scoop, "250ml 237ml"), twelve, twelve, 12)
-}
-
 test "no scoop is partly filled twice in one portion" (
   first: Scoop,
   others: List<Scoop>,
@@ -112,7 +77,7 @@ test "any sum of scoops and fills is one portion, which names each tool and its 
   for at, tool in measures { sum += repeats[at] * tool.size.ticks }
 
   // A chart knows most sums, so the other way gets each one too.
-  for portion in [exactly(measures, sum), off_the_chart(measures, sum)] {
+  for portion in [exactly(measures, sum), remainders.off_the_chart(measures, sum)] {
     expect measure.ticks_in(portion) == sum
     for part in portion {
       expect portion.count(other => other.measure == part.measure) == 1

@@ -1,12 +1,12 @@
 // Parses the lines that clients send. Every range is checked here, where the value comes in.
 part meanings
 
+import ./chart
 import ./cooking { Temperature, Time }
 import ./cue { Call, Direction, Dose }
 import ./fraction { Fraction }
 import ./kitchen { Kitchen }
 import ./measure { Measure }
-import ./portions
 import ./quantity { Quantity, System }
 import ./recipe { Density, Ingredient, Name, Servings }
 import ./refusal { Refusal }
@@ -218,7 +218,7 @@ fn parse_kitchen(servings: Str, units: Str, tool_words: [Str]) -> Kitchen {
   system = System.from_name(units) else fail Refusal(:bad, "units are metric or us")
   if tool_words.size > max_tools { fail Refusal(:bad, "a cook can name {max_tools} tools") }
   tools = tool_words.map(word => parse_tool(word))
-  if not portions.can_combine(tools.filter(tool => tool.kind is :scoop)) {
+  if not chart.can_combine(tools.filter(tool => tool.kind is :scoop)) {
     fail Refusal(:bad, "those sizes are too uneven to combine, so leave out the largest or oddest")
   }
 

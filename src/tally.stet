@@ -1,10 +1,9 @@
 // One cook's account of one ingredient: the amount on their list, and what they've been told to
 // use.
+import ./chart { can_measure }
 import ./fraction { Fraction, Share }
 import ./measure { Measure, Part, amount, uses_only }
-import ./portions {
-  Aim, Extra, can_measure, is_nearest_possible, is_within_half_a_measure, step_of,
-}
+import ./portions { Aim, Extra, is_nearest_possible, is_within_half_a_measure, step_of }
 import ./quantity { Dimension, Quantity, Ticks }
 
 // What a cook has added, and what they have left, may each be off by one part in this many.

@@ -52,6 +52,9 @@ const max_grains_in_a_measure = 16_000
 
 pub fn grain_of(measures: [Measure]) -> Positive {
   claim result == common_grain(measures)
+  claim every measure in measures { measure.size.ticks % result == 0 } by {
+    grain_divides(measures)
+  }
 
   var grain = 0
   for measure in measures { grain = grain.gcd(measure.size.ticks) }
@@ -69,14 +72,25 @@ pub fn Chart.new(measures: [Measure], most_ticks: Int) -> Chart {
   claim result.is_right_up_to(most_ticks)
 
   grain = grain_of(measures)
-  sizes = measures.map(measure => measure.size.ticks / grain)
-  var fewest = List.filled(min(most_ticks / grain, 2 * sizes[0] + spare_grains) + 1, impossible)
-  if fewest.size > impossible { panic("a cook's scoops have to be ones that can combine") }
-  proof grain_divides(measures)
+  top = min(most_ticks / grain, 2 * (measures[0].size.ticks / grain) + spare_grains)
+  Chart { measures, grain, fewest: fewest_scoops(measures, grain, top) }
+}
+
+// Returns the fewest scoops that make each number of grains up to `top`, or else `impossible`.
+fn fewest_scoops(measures: [Measure], grain: Positive, top: Int) -> List<u32> {
+  proved require every measure in measures { measure.size.ticks % grain == 0 }
+  claim result.size == top + 1 and 1 <= result.size <= impossible
+  claim every grains, scoops in result {
+    is_charted(measures, measures.size, grain, grains, scoops)
+  }
+
+  if top >= impossible { panic("a cook's scoops have to be ones that can combine") }
+  var fewest = List.filled(top + 1, impossible)
   fewest[0] = 0
-  for at, size in sizes {
+  for at, measure in measures {
     invariant every grains, scoops in fewest { is_charted(measures, at, grain, grains, scoops) }
 
+    size = measure.size.ticks / grain
     for grains in size..fewest.size {
       invariant every other, scoops in fewest {
         is_charted(measures, if other < grains { at + 1 } else { at }, grain, other, scoops)
@@ -86,7 +100,7 @@ pub fn Chart.new(measures: [Measure], most_ticks: Int) -> Chart {
     }
   }
 
-  Chart { measures, grain, fewest }
+  fewest
 }
 
 // How many of the largest measure bring an amount down to where the chart covers it.
@@ -192,9 +206,9 @@ pub fn Chart.easiest_near(self, wanted: Int, leeway: Int, effort: fn(Int) -> Eff
   }
 }
 
-// Returns the widest gap between the amounts that `split` could take from `all`. Its work grows
+// Returns the widest gap between the amounts that a cue could take from `all`. Its work grows
 // with `all`.
-pub fn widest_step(measures: [Measure], all: Int) -> Int {
+pub fn widest_gap(measures: [Measure], all: Int) -> Int {
   chart = Chart(measures, all)
   var widest = 0, latest = 0
   for grains in 1..=all / 2 / chart.grain {
@@ -207,28 +221,31 @@ pub fn widest_step(measures: [Measure], all: Int) -> Int {
   max(widest, all - 2 * latest)
 }
 
-// Whether the measures make every multiple of `step` up to `all`, each in at most `limit` scoops. A
-// chart won't do for this, since it can miss the shortest way to an amount beyond its reach.
-pub fn can_make_each(measures: [Measure], step: Positive, all: Int, limit: u8) -> Bool {
-  last = all - all % step
-  if last == 0 { return true }
-  if measures.all(measure => limit * measure.size.ticks < last) { return false }
+// Whether the measures make an amount in at most `limit` scoops. A Chart won't do for this or the
+// next, since it can miss the shortest way to an amount beyond its reach.
+pub fn can_make(measures: [Measure], ticks: Positive, limit: Int) -> Bool {
+  if is_too_much(measures, ticks, limit) { return false }
   grain = grain_of(measures)
-  if step % grain != 0 { return false }
+  ticks % grain == 0 and fewest_scoops(measures, grain, ticks / grain)[ticks / grain] <= limit
+}
 
-  // The fewest scoops for each number of grains, or else one over the limit.
-  var fewest = List.filled(last / grain + 1, limit + 1)
-  fewest[0] = 0
-  for measure in measures {
-    size = measure.size.ticks / grain
-    for grains in size..fewest.size {
-      fewest[grains] = min(fewest[grains], fewest[grains - size] + 1)
-    }
-  }
+// Whether they make every multiple of `unit` up to `all`, each in at most `limit` scoops.
+pub fn can_make_multiples(measures: [Measure], unit: Positive, all: Int, limit: Int) -> Bool {
+  count = all / unit
+  if count == 0 { return true }
+  if is_too_much(measures, count * unit, limit) { return false }
+  grain = grain_of(measures)
+  if unit % grain != 0 { return false }
 
-  for multiple in 1..=last / step {
-    if fewest[multiple * step / grain] > limit { return false }
+  fewest = fewest_scoops(measures, grain, count * unit / grain)
+  for multiple in 1..=count {
+    if fewest[multiple * unit / grain] > limit { return false }
   }
 
   true
+}
+
+// Ruling these amounts out first bounds the search.
+fn is_too_much(measures: [Measure], ticks: Int, limit: Int) -> Bool {
+  measures.all(measure => limit * measure.size.ticks < ticks)
 }

@@ -249,7 +249,7 @@ fn divisions_of(total: Int, measures: [Measure]) -> Int {
 
   // No gap is wider than the largest measure, so a large total needs no search.
   if span >= enough_divisions * measures[0].size.ticks { return enough_divisions }
-  min(span / chart.widest_step(measures, total), enough_divisions)
+  min(span / chart.widest_gap(measures, total), enough_divisions)
 }
 
 // **Handy scoops.** Those that suit a total may not suit the parts of it that the host will cue.
@@ -275,7 +275,7 @@ fn Kitchen.handiest(self, chosen: Tally, need: Need) -> Tally {
 
 fn has_handy_scoops(tally: Tally) -> Bool {
   total = measure.ticks_in(tally.listed)
-  chart.can_make_each(tally.measures, teaspoon, total, most_handy_scoops)
+  chart.can_make_multiples(tally.measures, teaspoon, total, most_handy_scoops)
 }
 
 // **Fills.**
@@ -324,7 +324,7 @@ fn is_lumpy(tool: Measure, measures: [Measure]) -> Bool {
   size = tool.size.ticks
   if tool.kind is not :scoop or size <= largest_lump { return false }
   smaller = measures.filter(other => other.size.ticks < size)
-  not chart.can_make_each(smaller, size, size, most_scoops_in_a_scoop)
+  not chart.can_make(smaller, size, most_scoops_in_a_scoop)
 }
 
 // **No tools.** Pieces are counted, and anything else is judged by eye.

@@ -6,7 +6,7 @@
 part proofs/portions
 
 import ./chart {
-  Chart, Effort, add_largest, can_measure, common_grain, is_whole_grains, last_step, reach,
+  Chart, Effort, add_largest, can_measure, common_grain, is_whole_grains, last_scoop, reach,
 }
 import ./fraction { Positive }
 import ./measure { Measure, Part, amount, uses_only }
@@ -21,7 +21,10 @@ pub spec fn is_within_half_a_measure(measures: [Measure], miss: Int) -> Bool {
   any measure in measures { 2 * miss.abs() <= measure.size.ticks }
 }
 
-pub spec fn is_close(ticks: Int, wanted: Int) -> Bool { 5 * (ticks - wanted).abs() <= wanted }
+// Whether an amount is within 20%, which is the most that a scooped or weighed list may be off by.
+pub spec fn is_close(ticks: Int, wanted: Int) -> Bool {
+  100 * (ticks - wanted).abs() <= 20 * wanted
+}
 
 pub spec fn can_come_close(measures: [Measure], wanted: Int) -> Bool {
   any ticks: Int { can_measure(measures, ticks) and is_close(ticks, wanted) }
@@ -32,8 +35,8 @@ spec fn can_take(measures: [Measure], all: Int, ticks: Int) -> Bool {
   can_measure(measures, ticks) and can_measure(measures, all - ticks)
 }
 
-// How coarse the measures may force a cue to be. It's the smallest measure if each of the others is
-// a whole number of that, and otherwise the largest.
+// A *step* is how coarse the measures may force a cue to be, as on a scale. It's the smallest
+// measure if each of the others is a whole number of that, and otherwise the largest.
 pub spec fn step_of(measures: [Measure]) -> Int {
   claim result >= 0
 

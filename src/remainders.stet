@@ -15,8 +15,8 @@ pub fn off_the_chart(measures: [Measure], ticks: Int) -> List<Part> {
     invariant amount(parts) + left == ticks
 
     size = measure.size.ticks / grain
-    var count = spare(least, left / grain) / size
-    while spare(least, left / grain - (count + 1) * size) >= 0 { count += 1 }
+    var count = above_least(least, left / grain) / size
+    while above_least(least, left / grain - (count + 1) * size) >= 0 { count += 1 }
 
     if count == 0 { continue }
     parts.push(Part { measure, count })
@@ -28,7 +28,7 @@ pub fn off_the_chart(measures: [Measure], ticks: Int) -> List<Part> {
 }
 
 // How far an amount is above the least that has its remainder. It can be made unless it's below.
-fn spare(least: [Int], grains: Int) -> Int { grains - least[grains.floor_mod(least.size)] }
+fn above_least(least: [Int], grains: Int) -> Int { grains - least[grains.floor_mod(least.size)] }
 
 const out_of_reach = 1 << 60
 
@@ -39,7 +39,7 @@ fn least_by_remainder(sizes: [Int]) -> List<Int> {
 
   // The smaller sizes often make a larger one, which then adds nothing.
   for size in sizes.sorted() {
-    if spare(least, size) >= 0 { continue }
+    if above_least(least, size) >= 0 { continue }
 
     // Adding a size goes around a cycle of remainders. Two laps include one from its least amount.
     cycles = size.gcd(least.size)

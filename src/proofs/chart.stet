@@ -17,13 +17,13 @@ pub proof fn is_whole_grains(measures: [Measure], ticks: Int) {
 
   grain_divides(measures)
   if ticks > 0 {
-    step = last_step(measures, ticks)
-    is_whole_grains(measures, ticks - step)
+    scoop = last_scoop(measures, ticks)
+    is_whole_grains(measures, ticks - scoop)
   }
 }
 
 // The size of the last scoop in one way to measure an amount.
-pub spec fn last_step(measures: [Measure], ticks: Int) -> Int {
+pub spec fn last_scoop(measures: [Measure], ticks: Int) -> Int {
   require ticks > 0, can_measure(measures, ticks)
   claim result > 0 and can_measure(measures, ticks - result)
   claim any measure in measures { measure.size.ticks == result }
@@ -92,10 +92,10 @@ proof fn all_make_what_is_measurable(measures: [Measure], ticks: Int) {
   decreases max(ticks, 0)
 
   if ticks <= 0 { return }
-  step = last_step(measures, ticks)
-  all_make_what_is_measurable(measures, ticks - step)
-  if measures.find_where(measure => measure.size.ticks == step) is some(at) {
-    add_one_of_first(measures, measures.size, ticks - step, at)
+  scoop = last_scoop(measures, ticks)
+  all_make_what_is_measurable(measures, ticks - scoop)
+  if measures.find_where(measure => measure.size.ticks == scoop) is some(at) {
+    add_one_of_first(measures, measures.size, ticks - scoop, at)
   }
 }
 

@@ -33,7 +33,7 @@ proof fn more_make_as_much(few: [Measure], more: [Measure], ticks: Int) {
   claim can_measure(more, ticks)
   decreases max(ticks, 0)
 
-  if ticks > 0 { more_make_as_much(few, more, ticks - last_step(few, ticks)) }
+  if ticks > 0 { more_make_as_much(few, more, ticks - last_scoop(few, ticks)) }
 }
 
 // More measures can make the same total, unless it's beyond their reach. Then it's so large that a
@@ -74,7 +74,7 @@ proof fn multiples_are_measurable(measures: [Measure], step: Int, ticks: Int) {
 
   if ticks == 0 { return }
   if can_measure(measures, ticks) {
-    multiples_are_measurable(measures, step, ticks - last_step(measures, ticks))
+    multiples_are_measurable(measures, step, ticks - last_scoop(measures, ticks))
   } else if ticks > reach(measures) {
     multiples_are_measurable(measures, step, ticks - measures[0].size.ticks)
   } else if ticks >= step {
@@ -99,7 +99,7 @@ spec fn stops_around(measures: [Measure], all: Int, ticks: Int) -> (Int, Int) {
   claim any measure in measures { result.1 - result.0 == measure.size.ticks }
   decreases all
 
-  before = all - last_step(measures, all)
+  before = all - last_scoop(measures, all)
   if ticks < before { stops_around(measures, before, ticks) } else { (before, all) }
 }
 

@@ -1,11 +1,11 @@
 // The claims stop short of the whole lines that are sent. These tests play shows, and read those
 // lines back as a cook would.
+import ./playing { join, open_show, play, play_cues, publish, relay }
 import ./quantity { System }
 import ./reading { read_change, read_line, read_portion, seconds_in, size_of }
 import ./recipe { Servings }
 import ./refusal { Refusal }
-import ./requests
-import ./samples { Scoop, cups_and_spoons, ingredient_of, kitchen_of }
+import ./samples { Scale, Scoop, cups_and_spoons }
 import ./show { Show }
 
 table Food | amount: Str {
@@ -14,15 +14,6 @@ table Food | amount: Str {
   butter   | "3oz"
   salt     | "3/4tsp"
   onion    | "2 cut=1/4"
-}
-
-table Scale  | word: Str {
-  grams      | "scale=1g"
-  fine       | "scale=0.1g"
-  eighths    | "scale=1/8oz"
-  twentieths | "scale=0.05oz"
-  kilograms  | "scale=0.001kg"
-  pounds     | "scale=0.01lb"
 }
 
 type Denominator = Int where 2 <= it <= 12
@@ -35,29 +26,20 @@ test "the cues that a cook reads add up to their list, and name only their tools
   scales: List<Scale>,
   shares: List<(Food, Denominator)>,
 ) {
-  var show = Show("dinner", "ann", host_servings)
-  for food in Food.all {
-    show.add_ingredient(ingredient_of("{food.name} {food.amount}"))
-  }
-
-  show.open()
-  tools = Set.of(scoops.map(scoop => "{scoop.size}") + scales.map(scale => "{scale.word}")).keys()
-  greeting = "JOIN dinner {servings} {system.name} {tools.join(" ")}"
-  :join(_, kitchen) = requests.parse_greeting(greeting) else panic("not a cook")
-  var cook = Cook(kitchen, show.recipe), sums = Map<Text, Int>()
+  var show = open_show(Food.all.map(food => "{food.name} {food.amount}"), host_servings)
+  tools = Set.of(scoops.map(scoop => "{scoop.size}") + scales.map(scale => scale.word())).keys()
+  var cook = join(show, "{servings} {system.name} {tools.join(" ")}"), sums = Map<Text, Int>()
   list = Map.of(cook.list_lines().lines(), line => read_line(line, tools))
 
   lines = shares.map(((food, bottom)) => "ADD 1/{bottom} of {food.name}")
     + Food.all.map(food => "ADD rest of {food.name}")
   for line in lines {
-    :change(:publish(call, _)) = requests.parse_host_command(line) else panic("not a cue")
-    published = show.publish(call) catch refused {
+    sent = relay(edit show, edit cook, line) catch refused {
       expect refused.code is :over
       continue
     }
 
-    instruction = cook.follow(published.action)
-    (name, size) = read_line(cook.cue_line(show.cue_count, instruction, ""), tools)
+    (name, size) = read_line(sent, tools)
     expect line.ends_with(name)
     sums.get_or_insert(name, 0) += size
   }
@@ -75,25 +57,19 @@ test "the time and the temperature that a cook reads are the ones that the host 
   count: Count,
   celsius: Celsius,
 ) {
-  var show = Show("dinner", "ann", 4)
-  show.add_ingredient(ingredient_of("eggs 2"))
-  show.open()
-  var cook = Cook(kitchen_of(servings, system, ""), show.recipe)
+  var show = open_show(["eggs 2"]), cook = join(show, "{servings} {system.name}")
   for time in ["{count}s", "{count}min", "{count}h", "{count}.5min", "{count}/4h"] {
-    expect seconds_in(relay(edit show, edit cook, "TIME", time)) == seconds_in(time)
+    expect seconds_in(relay_word(edit show, edit cook, "TIME", time)) == seconds_in(time)
   }
 
   fahrenheit = (F64(celsius) * 1.8 + 32.0).round().to_int() else panic("too hot")
-  expect relay(edit show, edit cook, "HEAT", "{celsius}C")
+  expect relay_word(edit show, edit cook, "HEAT", "{celsius}C")
     == if system is :metric { "{celsius}C" } else { "{fahrenheit}F" }
 }
 
 // Publishes a cue of one word, and returns that word as the cook gets it.
-fn relay(edit show: Show, edit cook: Cook, command: Str, word: Str) -> Text {
-  :change(:publish(call, _)) =
-    requests.parse_host_command("{command} {word}") else panic("not a cue")
-  instruction = cook.follow(show.publish(call).action)
-  line = cook.cue_line(show.cue_count, instruction, "")
+fn relay_word(edit show: Show, edit cook: Cook, command: Str, word: Str) -> Text {
+  line = relay(edit show, edit cook, "{command} {word}")
   line.strip_prefix("CUE {show.cue_count} {command} ")?.trim_end() else panic("not the same cue")
 }
 
@@ -146,40 +122,14 @@ test "a cue is refused just when cooks would read different times or temperature
 
 // Publishes a line in a new show. Returns none if it gets ERR bad.
 fn first_cue(line: Str) -> cue.Cue? {
-  var show = Show("dinner", "ann", 4)
-  show.add_ingredient(ingredient_of("eggs 2"))
-  show.open()
-  :change(:publish(call, _)) = requests.parse_host_command(line) else panic("not a cue")
-  show.publish(call) catch Refusal { code: :bad, .. } { return none }
-}
-
-// Plays only ADDs. Each dose is what comes between that word and the name.
-fn play(host_amount: Str, doses: [Str], joining: Str) -> List<Text> {
-  play_cues(host_amount, doses.map(dose => "ADD {dose} food"), joining)
-}
-
-// Plays a show for four with one ingredient, and returns the amounts in a cook's list and cues.
-// `joining` is the end of their JOIN line.
-fn play_cues(host_amount: Str, lines: [Text], joining: Str) -> List<Text> {
-  var show = Show("dinner", "ann", 4)
-  show.add_ingredient(ingredient_of("food {host_amount}"))
-  show.open()
-  :join(_, kitchen) = requests.parse_greeting("JOIN dinner {joining}") else panic("not a cook")
-  var cook = Cook(kitchen, show.recipe)
-  var sent = cook.list_lines()
-  for line in lines {
-    :change(:publish(call, _)) = requests.parse_host_command(line) else panic("not a cue")
-    instruction = cook.follow(show.publish(call).action)
-    sent += cook.cue_line(show.cue_count, instruction, call.note)
-  }
-
-  sent.lines().map(line => "{line.cut_text(": ").1 else panic("no amount")}")
+  var show = open_show(["eggs 2"])
+  publish(edit show, line) catch Refusal { code: :bad, .. } { return none }
 }
 
 // The amount in a portion, which has to be made of full scoops from the full set.
 fn in_full_scoops(portion: Str) -> Int {
   expect portion.split_text(" + ").all(part => not part.cut(' ').0.has('/'))
-  read_line("food: {portion}", cups_and_spoons.words().map(word => "{word}")).1
+  read_portion(portion, cups_and_spoons.words().map(word => "{word}"))
 }
 
 test "the flour for a sauce doesn't pay for the rounding of the dough's" {
@@ -275,7 +225,7 @@ test "a cook's pieces go to the nearest that the host's cuts so far allow" (
   doses.push("rest of")
   expected.push(total - added)
   portions = play("{pieces} cut=1/{recipe_cut.parts}", doses.map(dose => dose[..]), "{servings} us")
-  expect portions.map(portion => read_line("food: {portion}", []).1)
+  expect portions.map(portion => read_portion(portion, []))
     == expected.map(size => size * reading.one / 120)
 }
 
@@ -317,7 +267,7 @@ test "a fetched ingredient gives what it would have if it had been listed" (
   scale: Scale?,
 ) {
   tools = scoops.filter_map(scoop => scoop?.size).join(" ")
-  joining = "{servings} {system.name} {tools} {scale?.word else ""}"
+  joining = "{servings} {system.name} {tools} {scale?.word() else ""}"
   lines: List<Text> = ["ADD 1/3 of food", "ADD 1/4 of food", "LEAVE food"]
   fetching = ["FETCH late {food.amount}"] + lines.map(line => line.replace("food", "late"))
   expect play_cues("1cup", fetching, joining)[1..] == play_cues(food.amount, lines, joining)
@@ -405,7 +355,7 @@ test "whatever the host changes, a cook ends at their latest total, and no extra
   moves: List<Move>,
 ) {
   tools = Set.of(scoops.map(scoop => "{scoop.size}")).keys()
-    + [if has_odd_cup { "237ml" } else { "" }, "{scale?.word else ""}"]
+    + [if has_odd_cup { "237ml" } else { "" }, "{scale?.word() else ""}"]
   (host_amount, joining) = ("{listed}g 1cup=125g", "{servings} {system.name} {tools.join(" ")}")
   lines = host_cues(listed, "g", moves).map(cue => cue.0)
   portions = play_cues(host_amount, lines, joining)

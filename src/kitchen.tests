@@ -1,10 +1,20 @@
 import ./samples {
-  Scoop, cups_and_spoons, drawer, ingredient_of, kitchen_of, measures_of, reachable,
+  Scale, Scoop, cups_and_spoons, drawer, ingredient_of, kitchen_of, measures_of, quantity_of,
+  reachable, shelf,
 }
 
-// The total for a kitchen, of an amount that serves four.
+// Starts a kitchen's tally of an amount that serves `host_servings`.
+fn tally_of(kitchen: Kitchen, host_amount: Str, host_servings: Servings = 4) -> Tally {
+  kitchen.start_tally(ingredient_of("food {host_amount}"), host_servings)
+}
+
 fn total(kitchen: Kitchen, host_amount: Str) -> Text {
-  measure.portion_text(kitchen.start_tally(ingredient_of("food {host_amount}"), 4).listed)
+  measure.portion_text(tally_of(kitchen, host_amount).listed)
+}
+
+fn half_of(kitchen: Kitchen, host_amount: Str) -> Text {
+  var tally = tally_of(kitchen, host_amount)
+  measure.portion_text(tally.catch_up(Fraction(1, 2)))
 }
 
 const flour = "250g 1cup=125g"
@@ -36,15 +46,9 @@ test "a preferred tool gives way if it's coarse or tedious" {
 }
 
 test "other scoops are brought in to save counting out a cue in teaspoons" {
-  var tally =
-    kitchen_of(4, :metric, "250ml 1/4cup 1tsp").start_tally(ingredient_of("milk 500ml"), 4)
+  var tally = tally_of(kitchen_of(4, :metric, "250ml 1/4cup 1tsp"), "500ml")
   expect measure.portion_text(tally.listed) == "2 x 250ml"
   expect measure.portion_text(tally.catch_up(Fraction(1, 4))) == "2 x 1/4cup + 1 x 1tsp"
-}
-
-fn half_of(kitchen: Kitchen, host_amount: Str) -> Text {
-  var tally = kitchen.start_tally(ingredient_of("food {host_amount}"), 4)
-  measure.portion_text(tally.catch_up(Fraction(1, 2)))
 }
 
 test "scoops that can't halve a total give way to tools that can" {
@@ -111,8 +115,7 @@ test "a recipe's half an onion isn't rounded up to a whole one" {
 }
 
 test "the largest amount, at the lowest density, for the most servings" {
-  tally =
-    kitchen_of(1_000, :metric, "1l 1pinch").start_tally(ingredient_of("foam 1000kg 1l=10g"), 1)
+  tally = tally_of(kitchen_of(1_000, :metric, "1l 1pinch"), "1000kg 1l=10g", 1)
   expect measure.portion_text(tally.listed) == "100000000 x 1l"
 }
 
@@ -174,7 +177,7 @@ test "each scale is tried in place of awkward scoops, the cook's own units first
 }
 
 fn has_fills(scoops: Str, host_amount: Str) -> Bool {
-  tally = kitchen_of(4, :metric, scoops).start_tally(ingredient_of("food {host_amount}"), 4)
+  tally = tally_of(kitchen_of(4, :metric, scoops), host_amount)
   tally.measures.any(tool => tool.kind is :fill(_))
 }
 
@@ -205,8 +208,8 @@ test "a total is within 20% of the scaled recipe, or else within a pinch" (
   has_scale: Bool,
 ) {
   tools = drawer(scoops) + measures_of(:scale, if has_scale { "5g" } else { "" })
-  ingredient = ingredient_of("oats {decigrams}/10g 1cup=80g")
-  portion = Kitchen { servings, system, tools }.start_tally(ingredient, host_servings).listed
+  kitchen = Kitchen { servings, system, tools }
+  portion = tally_of(kitchen, "{decigrams}/10g 1cup=80g", host_servings).listed
 
   ml_per_unit = if portion[0].measure.size.unit.dimension is :weight { 3.0 } else { 1.0 }
   listed_ml = F64(measure.ticks_in(portion)) / F64(quantity.tick_rate) * ml_per_unit
@@ -242,7 +245,7 @@ test "a cook who owns a fine tool is never an eighth of the total away from the 
   owned = scoops.map(scoop => scoop.size).join(" ")
   for kitchen in [kitchen_of(4, system, owned, "1g"), kitchen_of(4, system, "{owned} 5ml")] {
     for ml in [60, 80, 100, 120, 240, 250] {
-      var tally = kitchen.start_tally(ingredient_of("milk {cupfuls * ml}ml 1ml=1g"), 4)
+      var tally = tally_of(kitchen, "{cupfuls * ml}ml 1ml=1g")
       whole = measure.ticks_in(tally.listed)
       added = measure.ticks_in(tally.catch_up(Fraction(percent, 100)))
       expect 8 * (100 * added - percent * whole).abs() <= 100 * whole
@@ -252,9 +255,8 @@ test "a cook who owns a fine tool is never an eighth of the total away from the 
 
 type Quarters = Int where 4 <= it <= 20
 
-fn tally_of(scoops: [Scoop], system: System, ticks: quantity.Ticks) -> Tally {
-  milk = Ingredient { name: "milk", amount: Quantity { ticks, unit: :ml } }
-  Kitchen { servings: 4, system, tools: drawer(scoops) }.start_tally(milk, 4)
+fn quarters_of(scoop: Scoop, quarters: Quarters) -> Text {
+  "{Fraction(quantity_of(scoop.size).ticks * quarters, 4 * tick_rate).mixed_text()}ml"
 }
 
 test "a cook with one scoop can follow any share of a scoopful or more" (
@@ -263,7 +265,8 @@ test "a cook with one scoop can follow any share of a scoopful or more" (
   quarters: Quarters,
   percent: Percent,
 ) {
-  var tally = tally_of([scoop], system, drawer([scoop])[0].size.ticks * quarters / 4)
+  kitchen = Kitchen { servings: 4, system, tools: drawer([scoop]) }
+  var tally = tally_of(kitchen, quarters_of(scoop, quarters))
   whole = measure.ticks_in(tally.listed)
   added = measure.ticks_in(tally.catch_up(Fraction(percent, 100)))
   expect 8 * (100 * added - percent * whole).abs() <= 100 * max(whole, quantity.Unit.tsp.ticks)
@@ -275,8 +278,10 @@ test "some quarters of a scoop are scooped to within 5%, whatever else the cook 
   others: List<Scoop>,
   quarters: Quarters,
 ) {
-  wanted = drawer([scoop])[0].size.ticks * quarters / 4
-  portion = tally_of(others + [scoop], system, wanted).listed
+  host_amount = quarters_of(scoop, quarters)
+  wanted = quantity_of(host_amount).ticks
+  portion =
+    tally_of(Kitchen { servings: 4, system, tools: drawer(others + [scoop]) }, host_amount).listed
   expect measure.portion_text(portion).contains(" x ")
   expect 20 * (measure.ticks_in(portion) - wanted).abs() <= wanted
 }
@@ -297,25 +302,11 @@ test "a cook isn't left to guess what some quarters of a scoop come within 20% o
   }
 }
 
-table Scale | step: Str {
-  grams     | "1g"
-  twos      | "2g"
-  fives     | "5g"
-  tens      | "10g"
-  tenths    | "0.1oz"
-  eighths   | "1/8oz"
-  quarters  | "1/4oz"
-}
-
-fn shelf(scales: [Scale]) -> List<Measure> {
-  scales.flat_map(scale => measures_of(:scale, scale.step))
-}
-
 type Grams = Int where 1 <= it <= 120
 
 // How far a list is from the recipe, in whole percent from 5 up. A guess counts as the worst.
-fn shortcoming(kitchen: Kitchen, ingredient: Ingredient) -> Int {
-  tally = kitchen.start_tally(ingredient, 4)
+fn shortcoming(kitchen: Kitchen, host_amount: Str) -> Int {
+  tally = tally_of(kitchen, host_amount)
   if tally.measures[0].kind is :eye { return 100 }
   max((100 * (measure.ticks_in(tally.listed) - tally.wanted).abs()).ceil_div(tally.wanted), 5)
 }
@@ -329,7 +320,7 @@ test "a list is never worse for a tool that the cook names" (
   tools = shelf(scales) + drawer(scoops.filter_map(scoop => scoop))
   kitchen = Kitchen { servings: 4, system, tools }
   for density in ["", "1cup=150g"] {
-    yeast = ingredient_of("yeast {grams}g {density}")
+    yeast = "{grams}g {density}"
     for tool in tools {
       without = Kitchen { ..kitchen, tools: tools.filter(other => other != tool) }
       expect shortcoming(kitchen, yeast) <= shortcoming(without, yeast)
@@ -373,7 +364,7 @@ test "a cook is only left with awkward scoops if they have no others, and no sca
   kitchen = cupboard.kitchen()
   for ml in sample_ml {
     for grams_in_10ml in [1, 5, 10] {
-      tally = kitchen.start_tally(ingredient_of("food {ml}ml 10ml={grams_in_10ml}g"), 4)
+      tally = tally_of(kitchen, "{ml}ml 10ml={grams_in_10ml}g")
       (scoops, whole) = level_scoops(tally) else continue
       easy = reachable(scoops, whole)
         .count((ticks, count) => ticks % (5 * tick_rate) == 0 and count <= 12)
@@ -403,7 +394,7 @@ test "a cook with a gram scale gets any share to within 5% or half a teaspoon, w
 ) {
   kitchen = Kitchen { servings: 4, system, tools: drawer(scoops) + shelf([:grams]) }
   for ml in sample_ml {
-    var tally = kitchen.start_tally(ingredient_of("milk {ml}ml 1ml=1g"), 4)
+    var tally = tally_of(kitchen, "{ml}ml 1ml=1g")
     share = measure.ticks_in(tally.listed) * percent / 100
     added = measure.ticks_in(tally.catch_up(Fraction(percent, 100)))
     expect (added - share).abs() <= max(share / 20, 5 * tick_rate / 2)
@@ -415,7 +406,7 @@ test "a scooped step is off by at most 10%, plus 80 ml or a quarter of the large
   shares: [Percent; 4],
 ) {
   for ml in sample_ml {
-    var tally = cupboard.kitchen().start_tally(ingredient_of("milk {ml}ml"), 4), before = 0
+    var tally = tally_of(cupboard.kitchen(), "{ml}ml"), before = 0
     (whole, largest) = (measure.ticks_in(tally.listed), tally.measures[0].size.ticks)
     for used in shares.sorted().map(percent => Int(percent)) + [100] {
       own = whole * (used - before) / 100

@@ -34,8 +34,7 @@ test "a portion in any unit reads back as its amount" (first: Count, second: Cou
         measure = measures_of(kind, word)[0]
         text = portion_text([Part { measure, count: first }, Part { measure, count: second }])
         tool = if kind is :scale { "scale={word}" } else { measure.size.text_of(1) }
-        (_, size) = reading.read_line("LIST food: {text}", [tool])
-        expect size == (first + second) * reading.size_of(word)
+        expect reading.read_parts(text, [tool]) == (first + second) * reading.size_of(word)
       }
     }
   }
@@ -47,5 +46,5 @@ test "a fill of a scoop in any unit reads back as its amount" {
   tool = measures[0].size.text_of(1)
   text = portion_text(measures.reversed().map(measure => Part { measure, count: 1 }))
   expect text == "1 x {tool} + 3/4 x {tool} + 1/2 x {tool} + 1/4 x {tool}"
-  expect 2 * reading.read_line("LIST food: {text}", [tool]).1 == 5 * reading.size_of(word)
+  expect 2 * reading.read_parts(text, [tool]) == 5 * reading.size_of(word)
 }

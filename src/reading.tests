@@ -53,7 +53,7 @@ fn times(text: Str, unit: Int) -> Int {
 pub fn read_line(line: Str, tools: [Text]) -> (Text, Int) {
   (head, some(portion)) = line.cut_text(": ") else panic("no amount")
   name = head.words().last() else panic("no ingredient")
-  (name, portion.split_text(" + ").map(part => read_part(part, tools)).sum())
+  (name, read_parts(portion, tools))
 }
 
 // Reads the end of a MORE or a LEAVE, which is an amount and then a total.
@@ -62,17 +62,20 @@ pub fn read_change(text: Str, tools: [Text]) -> (Int, Int) {
   (read_portion(portion, tools), read_portion(total, tools))
 }
 
+pub fn read_parts(portion: Str, tools: [Text]) -> Int {
+  portion.split_text(" + ").map(part => read_part(part, tools)).sum()
+}
+
 // Also checks that no tool is named twice, but for once full and once partly filled.
 pub fn read_portion(portion: Str, tools: [Text]) -> Int {
-  var named = Set<(Text, Bool)>(), sum = 0
+  var named = Set<(Text, Bool)>()
   for part in portion.split_text(" + ") {
     (count, scoop) = part.cut_text(" x ")
     is_new = named.add(("{scoop else ""}", scoop is not none and count.has('/')))
     expect is_new
-    sum += read_part(part, tools)
   }
 
-  sum
+  read_parts(portion, tools)
 }
 
 fn read_part(part: Str, tools: [Text]) -> Int {

@@ -42,6 +42,28 @@ pub fn drawer(scoops: [Scoop]) -> List<Measure> {
   Scoop.all.filter(scoop => scoops.has(scoop)).flat_map(scoop => measures_of(:scoop, scoop.size))
 }
 
+// Scales to generate kitchens from. Some are too coarse for a small amount.
+pub table Scale | step: Str {
+  tenth_grams   | "0.1g"
+  grams         | "1g"
+  kilograms     | "0.001kg"
+  two_grams     | "2g"
+  five_grams    | "5g"
+  ten_grams     | "10g"
+  twentieths    | "0.05oz"
+  tenths        | "0.1oz"
+  eighths       | "1/8oz"
+  quarters      | "1/4oz"
+  pounds        | "0.01lb"
+}
+
+// What a JOIN calls it.
+pub fn Scale.word(self) -> Text { "scale={@step}" }
+
+pub fn shelf(scales: [Scale]) -> List<Measure> {
+  scales.flat_map(scale => measures_of(:scale, scale.step))
+}
+
 // Every amount up to `most` that the measures make, with its fewest scoops, by a breadth-first
 // search.
 pub fn reachable(measures: [Measure], most: Int) -> Map<Int, Int> {

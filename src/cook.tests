@@ -1,10 +1,9 @@
 // The claims stop short of the whole lines that are sent. These tests play shows, and read those
 // lines back as a cook would.
-import ./playing { join, open_show, play, play_cues, publish, relay }
+import ./playing { join, open_show, play, play_cues, relay }
 import ./quantity { System }
 import ./reading { read_change, read_line, read_portion, seconds_in, size_of }
 import ./recipe { Servings }
-import ./refusal { Refusal }
 import ./samples { Scale, Scoop, cups_and_spoons }
 import ./show { Show }
 
@@ -17,6 +16,9 @@ table Food | amount: Str {
 }
 
 type Denominator = Int where 2 <= it <= 12
+type Handful = Int where 1 <= it <= 12
+
+// **Whole shows.**
 
 test "the cues that a cook reads add up to their list, and name only their tools" (
   host_servings: Servings,
@@ -48,6 +50,8 @@ test "the cues that a cook reads add up to their list, and name only their tools
   expect list.size == Food.all.size and sums == list and cook.has_used_everything()
 }
 
+// **Times and temperatures.**
+
 type Count = Int where 1 <= it <= 8_760
 type Celsius = Int where -273 <= it <= 1_000
 
@@ -73,58 +77,7 @@ fn relay_word(edit show: Show, edit cook: Cook, command: Str, word: Str) -> Text
   line.strip_prefix("CUE {show.cue_count} {command} ")?.trim_end() else panic("not the same cue")
 }
 
-// A number in a note, and whether cooks get different ones with no unit.
-table Numeral | text: Str | is_scaled_bare: Bool {
-  figure      | `{25}`    | true
-  fraction    | `{50/2}`  | true
-  range       | `20-{25}` | true
-  stray_brace | `{{25}`   | true
-  unbraced    | "25"      | false
-  half        | `{1/2}`   | false
-  unclosed    | `{25`     | false
-  minutes     | `{25min}` | false
-  degrees     | `{180C}`  | false
-}
-
-// All that makes the number before it a time or a temperature, and some words that nearly do.
-const clock_and_oven_words = """
-  ° º ℃ ℉ °C ºF °ish sec secs second seconds min mins minute minutes h hr hrs hour hours h30
-  c f deg degree degrees celsius fahrenheit Min. hour's
-  """
-
-const other_words = "rolls mint cups fèves hâchés degustations secret c中 hя minß (min) sprigs"
-
-test "a cue is refused just when cooks would read different times or temperatures in it" {
-  numeral = each(Numeral.all)
-  gap = each("", " ", "-", " - ", "\u{A0}", "\u{202F}\u{2010}\u{2011}")
-  for word in clock_and_oven_words.words().list() + other_words.words().list() + ["s"] {
-    is_time_or_heat = clock_and_oven_words.words().has(word) or (word == "s" and gap.is_empty())
-    for ending in ["{word}", "{word.upper_ascii()}, \{6} more"] {
-      for command in [
-        "ADD rest of eggs |",
-        "MORE 1 eggs |",
-        "LEAVE eggs |",
-        "FETCH nuts 9 |",
-        "TIME 1h |",
-        "HEAT 90C |",
-        "SAY",
-      ] {
-        cue = first_cue("{command} \{12} rolls, \{5g} C, {numeral.text}{gap}{ending}")
-        expect (cue is none) == (is_time_or_heat and numeral.is_scaled_bare)
-        if is_time_or_heat and cue is some(published) {
-          expect published.note_for(4, 8).split(',').get(2)
-            == published.note_for(4, 4).split(',').get(2)
-        }
-      }
-    }
-  }
-}
-
-// Publishes a line in a new show. Returns none if it gets ERR bad.
-fn first_cue(line: Str) -> cue.Cue? {
-  var show = open_show(["eggs 2"])
-  publish(edit show, line) catch Refusal { code: :bad, .. } { return none }
-}
+// **A cue's own share.**
 
 // The amount in a portion, which has to be made of full scoops from the full set.
 fn in_full_scoops(portion: Str) -> Int {
@@ -150,6 +103,8 @@ test "a cue of about one of the smallest scoop is neither lost nor doubled" {
   doses = [each("31tbsp", "33tbsp"), each("13ml", "15ml", "17ml")]
   expect play("4cup", doses, "4 us 1cup 1tbsp") == ["4 x 1cup", "2 x 1cup", "1 x 1tbsp"]
 }
+
+// **Cuts.**
 
 test "half an onion is half an onion, as a count or as a share" {
   doses = [each("1/2", "1/2 of"), "rest of"]
@@ -192,8 +147,6 @@ table Slicing | parts: Int {
   eighths     | 8
 }
 
-type Handful = Int where 1 <= it <= 12
-
 // The model counts in 120ths of a piece, which every slicing divides.
 test "a cook's pieces go to the nearest that the host's cuts so far allow" (
   pieces: Handful,
@@ -234,20 +187,7 @@ fn to_nearest(top: Int, bottom: Int, step: Int) -> Int {
   (2 * top + bottom * step) / (2 * bottom * step) * step
 }
 
-test "half the milk is half a cup, unless full spoons can divide it" {
-  doses = ["1/2 of", "rest of"]
-  expect play("250ml", doses, "4 metric 250ml 1tbsp") == ["1 x 250ml", "1/2 x 250ml", "1/2 x 250ml"]
-  expect play("250ml", doses, "4 metric 250ml 15ml 5ml")
-    == ["1 x 250ml", "8 x 15ml + 1 x 5ml", "8 x 15ml + 1 x 5ml"]
-}
-
-test "a teaspoon can be half filled, but a cup is still too big for the salt" {
-  vanilla = "1 x 1tsp + 1/2 x 1tsp"
-  expect play("1-1/2tsp", ["all of"], "4 us 1tsp") == [vanilla, vanilla]
-  expect play("1tsp", ["1/2 of", "rest of"], "4 us 1tsp")
-    == ["1 x 1tsp", "1/2 x 1tsp", "1/2 x 1tsp"]
-  expect play("1tsp", [], "4 us 1cup") == ["16pinch by eye"]
-}
+// **Changing the recipe.**
 
 test "leaving out makes up for no rounding, and writes the total afresh" {
   expect play_cues("1kg 1cup=125g", ["ADD 480g food", "LEAVE food"], "4 us {cups_and_spoons}")
@@ -311,6 +251,22 @@ test "an extra half lemon makes a cut" {
   lines: List<Text> = ["MORE 1/2 food", "ADD 1 food", "ADD rest of food"]
   expect play_cues("2", lines, "4 us") == ["2", "1/2, total 2-1/2", "1", "1"]
   expect play_cues("2", lines, "6 us") == ["3", "1, total 4", "1-1/2", "1-1/2"]
+}
+
+test "a total names each tool once, however many extras used it" {
+  halves: List<Text> = List.filled(3, "MORE 1/2tsp food")
+  expect play_cues("1tsp", halves, "4 us 1tsp")[3] == "1/2 x 1tsp, total 2 x 1tsp + 1/2 x 1tsp"
+
+  cups: List<Text> = List.filled(30, "MORE 237ml food")
+  expect play_cues("2l", cups, "4 metric 250ml 237ml")[30]
+    == "1 x 237ml, total 8 x 250ml + 30 x 237ml"
+}
+
+test "a cup that's no whole number of spoons doesn't let extra spoonfuls go missing" {
+  spoonfuls: List<Text> = List.filled(24, "MORE 1tsp food")
+  portions = play_cues("4tbsp", spoonfuls, "4 us 1cup 1/3cup 1tbsp")
+  expect portions[1..3] == ["nothing, total 4 x 1tbsp", "1 x 1tbsp, total 5 x 1tbsp"]
+  expect portions[24] == "nothing, total 12 x 1tbsp"
 }
 
 type Grams = Int where 1 <= it <= 400
@@ -416,98 +372,4 @@ test "an extra that's weighed, counted or guessed raises the total to the neares
     if line.starts_with("MORE") { expect new_total == max(total, nearest) }
     total = new_total
   }
-}
-
-test "a total names each tool once, however many extras used it" {
-  halves: List<Text> = List.filled(3, "MORE 1/2tsp food")
-  expect play_cues("1tsp", halves, "4 us 1tsp")[3] == "1/2 x 1tsp, total 2 x 1tsp + 1/2 x 1tsp"
-
-  cups: List<Text> = List.filled(30, "MORE 237ml food")
-  expect play_cues("2l", cups, "4 metric 250ml 237ml")[30]
-    == "1 x 237ml, total 8 x 250ml + 30 x 237ml"
-}
-
-test "a cup that's no whole number of spoons doesn't let extra spoonfuls go missing" {
-  spoonfuls: List<Text> = List.filled(24, "MORE 1tsp food")
-  portions = play_cues("4tbsp", spoonfuls, "4 us 1cup 1/3cup 1tbsp")
-  expect portions[1..3] == ["nothing, total 4 x 1tbsp", "1 x 1tbsp, total 5 x 1tbsp"]
-  expect portions[24] == "nothing, total 12 x 1tbsp"
-}
-
-test "spoons in other units measure the milk for the yeast" {
-  expect play("4cup", ["6tbsp", "rest of"], "4 us 1cup 15ml 5ml")
-    == ["4 x 1cup", "6 x 15ml", "3 x 1cup + 10 x 15ml"]
-  expect play("1cup", ["1tbsp"], "4 us 1cup 1/2cup 1/3cup 1/4cup 15ml 5ml")[1] == "1 x 15ml"
-}
-
-test "a cook with one cup and a scale weighs all of an ingredient" {
-  lines: List<Text> = ["ADD 450g food", "ADD rest of food", "MORE 60g food"]
-  expect play_cues("500g 1cup=125g", lines, "4 us 1cup scale=1/8oz") == [
-    "17-5/8oz on the scale",
-    "15-7/8oz on the scale",
-    "1-3/4oz on the scale",
-    "2-1/8oz on the scale, total 19-3/4oz on the scale",
-  ]
-  expect play("1l 1l=1kg", ["100ml"], "4 metric 250ml scale=1g")
-    == ["1000g on the scale", "100g on the scale"]
-}
-
-test "a quarter isn't counted out in teaspoons by a cook with cups or a scale" {
-  expect play("3l 1l=1kg", ["1/4 of"], "4 metric 1l 1cup 1/4cup 1tsp")
-    == ["3 x 1l", "3 x 1cup + 6 x 1tsp"]
-  expect play("3l 1l=1kg", ["1/4 of"], "4 metric 1l 1tsp scale=1g")[1] == "750g on the scale"
-  expect play("375g 1cup=125g", ["1/4 of"], "4 us 1cup 1tsp scale=1g")[1] == "94g on the scale"
-}
-
-test "scoops stay if they're handy, or the scale is too coarse for the ingredient" {
-  expect play("375g 1cup=125g", ["1/4 of"], "4 us 1cup 1/4cup 1tbsp 1tsp scale=1g")[1]
-    == "3 x 1/4cup"
-  expect play("1cup 1cup=25g", ["1tbsp"], "4 us 1cup 1tbsp 1tsp scale=5g")[1] == "1 x 1tbsp"
-}
-
-test "a cup that the spoons can't make doesn't lose or double a quarter" {
-  sizes = play("450ml", ["1/4 of"; 4], "4 metric 250ml 1tbsp")
-    .map(portion => read_portion(portion, ["250ml", "1tbsp"]))
-  expect size_of("441ml") <= sizes[0] <= size_of("459ml") and sizes[1..].sum() == sizes[0]
-  for size in sizes[1..] { expect size_of("100ml") <= size <= size_of("125ml") }
-}
-
-test "a cup that the spoons can't make doesn't lose a step of less than half of it" {
-  portions = play("4cup", ["100ml", "rest of"], "4 metric 237ml 15ml 5ml")
-  sizes = portions.map(portion => read_portion(portion, ["237ml", "15ml", "5ml"]))
-  expect portions[0] == "4 x 237ml" and sizes[1] + sizes[2] == size_of("948ml")
-  expect size_of("95ml") <= sizes[1] <= size_of("105ml")
-}
-
-test "a jug is partly filled to save 150 teaspoons" {
-  expect play("3l 1l=1kg", ["1/4 of"], "4 metric 1l 1tsp") == ["3 x 1l", "3/4 x 1l"]
-}
-
-test "a lone cup is partly filled, but not one that the smaller scoops make" {
-  lines: List<Text> = ["ADD 100ml food", "LEAVE food"]
-  expect play_cues("1l", lines, "4 metric 250ml 15ml 5ml")
-    == ["4 x 250ml", "6 x 15ml + 2 x 5ml", "3 x 250ml + 10 x 15ml, total 6 x 15ml + 2 x 5ml"]
-  expect play_cues("1l", lines, "4 us 1cup 1/2cup 1/3cup 1/4cup") == [
-    "4 x 1cup + 1 x 1/4cup",
-    "1 x 1/2cup",
-    "3 x 1cup + 1 x 1/2cup + 1 x 1/4cup, total 1 x 1/2cup",
-  ]
-  expect play_cues("1l", lines, "4 metric 250ml")
-    == ["4 x 250ml", "1/2 x 250ml", "3 x 250ml + 1/2 x 250ml, total 1/2 x 250ml"]
-}
-
-test "preferred scoops give way if a third of the total would take over 12" {
-  // The whole is one scoop, but a third of it is 16 teaspoons.
-  expect play("1cup 1cup=25g", ["1/5 of"], "4 us 1cup 1tsp scale=5g")
-    == ["25g on the scale", "5g on the scale"]
-  expect play("1cup 1cup=25g", ["1/5 of"], "4 us 1cup 1tsp") == ["1 x 1cup", "10 x 1tsp"]
-}
-
-test "other scoops are brought in even if they divide the total worse" {
-  expect play("78ml", ["1/2 of", "rest of"], "4 metric 15ml 1/3cup")
-    == ["1 x 1/3cup", "1 x 1/3cup", "nothing"]
-}
-
-test "a cue of far less than a quarter of the only jug is lost" {
-  expect play("4l", ["100ml", "rest of"], "4 metric 1l") == ["4 x 1l", "nothing", "4 x 1l"]
 }

@@ -1,4 +1,7 @@
+import ./cue { Cue }
+import ./playing { open_show, publish }
 import ./quantity { Unit }
+import ./refusal { Refusal }
 
 // What cooks with each number of servings read for a figure in a show for four.
 fn readings(figure: Str, servings: [Servings]) -> List<Text> {
@@ -127,4 +130,57 @@ test "a note agrees with a plain model, however its braces fall" (
 ) {
   note = tokens.map(token => token.text).join("")
   expect scale_note(note, host, cook) == plainly_scaled_note(note, host, cook)
+}
+
+// A number in a note, and whether cooks get different ones with no unit.
+table Numeral | text: Str | is_scaled_bare: Bool {
+  figure      | `{25}`    | true
+  fraction    | `{50/2}`  | true
+  range       | `20-{25}` | true
+  stray_brace | `{{25}`   | true
+  unbraced    | "25"      | false
+  half        | `{1/2}`   | false
+  unclosed    | `{25`     | false
+  minutes     | `{25min}` | false
+  degrees     | `{180C}`  | false
+}
+
+// All that makes the number before it a time or a temperature, and some words that nearly do.
+const clock_and_oven_words = """
+  ° º ℃ ℉ °C ºF °ish sec secs second seconds min mins minute minutes h hr hrs hour hours h30
+  c f deg degree degrees celsius fahrenheit Min. hour's
+  """
+
+const other_words = "rolls mint cups fèves hâchés degustations secret c中 hя minß (min) sprigs"
+
+test "a cue is refused just when cooks would read different times or temperatures in it" {
+  numeral = each(Numeral.all)
+  gap = each("", " ", "-", " - ", "\u{A0}", "\u{202F}\u{2010}\u{2011}")
+  for word in clock_and_oven_words.words().list() + other_words.words().list() + ["s"] {
+    is_time_or_heat = clock_and_oven_words.words().has(word) or (word == "s" and gap.is_empty())
+    for ending in ["{word}", "{word.upper_ascii()}, \{6} more"] {
+      for command in [
+        "ADD rest of eggs |",
+        "MORE 1 eggs |",
+        "LEAVE eggs |",
+        "FETCH nuts 9 |",
+        "TIME 1h |",
+        "HEAT 90C |",
+        "SAY",
+      ] {
+        cue = first_cue("{command} \{12} rolls, \{5g} C, {numeral.text}{gap}{ending}")
+        expect (cue is none) == (is_time_or_heat and numeral.is_scaled_bare)
+        if is_time_or_heat and cue is some(published) {
+          expect published.note_for(4, 8).split(',').get(2)
+            == published.note_for(4, 4).split(',').get(2)
+        }
+      }
+    }
+  }
+}
+
+// Publishes a line in a new show. Returns none if it gets ERR bad.
+fn first_cue(line: Str) -> Cue? {
+  var show = open_show(["eggs 2"])
+  publish(edit show, line) catch Refusal { code: :bad, .. } { return none }
 }

@@ -11,17 +11,27 @@ import ./quantity { Ticks }
 import ./recipe { Ingredient, Recipe, Revision, Servings, cut_between, cut_for }
 import ./tally { Tally, is_cut_from }
 
-pub data Item { ingredient: Ingredient, revision: Revision = Revision {}, tally: Tally }
-
-// The host's total, scaled and converted for this cook.
-fn Item.wanted(self, host_servings: Servings, servings: Servings) -> Int {
-  @ingredient.scaled_total(@revision, @tally.dimension(), host_servings, servings)
+pub data Item {
+  ingredient: Ingredient,
+  host_extra: Int = 0,  // every extra, in the ticks of the host's amount
+  tally: Tally,
 }
 
+// The host's total, scaled and converted for this cook, if the host has `kept` that part of what
+// was listed.
+fn Item.wanted(self, kept: Share?, host_servings: Servings, servings: Servings) -> Int {
+  revision = Revision { kept, host_extra: @host_extra }
+  @ingredient.scaled(@tally.dimension(), host_servings, servings, revision)
+    else panic("an ingredient is measured one way throughout")
+}
+
+// What the host has kept is written out again here, so that it doesn't move with the code's.
 spec fn Item.aims_at_hosts_total(self, host_servings: Int, servings: Int) -> Bool {
+  kept = if @tally.is_rest_left_out { @tally.used } else { fraction.all }
+  revision = Revision { kept, host_extra: @host_extra }
   @tally.measures.first() is some(first)
-    and @ingredient.total_scales_to(
-      @revision, @tally.wanted, first.size.unit.dimension, host_servings, servings,
+    and @ingredient.scales_to(
+      revision, @tally.wanted, first.size.unit.dimension, host_servings, servings,
     )
 }
 
@@ -37,13 +47,14 @@ fn Item.add_extra(
   servings: Servings,
 ) -> List<Part> {
   if @ingredient.amount.unit is :piece and cut_for(extra) is some(part) { @tally.cut(part) }
-  @revision.extra += extra
-  @tally.add_extra(@wanted(host_servings, servings))
+  @host_extra += extra
+  kept = if @tally.is_rest_left_out { @tally.used } else { fraction.all }
+  @tally.add_extra(@wanted(kept, host_servings, servings))
 }
 
+// The host keeps only what they've used so far.
 fn Item.leave_out(edit self, host_servings: Servings, servings: Servings) -> List<Part> {
-  @revision.kept = @tally.used
-  @tally.leave_out(@wanted(host_servings, servings))
+  @tally.leave_out(@wanted(@tally.used, host_servings, servings))
 }
 
 // What an action does to the item at `at`, apart from the amount that the cook adds.
@@ -51,24 +62,26 @@ spec fn Item.follows_from(self, was: Item, at: Int, action: Action) -> Bool {
   (now, before) = (@tally, was.tally)
   match action {
     :add(item, used) if item == at => now.used == used
-      and @revision == was.revision
+      and now.is_rest_left_out == before.is_rest_left_out
+      and @host_extra == was.host_extra
       and now.wanted == before.wanted
-      and now.extra == before.extra
+      and now.cook_extra == before.cook_extra
       and now.rounding == before.rounding
     :more(item, extra) if item == at => now.used == before.used
-      and @revision.kept == was.revision.kept
-      and @revision.extra == was.revision.extra + extra
+      and now.is_rest_left_out == before.is_rest_left_out
+      and @host_extra == was.host_extra + extra
       and now.told == before.told
       and now.rounding == before.rounding
-    :leave(item) if item == at => now.is_rest_left_out
-      and @revision == Revision { ..was.revision, kept: before.used }
+    :leave(item) if item == at => now.used == before.used
+      and now.is_rest_left_out
+      and @host_extra == was.host_extra
       and now.rounding == now.rounding_now()
     else => identical(self, was)
   }
 }
 
 spec fn Item.is_new(self, ingredient: Ingredient) -> Bool {
-  @ingredient == ingredient and @revision == Revision {} and @tally.is_unused()
+  @ingredient == ingredient and @host_extra == 0 and @tally.is_unused()
 }
 
 // A cue, as it applies to one kitchen.
@@ -216,7 +229,10 @@ pub fn Cook.follow(edit self, action: Action) -> Instruction {
   claim if action is :add(item, used) {
     result is :add(named, _)
       and named == item
-      and @items[item].tally.keeps_pace(added(old @heard, item) - @items[item].tally.extra, used)
+      and @items[item].tally.keeps_pace(
+        added(old @heard, item) - @items[item].tally.cook_extra,
+        used,
+      )
   }
 
   // **Steps.** No cue's own amount is lost or doubled to make up for another's rounding.

@@ -75,7 +75,7 @@ pub fn Kitchen.start_tally(self, ingredient: Ingredient, host_servings: Servings
 data Need { ingredient: Ingredient, host_servings: Servings, servings: Servings }
 
 fn Need.ticks_of(self, dimension: Dimension) -> Positive? {
-  @ingredient.scaled(dimension, @host_servings, @servings)
+  Positive(try @ingredient.scaled(dimension, @host_servings, @servings))
 }
 
 // Whether the need is `wanted` ticks of these measures, the first of which is of this kind.

@@ -57,34 +57,67 @@ pub spec fn Ingredient.food_in(self, ticks: Int, dimension: Dimension) -> Int {
   ticks * if dimension is :volume { density.weight } else { density.volume }
 }
 
-// Whether `ticks` is the least that gives each of a cook's servings as much as each of the host's.
+// Whether a volume of this food is known to weigh that much, or more.
+pub fn Ingredient.weighs_at_least(self, volume: Ticks, weight: Ticks) -> Bool {
+  @density is some(density) and i128(volume) * density.weight >= i128(weight) * density.volume
+}
+
+// How the host's total of an ingredient differs from what was listed.
+pub data Revision {
+  // The part of the listed amount that isn't left out. It's none if all of it is.
+  kept: Share? = fraction.all,
+  host_extra: Int = 0,  // every extra, in the ticks of the host's amount
+}
+
+spec fn Revision.kept_terms(self) -> (Int, Int) {
+  share = @kept else return (0, 1)
+  (share.top, share.bottom)
+}
+
+// Whether `ticks` is the least that gives each of a cook's servings as much of the host's total.
 pub spec fn Ingredient.scales_to(
   self,
+  revision: Revision,
   ticks: Int,
   dimension: Dimension,
   host_servings: Int,
   servings: Int,
 ) -> Bool {
-  needed = @food_in(@amount.ticks, @amount.unit.dimension) * servings
+  (top, bottom) = revision.kept_terms()
+  needed =
+    @food_in(@amount.ticks * top + revision.host_extra * bottom, @amount.unit.dimension) * servings
   @can_be_measured_by(dimension)
-    and @food_in(ticks - 1, dimension) * host_servings < needed
-    and needed <= @food_in(ticks, dimension) * host_servings
+    and @food_in(ticks - 1, dimension) * host_servings * bottom < needed
+    and needed <= @food_in(ticks, dimension) * host_servings * bottom
 }
 
-// Returns the ticks of a dimension that make `servings`, or none if the ingredient can't be
-// measured that way. It rounds up to a tick, so that a trace doesn't vanish.
+// Returns the host's total for `servings`, in the ticks of a dimension, or none if the ingredient
+// can't be measured that way. With no revision, that total is the listed amount. It rounds up to a
+// tick, so that a trace doesn't vanish, and only once, since what's kept may not be whole ticks.
 pub fn Ingredient.scaled(
   self,
   dimension: Dimension,
   host_servings: Servings,
   servings: Servings,
-) -> Positive? {
+  revision: Revision = Revision {},
+) -> Int? {
   claim (result is not none) == @can_be_measured_by(dimension)
-  claim if result is some(ticks) { @scales_to(ticks, dimension, host_servings, servings) }
+  claim if result is some(ticks) {
+    @scales_to(revision, ticks, dimension, host_servings, servings)
+  }
+
+  claim if revision == Revision {} and result is some(ticks) { ticks >= 1 }
+
+  // A cook who's making as much gets the host's own amount.
+  claim if revision == Revision {}
+      and servings == host_servings
+      and dimension == @amount.unit.dimension {
+    result == @amount.ticks
+  }
 
   // With `1cup=125g`, a host's cup is 125g to a cook who's making as much, and the other way
   // around.
-  claim if servings == host_servings and @density is some(density) {
+  claim if revision == Revision {} and servings == host_servings and @density is some(density) {
     match (@amount.unit.dimension, dimension) {
       (:volume, :weight) => @amount.ticks != density.volume or result == density.weight
       (:weight, :volume) => @amount.ticks != density.weight or result == density.volume
@@ -93,8 +126,33 @@ pub fn Ingredient.scaled(
   }
 
   (converted, original) = try @conversion(dimension)
-  (@amount.ticks * servings).mul_div(converted, original * host_servings, :ceiling)
-    else panic("amounts, servings and densities are limited")
+  factor = i128(converted) * servings
+  kept = if revision.kept is some(share) {
+    (factor * @amount.ticks).mul_div(share.top, share.bottom, :ceiling) else never
+  } else {
+    0
+  }
+
+  divisor = original * host_servings
+  ticks = Int((kept + factor * revision.host_extra + divisor - 1).floor_div(divisor))
+
+  spec (top, bottom) = revision.kept_terms()
+  spec needed = (@amount.ticks * top + revision.host_extra * bottom) * servings
+  proof rounds_up_once(
+    factor * @amount.ticks * top,
+    bottom,
+    kept,
+    factor * revision.host_extra,
+    divisor,
+    ticks,
+  )
+  proof converts_fairly(self, dimension, (ticks - 1) * host_servings * bottom, needed)
+  proof converts_fairly(self, dimension, ticks * host_servings * bottom, needed)
+  prove if revision == Revision {} and servings == host_servings {
+    (ticks - 1) * original < @amount.ticks * converted <= ticks * original
+  }
+
+  ticks
 }
 
 // Two equal amounts of this food: one in a dimension's ticks, and one in the host's.
@@ -105,78 +163,6 @@ fn Ingredient.conversion(self, dimension: Dimension) -> (Ticks, Ticks)? {
     (:volume, :weight, some(density)) => (density.weight, density.volume)
     else => none
   }
-}
-
-// Whether a volume of this food is known to weigh that much, or more.
-pub fn Ingredient.weighs_at_least(self, volume: Ticks, weight: Ticks) -> Bool {
-  @density is some(density) and i128(volume) * density.weight >= i128(weight) * density.volume
-}
-
-// How the host's total of an ingredient has changed since it was listed.
-pub data Revision {
-  kept: Share? = fraction.all,  // the part of what was listed that isn't left out
-  extra: Int = 0,               // every extra, in the host's ticks
-}
-
-spec fn Revision.kept_terms(self) -> (Int, Int) {
-  share = @kept else return (0, 1)
-  (share.top, share.bottom)
-}
-
-// Whether `ticks` is the least that gives each of a cook's servings as much of the host's total.
-pub spec fn Ingredient.total_scales_to(
-  self,
-  revision: Revision,
-  ticks: Int,
-  dimension: Dimension,
-  host_servings: Int,
-  servings: Int,
-) -> Bool {
-  (top, bottom) = revision.kept_terms()
-  needed =
-    @food_in(@amount.ticks * top + revision.extra * bottom, @amount.unit.dimension) * servings
-  @can_be_measured_by(dimension)
-    and @food_in(ticks - 1, dimension) * host_servings * bottom < needed
-    and needed <= @food_in(ticks, dimension) * host_servings * bottom
-}
-
-// Scales the host's total as `scaled` does the listed amount. What they kept may not be a whole
-// number of ticks, so it isn't rounded first.
-pub fn Ingredient.scaled_total(
-  self,
-  revision: Revision,
-  dimension: Dimension,
-  host_servings: Servings,
-  servings: Servings,
-) -> Int {
-  claim @total_scales_to(revision, result, dimension, host_servings, servings)
-
-  (converted, original) =
-    @conversion(dimension) else panic("an ingredient is measured one way throughout")
-  factor = i128(converted) * servings
-  kept = if revision.kept is some(share) {
-    (factor * @amount.ticks).mul_div(share.top, share.bottom, :ceiling)
-      else panic("a share is at most the whole")
-  } else {
-    0
-  }
-
-  divisor = original * host_servings
-  ticks = Int((kept + factor * revision.extra + divisor - 1).floor_div(divisor))
-
-  spec (top, bottom) = revision.kept_terms()
-  spec needed = (@amount.ticks * top + revision.extra * bottom) * servings
-  proof rounds_up_once(
-    factor * @amount.ticks * top,
-    bottom,
-    kept,
-    factor * revision.extra,
-    divisor,
-    ticks,
-  )
-  proof converts_fairly(self, dimension, (ticks - 1) * host_servings * bottom, needed)
-  proof converts_fairly(self, dimension, ticks * host_servings * bottom, needed)
-  ticks
 }
 
 // Rounding up a part of a sum makes no difference to rounding up the sum's quotient.

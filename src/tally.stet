@@ -9,15 +9,16 @@ import ./quantity { Dimension, Quantity, Ticks }
 // What a cook has added, and what they have left, may each be off by one part in this many.
 const pace_leeway = 20
 
+// Every amount here is in the cook's ticks: scaled, and of the dimension that they measure in.
 pub type Tally {
   pub readonly measures: Frozen<List<Measure>>,  // the largest first
   pub readonly listed: List<Part>,
   pub readonly left: List<Part>,     // of what was listed
-  pub readonly told: Int = 0,        // of what was listed, in ticks
+  pub readonly told: Int = 0,        // of what was listed
   pub readonly used: Share? = none,  // by the host, as of the latest ADD
   pub readonly is_rest_left_out: Bool = false,
-  pub readonly extra: Int = 0,  // every extra, kept apart so that no ADD depends on it
-  pub readonly wanted: Int,     // the host's total, scaled
+  pub readonly cook_extra: Int = 0,  // every extra, kept apart so that no ADD depends on it
+  pub readonly wanted: Int,          // the host's total, scaled
 
   // How far off the list or a LEAVE left the total, or half a step if that's more.
   pub readonly rounding: ProofOnly<Int>,
@@ -41,10 +42,10 @@ pub type Tally {
     or has_little_rounding(@measures, amount(@listed), due(amount(@listed), @used), @told)
 
 // All that the cook has been told to add.
-pub spec fn Tally.in_bowl(self) -> Int { @told + @extra }
+pub spec fn Tally.in_bowl(self) -> Int { @told + @cook_extra }
 
 pub spec fn Tally.total(self) -> Int {
-  amount(@listed) + @extra - if @is_rest_left_out { amount(@left) } else { 0 }
+  amount(@listed) + @cook_extra - if @is_rest_left_out { amount(@left) } else { 0 }
 }
 
 pub spec fn Tally.rounding_now(self) -> Int {
@@ -110,7 +111,7 @@ pub spec fn Tally.is_fair_extra(self, was: Tally, ticks: Int) -> Bool {
 
 pub spec fn Tally.is_unused(self) -> Bool {
   @told == 0
-    and @extra == 0
+    and @cook_extra == 0
     and @used is none
     and not @is_rest_left_out
     and @rounding == @rounding_now()
@@ -198,8 +199,8 @@ pub fn Tally.catch_up(edit self, used: Share) -> List<Part> {
 // Returns what the cook should add, now that an extra has made the host's scaled total `wanted`.
 pub fn Tally.add_extra(edit self, wanted: Int) -> List<Part> {
   require wanted >= @wanted
-  claim identical(self, Tally { ..old self, extra: @extra, wanted })
-  claim @extra == old @extra + amount(result) and uses_only(result, @measures)
+  claim identical(self, Tally { ..old self, cook_extra: @cook_extra, wanted })
+  claim @cook_extra == old @cook_extra + amount(result) and uses_only(result, @measures)
   claim @is_fair_extra(old self, amount(result))
 
   total = @total_ticks()
@@ -214,7 +215,7 @@ pub fn Tally.add_extra(edit self, wanted: Int) -> List<Part> {
     nearest_steps(step, wanted - total)
   }
 
-  @extra += measure.ticks_in(portion)
+  @cook_extra += measure.ticks_in(portion)
   @wanted = wanted
   portion
 }
@@ -233,7 +234,7 @@ pub fn Tally.leave_out(edit self, wanted: Int) -> List<Part> {
 
   @is_rest_left_out = true
   @wanted = wanted
-  miss = (@told + @extra - wanted).abs()
+  miss = (@told + @cook_extra - wanted).abs()
   @rounding = proof_only(max(miss, step_of(@measures) / 2))
   @left
 }
@@ -245,7 +246,7 @@ pub fn Tally.total_portion(self) -> List<Part> {
 }
 
 fn Tally.total_ticks(self) -> Int {
-  @extra + if @is_rest_left_out { @told } else { measure.ticks_in(@listed) }
+  @cook_extra + if @is_rest_left_out { @told } else { measure.ticks_in(@listed) }
 }
 
 fn ticks_due(total: Int, used: Share?) -> Int {

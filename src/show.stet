@@ -33,7 +33,21 @@ pub fn Show.new(name: Name, host: Str, servings: Servings) -> Show {
   Show { name, host, recipe: Recipe { servings } }
 }
 
+// An ingredient's place, or `item`, counts those that were listed and then those that were fetched.
 pub spec fn Show.ingredients(self) -> [Ingredient] { @recipe.ingredients + @fetched }
+
+fn Show.ingredient_count(self) -> Int {
+  claim result == @ingredients().size
+
+  @recipe.ingredients.size + @fetched.size
+}
+
+fn Show.ingredient(self, item: Int) -> read Ingredient {
+  claim @ingredients().get(item) == result
+
+  listed = @recipe.ingredients.size
+  if item < listed { @recipe.ingredients[item] } else { @fetched[item - listed] }
+}
 
 // How much of an ingredient the host has added or left out so far, if any.
 pub spec fn Show.used_of(self, name: Str) -> Share? { @used.get(name) }
@@ -77,13 +91,13 @@ fn Show.find(self, name: Str) -> (Size, Ingredient)? {
     @ingredients().get(item) == found and found.name == name
   }
 
-  listed = @recipe.ingredients
-  if listed.find_where(ingredient => ingredient.name == name) is some(at) {
-    return (at, listed[at])
+  for item in 0..@ingredient_count() {
+    invariant every earlier in 0..item { @ingredients()[earlier].name != name }
+
+    if @ingredient(item).name == name { return (item, @ingredient(item)) }
   }
 
-  at = try @fetched.find_where(ingredient => ingredient.name == name)
-  (listed.size + at, @fetched[at])
+  none
 }
 
 fn Show.check_new(self, ingredient: Ingredient) {
@@ -91,7 +105,7 @@ fn Show.check_new(self, ingredient: Ingredient) {
     fail Refusal(:exists, "the recipe already has {ingredient.name}")
   }
 
-  if @recipe.ingredients.size + @fetched.size >= max_ingredients {
+  if @ingredient_count() >= max_ingredients {
     fail Refusal(:full, "a recipe can have {max_ingredients} ingredients")
   }
 }
@@ -222,12 +236,10 @@ pub fn Show.end(edit self) {
     })
 
   @check_stage(:live)
-  unused = (@recipe.ingredients + @fetched).filter(ingredient => not @is_used_up(ingredient.name))
+  names = List.filled_by(@ingredient_count(), item => @ingredient(item).name)
+  unused = names.filter(name => not @is_used_up(name))
   if not unused.is_empty() {
-    fail Refusal(
-      :unused,
-      "first add the rest of {unused.map(ingredient => ingredient.name).join(", ")}",
-    )
+    fail Refusal(:unused, "first add the rest of {unused.join(", ")}")
   }
 
   @stage = :ended
@@ -277,7 +289,7 @@ fn Show.leave_out(edit self, name: Name) -> Action {
 
 fn Show.fetch(edit self, ingredient: Ingredient) -> Action {
   @check_new(ingredient)
-  item = @recipe.ingredients.size + @fetched.size
+  item = @ingredient_count()
   @fetched.push(ingredient)
   :fetch(item, ingredient)
 }

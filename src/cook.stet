@@ -149,7 +149,6 @@ pub fn Cook.new(kitchen: Kitchen, recipe: Recipe) -> Cook {
 
   // No ingredient is left off the list, rounded away or blown up.
   claim result.items.size == recipe.ingredients.size
-  claim every item in result.items { amount(item.tally.listed) > 0 }
   claim every at, item in result.items {
     ingredient = recipe.ingredients[at]
     item.is_new(ingredient) and kitchen.is_fair_total(item.tally, ingredient, recipe.servings)

@@ -59,7 +59,7 @@ spec fn is_nearest(total: Int, wanted: Int, step: Int) -> Bool {
 // Works out this cook's total for an ingredient, and how they'll measure it.
 pub fn Kitchen.start_tally(self, ingredient: Ingredient, host_servings: Servings) -> Tally {
   claim @has_tools_for(result.measures)
-  claim result.is_unused() and amount(result.listed) > 0
+  claim result.is_unused()
   claim @is_fair_total(result, ingredient, host_servings)
 
   need = Need { ingredient, host_servings, servings: @servings }

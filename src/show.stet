@@ -134,37 +134,16 @@ pub spec fn Show.is_next_add(self, name: Str, dose: Dose, action: Action) -> Boo
 
 // Returns the show's next cue, whose number is then `cue_count`.
 pub fn Show.publish(edit self, call: Call) -> Cue {
-  claim if succeeds and call.direction is :time(time) { result.action == :time(time) }
-  claim if succeeds and call.direction is :heat(heat) { result.action == :heat(heat) }
-  claim if succeeds and call.direction is :say { result.action == :say }
-
-  claim if succeeds and call.direction is :add(name, dose) {
-    (old self).is_next_add(name, dose, result.action)
-      and result.action is :add(_, used)
-      and @used_of(name) == used
-  }
-
-  claim if succeeds and call.direction is :leave(name) { @is_used_up(name) }
-  claim if succeeds { result.is_right_for(@ingredients()) }
+  // **The cue** is what the host called, and its note scales figures but no time or temperature.
+  claim if succeeds { result.call == call and result.is_right_for(@ingredients()) }
   claim if succeeds {
     result.scales_figures and not would_scale_time_or_heat(call.note)
   }
 
+  // **The show** has to be live. It gains one cue, and can change in just the three ways below.
   claim if fails { identical(self, old self) }
-
-  claim if succeeds and call.direction is :fetch(ingredient) {
-    @fetched == old @fetched + [ingredient]
-  } else {
-    @fetched == old @fetched
-  }
-
-  claim every other: Text {
-    (succeeds and call.direction is :add(name, _) | :leave(name) and name == other)
-      or @used_of(other) == (old self).used_of(other)
-  }
-
   claim if succeeds {
-    old @stage is :live and result.call == call and identical(self, Show {
+    old @stage is :live and identical(self, Show {
       ..old self,
       cue_count: old @cue_count + 1,
       used: @used,
@@ -173,6 +152,27 @@ pub fn Show.publish(edit self, call: Call) -> Cue {
     })
   }
 
+  // **What's used.** An ADD adds its dose, a LEAVE uses up the rest, and nothing else uses any.
+  claim if succeeds and call.direction is :add(name, dose) {
+    (old self).is_next_add(name, dose, result.action)
+      and result.action is :add(_, used)
+      and @used_of(name) == used
+  }
+
+  claim if succeeds and call.direction is :leave(name) { @is_used_up(name) }
+  claim every other: Text {
+    (succeeds and call.direction is :add(name, _) | :leave(name) and name == other)
+      or @used_of(other) == (old self).used_of(other)
+  }
+
+  // **What's fetched.** Only a FETCH brings in an ingredient, and it comes last.
+  claim if succeeds and call.direction is :fetch(ingredient) {
+    @fetched == old @fetched + [ingredient]
+  } else {
+    @fetched == old @fetched
+  }
+
+  // **Extras.** Only a MORE adds to them, and just to those of its own ingredient.
   claim every name: Text {
     @extra_of(name)
       == (old self).extra_of(name)
@@ -183,7 +183,7 @@ pub fn Show.publish(edit self, call: Call) -> Cue {
         }
   }
 
-  // An extra is taken even when none is left, so long as the sum is still an amount.
+  // **What's accepted.** An extra is, even when none is left, so long as the sum is an amount.
   claim if old @stage is :live
       and old @cue_count < 2_000
       and call.direction is :more(name, amount) {

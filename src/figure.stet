@@ -7,36 +7,66 @@ import ./fraction { Fraction, Positive }
 import ./quantity { Quantity }
 import ./recipe { Servings }
 
+// What's between two braces, if it's a whole number, an amount, a time or a temperature.
+data Figure {
+  text: Str,
+  // A time or a temperature has none, since half as many rolls need the same oven for just as long.
+  amount: Quantity?,
+}
+
 // Returns a note as a cook reads it, with each figure scaled and its braces dropped.
 pub fn scale_note(note: Str, host_servings: Servings, servings: Servings) -> Text {
   claim result.bytes == as_read(note, host_servings, servings)
 
   var told = "", unread = note
-  while unread.cut('{') is (words, some(after)) {
+  while first_figure(unread) is some((words, figure, rest)) {
     invariant told.bytes + as_read(unread, host_servings, servings)
       == as_read(note, host_servings, servings)
 
-    spec braced = unread.bytes[words.size..]
-    prove unread.bytes == words.bytes + braced and braced[0] == '{' and braced[1..] == after.bytes
-    proof words_are_kept(words, braced, host_servings, servings)
+    proof words_are_kept(unread, words.size, host_servings, servings)
     told.add(words)
-    if after.cut('}') is (inside, some(rest))
-        and scale(inside, host_servings, servings) is some(figure) {
-      prove as_read(braced, host_servings, servings)
-        == figure.bytes + as_read(rest, host_servings, servings)
-      told.add(figure)
-      unread = rest
-    } else {
-      // A figure may still begin before the next closing brace, as in {{12}}.
-      prove as_read(braced, host_servings, servings)
-        == ['{'] + as_read(after, host_servings, servings)
-      told.add("\{")
-      unread = after
-    }
+    told.add(figure.scaled(host_servings, servings))
+    unread = rest
   }
 
-  proof words_are_kept(unread, [], host_servings, servings)
+  proof words_are_kept(unread, unread.size, host_servings, servings)
   told + unread
+}
+
+// Whether a figure with no unit has one for time or temperature after it, as in `{25} minutes`.
+pub fn would_scale_time_or_heat(note: Str) -> Bool {
+  var unread = note
+  while first_figure(unread) is some((_, figure, rest)) {
+    if figure.amount?.unit == :piece and starts_with_time_or_heat(rest) { return true }
+    unread = rest
+  }
+
+  false
+}
+
+// Returns a note's first figure, with the words before its braces and the rest after them.
+fn first_figure(note: Str) -> (Str, Figure, Str)? {
+  claim if result is some((words, figure, rest)) {
+    note.bytes.starts_with(words)
+      and has_no_figure_before(note, words.size)
+      and leading_figure(note.bytes[words.size..]) == (figure, rest.bytes)
+  } else {
+    has_no_figure_before(note, note.size)
+  }
+
+  var unread = note
+  while unread.cut('{') is (_, some(after)) {
+    invariant unread.size <= note.size and unread.bytes == note.bytes[note.size - unread.size..]
+    invariant has_no_figure_before(note, note.size - unread.size)
+
+    if after.cut('}') is (inside, some(rest)) and Figure.parse(inside) is some(figure) {
+      return (note[..note.size - after.size - 1], figure, rest)
+    }
+
+    unread = after  // A figure may still begin before that closing brace, as in {{12}}.
+  }
+
+  none
 }
 
 spec fn is_amount(text: Str) -> Bool {
@@ -48,47 +78,39 @@ spec fn is_time_or_temperature(text: Str) -> Bool {
   Time.parse(text) is not none or Temperature.parse(text) is not none
 }
 
-// Returns what a cook reads for the text between two braces, or none if that isn't a figure.
-fn scale(text: Str, host_servings: Servings, servings: Servings) -> Text? {
+fn Figure.parse(text: Str) -> Figure? {
   claim (result is not none) == (is_amount(text) or is_time_or_temperature(text))
-  claim if result is some(told) and servings == host_servings { told == text }
-  claim if is_time_or_temperature(text) { result is some(told) and told == text }
-  claim if result is some(told)
-      and servings != host_servings
-      and Quantity.parse(text) is some(hosts) {
+  claim if result is some(figure) {
+    figure.text == text and figure.amount == Quantity.parse(text)
+  }
+
+  claim if is_time_or_temperature(text) { result is some(figure) and figure.amount is none }
+
+  // Every figure begins with a number, so other words in braces needn't be parsed three ways.
+  if text.get(0) is not some('0'..='9' | '-') { return none }
+  amount = Quantity.parse(text)
+  is_figure = if amount is some(Quantity { unit, ticks }) {
+    unit is not :piece or ticks % unit.ticks == 0
+  } else {
+    Time.parse(text) is not none or Temperature.parse(text) is not none
+  }
+
+  if is_figure { Figure { text, amount } } else { none }
+}
+
+// Returns what a cook reads in place of the figure and its braces.
+fn Figure.scaled(self, host_servings: Servings, servings: Servings) -> Text {
+  claim if servings != host_servings and @amount is some(hosts) {
     number = scaled_number(hosts, host_servings, servings)
-    told.strip_suffix(hosts.unit.symbol) is some(digits)
+    result.strip_suffix(hosts.unit.symbol) is some(digits)
       and fraction.spells(digits, number.top, number.bottom)
+  } else {
+    result == @text
   }
 
-  if Quantity.parse(text) is some(amount) {
-    if amount.unit is :piece and amount.ticks % amount.unit.ticks != 0 { return none }
-    if servings == host_servings { return text }
-    return "{scaled_number(amount, host_servings, servings).decimal_text()}{amount.unit.symbol}"
-  }
-
-  // These are figures too, but half as many rolls need the same oven for just as long.
-  if Time.parse(text) is not none or Temperature.parse(text) is not none { text } else { none }
-}
-
-// Whether a figure with no unit has one for time or temperature after it, as in `{25} minutes`.
-pub fn would_scale_time_or_heat(note: Str) -> Bool {
-  var unread = note
-  while unread.cut('{') is (_, some(after)) {
-    if after.cut('}') is (inside, some(rest))
-        and is_whole_number(inside)
-        and starts_with_time_or_heat(rest) {
-      return true
-    }
-
-    unread = after
-  }
-
-  false
-}
-
-fn is_whole_number(text: Str) -> Bool {
-  Quantity.parse(text) is some(Quantity { unit: :piece, ticks }) and ticks % quantity.tick_rate == 0
+  amount = @amount else return @text
+  if servings == host_servings { return @text }
+  "{scaled_number(amount, host_servings, servings).decimal_text()}{amount.unit.symbol}"
 }
 
 const degree_signs: [Str] = ["°", "º", "℃", "℉"]

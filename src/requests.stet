@@ -46,9 +46,7 @@ pub fn parse_host_command(line: [u8]) -> HostCommand {
     ["NEW", name, servings] => :new(parse_name(name), parse_servings(servings))
     ["RESUME", name] => :resume(parse_name(name))
     ["DELETE", name] => :delete(parse_name(name))
-    ["INGREDIENT", name, amount] => :change(:add_ingredient(parse_ingredient(name, amount)))
-    ["INGREDIENT", name, amount, detail] =>
-      :change(:add_ingredient(with_detail(parse_ingredient(name, amount), detail)))
+    ["INGREDIENT", ..] => :change(:add_ingredient(parse_ingredient(words)))
     ["OPEN"] => :change(:open)
     ["END"] => :change(:end)
     ["CUE", number, "ADD" | "MORE" | "LEAVE" | "FETCH" | "TIME" | "HEAT" | "SAY", ..] =>
@@ -83,13 +81,17 @@ fn parse_direction(words: [Str]) -> Direction {
     }
     ["MORE", amount, name] => :more(parse_name(name), parse_quantity(amount))
     ["LEAVE", name] => :leave(parse_name(name))
-    ["FETCH", name, amount] => :fetch(parse_ingredient(name, amount))
-    ["FETCH", name, amount, detail] => :fetch(with_detail(parse_ingredient(name, amount), detail))
+    ["FETCH", ..] => :fetch(parse_ingredient(words))
     ["TIME", time] => :time(parse_time(time))
     ["HEAT", temperature] => :heat(parse_temperature(temperature))
-    [command, ..] if usage(command) is some(form) => fail Refusal(:bad, "write {form}")
-    else => fail Refusal(:unknown, "that isn't a host's command")
+    else => fail wrong_form(words)
   }
+}
+
+// Why words that have no command's form are refused.
+fn wrong_form(words: [Str]) -> Refusal {
+  form = usage(words.first() else "") else return Refusal(:unknown, "that isn't a host's command")
+  Refusal(:bad, "write {form}")
 }
 
 // `4/4 of eggs` is all of them, but `1 of eggs` is an egg.
@@ -184,8 +186,11 @@ fn parse_temperature(word: Str) -> Temperature {
     else fail Refusal(:bad, "{word} isn't a usable temperature, such as 180C or 350F")
 }
 
-fn parse_ingredient(name: Str, amount: Str) -> Ingredient {
-  Ingredient { name: parse_name(name), amount: parse_quantity(amount) }
+// INGREDIENT and FETCH are each followed by a name, an amount and perhaps a detail.
+fn parse_ingredient(words: [Str]) -> Ingredient {
+  if words.size is not 3 | 4 { fail wrong_form(words) }
+  ingredient = Ingredient { name: parse_name(words[1]), amount: parse_quantity(words[2]) }
+  if words.get(3) is some(detail) { with_detail(ingredient, detail) } else { ingredient }
 }
 
 fn with_detail(ingredient: Ingredient, word: Str) -> Ingredient {

@@ -7,25 +7,30 @@ import ./fraction { Fraction, Positive }
 import ./quantity { Quantity }
 import ./recipe { Servings }
 
-// What's between two braces, if it's a whole number, an amount, a time or a temperature.
-data Figure {
-  text: Str,
-  // A time or a temperature has none, since half as many rolls need the same oven for just as long.
-  amount: Quantity?,
-}
-
 // Returns a note as a cook reads it, with each figure scaled and its braces dropped.
 pub fn scale_note(note: Str, host_servings: Servings, servings: Servings) -> Text {
   claim result.bytes == as_read(note, host_servings, servings)
 
   var told = "", unread = note
-  while first_figure(unread) is some((words, figure, rest)) {
+  while first_braces(unread) is some((words, inside, rest)) {
     invariant told.bytes + as_read(unread, host_servings, servings)
       == as_read(note, host_servings, servings)
 
-    proof words_are_kept(unread, words.size, host_servings, servings)
+    prove every at in 0..words.size {
+      not begins_with_a_figure(unread.bytes[at..], host_servings, servings)
+    } by {
+      outer_brace_is_kept(unread.bytes[at..], words.size - at, host_servings, servings)
+    }
+
     told.add(words)
-    told.add(figure.scaled(host_servings, servings))
+    if scale(inside, host_servings, servings) is some(figure) {
+      proof words_are_kept(unread, words.size, host_servings, servings)
+      told.add(figure)
+    } else {
+      proof words_are_kept(unread, unread.size - rest.size, host_servings, servings)
+      told.add(unread[words.size..unread.size - rest.size])
+    }
+
     unread = rest
   }
 
@@ -33,37 +38,28 @@ pub fn scale_note(note: Str, host_servings: Servings, servings: Servings) -> Tex
   told + unread
 }
 
-// Whether a figure with no unit has one for time or temperature after it, as in `{25} minutes`.
-pub fn would_scale_time_or_heat(note: Str) -> Bool {
-  var unread = note
-  while first_figure(unread) is some((_, figure, rest)) {
-    if figure.amount?.unit == :piece and starts_with_time_or_heat(rest) { return true }
-    unread = rest
-  }
-
-  false
-}
-
-// Returns a note's first figure, with the words before its braces and the rest after them.
-fn first_figure(note: Str) -> (Str, Figure, Str)? {
-  claim if result is some((words, figure, rest)) {
-    note.bytes.starts_with(words)
-      and has_no_figure_before(note, words.size)
-      and leading_figure(note.bytes[words.size..]) == (figure, rest.bytes)
+// Returns what's before, inside and after a note's first pair of braces. Of nested ones, as in
+// {{12}}, that's the innermost, since no figure has a brace in it.
+fn first_braces(note: Str) -> (Str, Str, Str)? {
+  claim if result is some((words, inside, rest)) {
+    note.bytes == words.bytes + ['{'] + inside.bytes + ['}'] + rest.bytes
+      and not inside.has('{')
+      and not inside.has('}')
+      and every at in 0..words.size { note[at] != '{' or not words.bytes[at..].has('}') }
   } else {
-    has_no_figure_before(note, note.size)
+    every at in 0..note.size { note[at] != '{' or not note.bytes[at..].has('}') }
   }
 
-  var unread = note
-  while unread.cut('{') is (_, some(after)) {
-    invariant unread.size <= note.size and unread.bytes == note.bytes[note.size - unread.size..]
-    invariant has_no_figure_before(note, note.size - unread.size)
-
-    if after.cut('}') is (inside, some(rest)) and Figure.parse(inside) is some(figure) {
-      return (note[..note.size - after.size - 1], figure, rest)
+  first = try note.find('{')
+  var open = first
+  for at in first + 1..note.size {
+    invariant first <= open < at and note[open] == '{'
+    invariant every other in first..at {
+      note[other] != '}' and (other <= open or note[other] != '{')
     }
 
-    unread = after  // A figure may still begin before that closing brace, as in {{12}}.
+    if note[at] == '}' { return (note[..open], note[open + 1..at], note[at + 1..]) }
+    if note[at] == '{' { open = at }
   }
 
   none
@@ -78,39 +74,43 @@ spec fn is_time_or_temperature(text: Str) -> Bool {
   Time.parse(text) is not none or Temperature.parse(text) is not none
 }
 
-fn Figure.parse(text: Str) -> Figure? {
+// Returns what a cook reads for the text between two braces, or none if that isn't a figure.
+fn scale(text: Str, host_servings: Servings, servings: Servings) -> Text? {
   claim (result is not none) == (is_amount(text) or is_time_or_temperature(text))
-  claim if result is some(figure) {
-    figure.text == text and figure.amount == Quantity.parse(text)
+  claim if result is some(told) and servings == host_servings { told == text }
+  claim if is_time_or_temperature(text) { result is some(told) and told == text }
+  claim if result is some(told)
+      and servings != host_servings
+      and Quantity.parse(text) is some(hosts) {
+    number = scaled_number(hosts, host_servings, servings)
+    told.strip_suffix(hosts.unit.symbol) is some(digits)
+      and fraction.spells(digits, number.top, number.bottom)
   }
 
-  claim if is_time_or_temperature(text) { result is some(figure) and figure.amount is none }
-
-  // Every figure begins with a number, so other words in braces needn't be parsed three ways.
-  if text.get(0) is not some('0'..='9' | '-') { return none }
-  amount = Quantity.parse(text)
-  is_figure = if amount is some(Quantity { unit, ticks }) {
-    unit is not :piece or ticks % unit.ticks == 0
-  } else {
-    Time.parse(text) is not none or Temperature.parse(text) is not none
+  if parse_amount(text) is some(amount) {
+    if servings == host_servings { return text }
+    return "{scaled_number(amount, host_servings, servings).decimal_text()}{amount.unit.symbol}"
   }
 
-  if is_figure { Figure { text, amount } } else { none }
+  // These are figures too, but half as many rolls need the same oven for just as long.
+  if Time.parse(text) is not none or Temperature.parse(text) is not none { text } else { none }
 }
 
-// Returns what a cook reads in place of the figure and its braces.
-fn Figure.scaled(self, host_servings: Servings, servings: Servings) -> Text {
-  claim if servings != host_servings and @amount is some(hosts) {
-    number = scaled_number(hosts, host_servings, servings)
-    result.strip_suffix(hosts.unit.symbol) is some(digits)
-      and fraction.spells(digits, number.top, number.bottom)
-  } else {
-    result == @text
+// Reads the figures that are scaled, which are whole numbers and amounts with a unit.
+fn parse_amount(text: Str) -> Quantity? {
+  amount = try Quantity.parse(text)
+  if amount.unit is :piece and amount.ticks % amount.unit.ticks != 0 { none } else { amount }
+}
+
+// Whether a figure with no unit has one for time or temperature after it, as in `{25} minutes`.
+pub fn would_scale_time_or_heat(note: Str) -> Bool {
+  var unread = note
+  while first_braces(unread) is some((_, inside, rest)) {
+    if parse_amount(inside)?.unit == :piece and starts_with_time_or_heat(rest) { return true }
+    unread = rest
   }
 
-  amount = @amount else return @text
-  if servings == host_servings { return @text }
-  "{scaled_number(amount, host_servings, servings).decimal_text()}{amount.unit.symbol}"
+  false
 }
 
 const degree_signs: [Str] = ["°", "º", "℃", "℉"]

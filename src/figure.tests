@@ -3,11 +3,6 @@ import ./playing { open_show, publish }
 import ./quantity { Unit }
 import ./refusal { Refusal }
 
-// What a cook reads for the text between two braces, or none if that isn't a figure.
-fn scale(text: Str, host: Servings, cook: Servings) -> Text? {
-  Figure.parse(text)?.scaled(host, cook)
-}
-
 // What cooks with each number of servings read for a figure in a show for four.
 fn readings(figure: Str, servings: [Servings]) -> List<Text> {
   servings.map(count => scale(figure, 4, count) else panic("not a figure"))

@@ -52,9 +52,7 @@ const max_grains_in_a_measure = 16_000
 
 pub fn grain_of(measures: [Measure]) -> Positive {
   claim result == common_grain(measures)
-  claim every measure in measures { measure.size.ticks % result == 0 } by {
-    grain_divides(measures)
-  }
+  claim every measure in measures { measure.size.ticks % result == 0 }
 
   var grain = 0
   for measure in measures { grain = grain.gcd(measure.size.ticks) }

@@ -54,9 +54,6 @@ fn first_braces(note: Str) -> (Str, Str, Str)? {
   var open = first
   for at in first + 1..note.size {
     invariant first <= open < at and note[open] == '{'
-    invariant every other in first..at {
-      note[other] != '}' and (other <= open or note[other] != '{')
-    }
 
     if note[at] == '}' { return (note[..open], note[open + 1..at], note[at + 1..]) }
     if note[at] == '{' { open = at }

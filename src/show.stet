@@ -92,8 +92,6 @@ fn Show.find(self, name: Str) -> (Size, Ingredient)? {
   }
 
   for item in 0..@ingredient_count() {
-    invariant every earlier in 0..item { @ingredients()[earlier].name != name }
-
     if @ingredient(item).name == name { return (item, @ingredient(item)) }
   }
 

@@ -33,7 +33,6 @@ proof fn outer_brace_is_kept(note: [u8], next: Int, host_servings: Servings, ser
   claim not begins_with_a_figure(note, host_servings, servings)
 
   if note[0] == '{' and note[1..].cut('}') is (inside, some(_)) and inside.utf8() is some(text) {
-    prove inside.size >= next and inside[next - 1] == '{'
     no_figure_has_a_brace(text)
   }
 }

@@ -218,6 +218,7 @@ fn Trial.rank(self) -> (Int, Int, Int) { (max(@miss, good_miss), -@divisions, @s
 fn Method.try_out(self) -> Trial {
   claim result.tally.measures == @measures and result.tally.wanted == @wanted
   claim result.tally.is_unused()
+  claim result.divisions <= enough_divisions and result.scoops >= 0
   claim if result.is_usable() {
     portions.can_come_close(@measures, @wanted)
       and portions.is_close(amount(result.tally.listed), @wanted)

@@ -136,12 +136,12 @@ The `LIST` lines always give the recipe as it was opened. An `ADD` goes by what 
 The compiler proves these promises to a cook, for every kitchen, recipe and run of cues:
 
 1. **Your cues add up.** By the end of a show, what you've been told to add of each ingredient is exactly your latest total, and it's never more along the way.
-2. **You're only told to use tools that you own.** The host's own words, in a note or a `SAY`, may name others.
+2. **You're only told to use tools that you own,** full or partly filled. The host's own words, in a note or a `SAY`, may name others.
 3. **A `TIME` or a `HEAT` is the host's,** however many servings you make. A temperature is given to the nearest degree in your units.
-4. **Nothing on your list is rounded away.** An amount that you scoop or weigh is within 20% of the recipe, scaled to your servings.
+4. **No ingredient is missed or rounded away on your list.** An amount that you scoop or weigh is within 20% of the recipe, scaled to your servings.
 5. **A cue never changes once it's published.** You're sent the cues in order, each once, and only the show's host can add to them.
 
-It's only tested that the broker picks the handiest of your tools, that it refuses a note such as `{25} minutes`, that it checks a host's token properly, and that your lines arrive and stay the same through crashes and reconnects.
+It's only tested that the broker picks the handiest of your tools, that it refuses a note such as `{25} minutes`, that it checks a host's token properly, and that your lines arrive and stay the same through races, crashes and reconnects.
 
 To run the proofs and tests, use `stet prove --thorough` and `stet test --thorough --scripts`. The proofs are about calls that return, so none says that a reply always comes. They assume that the store and Stet's other libraries work as documented.
 
@@ -173,9 +173,8 @@ As it runs, the store also checks that a change keeps the opened recipes, the pu
 
 ### Only tested
 
-- **Reading and writing lines.** Tests cover which lines and forms of number are accepted, how a line is split into words and a note, the size of each unit, and how whole lines are put together. They read those lines back with a reader of their own (src/reading.tests).
-- **Choosing tools.** Tests cover each of NOTES.md's rules on this, partly on random kitchens. They check that a cook isn't left to guess what they could measure, that naming another tool never makes a list worse (counting whole percent, beyond 5%), and the limit of 80 ml or a quarter of a scoop on a lost cue.
-- **Saving scoops.** Tests check that totals, cues and extras take few scoops, that a total is within 2% where it can be, that an extra keeps to its own amount first, and that the search for scoops always ends with an answer.
-- **Changing the recipe.** Tests check which cues cut a piece and how finely, that a new total can always be written and names each tool or fill once, that an extra changes no `ADD` but by a cut, and that a `FETCH` gives just what the list would have.
-- **Figures.** Tests check which notes are refused, that a scaled figure has no trailing zeros, that figures change no list or total, and that cues saved before there were figures keep their braces.
-- **The running server.** Tests check tokens, and that a stranger's replies don't depend on them. They also check a host's replies, that a connection works on the show that it named, the quotas, and that lists and cues survive races, reconnects and crashes. On real sockets, they play the largest show, and check that a host gets in when the broker is full of cooks.
+- Tests check which lines are accepted, how they're split into words and a note, the size of each unit, and how whole lines are put together. They read those back with a reader of their own (src/reading.tests).
+- They check NOTES.md's rules on choosing tools, saving scoops and cutting pieces, and the limit of 80 ml or a quarter of a scoop on a lost cue. On random kitchens, the search for scoops always ends with an answer, and naming another tool never makes a list worse (counting whole percent, beyond 5%).
+- They check that a new total can always be written and names each tool or fill once, that an extra changes no `ADD` but by a cut, and that a `FETCH` gives just what the list would have.
+- They check which notes are refused, that a scaled figure has no trailing zeros and changes no list or total, and that cues saved before there were figures keep their braces.
+- They check tokens, a host's replies, the quotas, that a stranger's replies don't depend on the tokens, and that a connection works on the show that it named. On real sockets, they play the largest show, and get a host in when the broker is full of cooks.
